@@ -1,0 +1,171 @@
+// Reads the list of settings that a developer writes for a release:
+//
+//   release 2.0
+//   memory 64
+//   retire 1.0 1.1
+//   u16 valve_minutes[4] = 10 10 15 20  # a comment
+//   u8 start_hour revision 2 = 5
+import ./settings {
+  Kind, Meaning, MemorySize, ReleaseName, Request, Revision, Setting, SettingName, max_memory_size,
+}
+
+// The line is none if the mistake is that a line is missing.
+pub data ListError { line_number: Int?, mistake: Mistake }
+
+pub type Mistake =
+  | missing_line(Text)
+  | repeated(Text)
+  | unknown_word(Text)
+  | bad_release_name
+  | bad_memory_size
+  | bad_setting
+  | bad_setting_name
+  | bad_count
+  | bad_revision
+  | bad_default(Text, Kind)
+  | wrong_default_count(count: Int, given: Int)
+  | too_large
+
+pub ListError is Shown {
+  fn text(self) -> Text {
+    if @line_number is some(number) {
+      "line {number}: {@mistake.message()}"
+    } else {
+      @mistake.message()
+    }
+  }
+}
+
+fn Mistake.message(self) -> Text {
+  match self {
+    :missing_line(word) => "there's no `{word}` line"
+    :repeated(word) => "`{word}` is given twice"
+    :unknown_word(word) => {
+      kinds = Kind.all.map(kind => kind.name).join(", ")
+      "expected release, memory, retire or a type ({kinds}), but found `{word}`"
+    }
+    :bad_release_name => "expected a release's name, made of letters, digits and . _ - +"
+    :bad_memory_size => "expected the memory's size, from 1 to {max_memory_size} bytes"
+    :bad_setting => "expected TYPE NAME[COUNT] revision N = DEFAULT, where the count and the revision are optional"
+    :bad_setting_name =>
+      "a setting's name is a lower-case letter, and then any of those, digits and _"
+    :bad_count => "expected a count from 1 to {max_memory_size} in the brackets"
+    :bad_revision => "a revision is a whole number from 1 up"
+    :bad_default(word, :bool) => "the default `{word}` isn't true or false"
+    :bad_default(word, kind) =>
+      "the default `{word}` isn't a whole number from {kind.lowest} to {kind.highest}"
+    :wrong_default_count(count, given) => "{given.with_noun("default", "defaults")} for {count.with_noun("value", "values")}: give one for all, or one for each"
+    :too_large =>
+      "the settings so far need more than {max_memory_size} bytes, which is the largest memory"
+  }
+}
+
+// What the lines so far have said.
+type Draft {
+  release: ReleaseName? = none,
+  memory_size: MemorySize? = none,
+  retires: List<ReleaseName> = [],
+  settings: Map<Text, Setting> = Map(),
+  bytes_needed: Int = 0,
+}
+
+pub fn parse(text: Str) -> Request {
+  var draft = Draft {}
+  for index, line in text.trim_prefix("\u{feff}").lines() {
+    (content, _comment) = line.cut('#')
+    draft.add_line(content) catch mistake { fail ListError { line_number: index + 1, mistake } }
+  }
+
+  Request {
+    release: draft.release else fail missing_line("release"),
+    memory_size: draft.memory_size else fail missing_line("memory"),
+    retires: draft.retires,
+    settings: draft.settings.values(),
+  }
+}
+
+fn missing_line(word: Str) -> ListError {
+  ListError { line_number: none, mistake: :missing_line(word) }
+}
+
+fn Draft.add_line(edit self, line: Str) {
+  words = line.words().list()
+  match words.first() else return {
+    "release" => {
+      if @release is not none { fail Mistake.repeated("release") }
+      [_, name] = words else fail Mistake.bad_release_name
+      @release = parse_release_name(name)
+    }
+    "memory" => {
+      if @memory_size is not none { fail Mistake.repeated("memory") }
+      [_, size] = words else fail Mistake.bad_memory_size
+      @memory_size = parse_size(size) else fail Mistake.bad_memory_size
+    }
+    "retire" => {
+      if words.size == 1 { fail Mistake.bad_release_name }
+      for name in words[1..] { @retires.push(parse_release_name(name)) }
+    }
+    else => @add_setting(
+      parse_setting(line, Kind.from_name(words[0]) else fail Mistake.unknown_word(words[0]))
+    )
+  }
+}
+
+fn Draft.add_setting(edit self, take setting: Setting) {
+  name = copy setting.meaning.name
+  if @settings.has(name) { fail Mistake.repeated(name) }
+
+  // Stopping here keeps a short list of huge arrays from filling this machine's memory.
+  @bytes_needed += setting.defaults.size * setting.meaning.kind.width
+  if @bytes_needed > max_memory_size { fail Mistake.too_large }
+  @settings[name] = setting
+}
+
+fn parse_release_name(word: Str) -> ReleaseName {
+  ReleaseName.of(word) else fail Mistake.bad_release_name
+}
+
+fn parse_setting(line: Str, kind: Kind) -> Setting {
+  (declaration, some(values)) = line.cut('=') else fail Mistake.bad_setting
+  (declarator, revision) = match declaration.words().list() {
+    [_, word] => (word, 1)
+    [_, word, "revision", number] => (word, parse_revision(number))
+    else => fail Mistake.bad_setting
+  }
+
+  (word, brackets) = declarator.cut('[')
+  name = SettingName.of(word) else fail Mistake.bad_setting_name
+  count = if brackets is some(rest) { parse_count(rest) else fail Mistake.bad_count } else { 1 }
+  Setting {
+    meaning: Meaning { name, kind, revision },
+    defaults: parse_defaults(values, kind, count),
+  }
+}
+
+fn parse_revision(word: Str) -> Revision {
+  number = word.parse_digits(10) else fail Mistake.bad_revision
+  Revision.of(number) else fail Mistake.bad_revision
+}
+
+// Reads what follows the opening bracket.
+fn parse_count(rest: Str) -> Int? { parse_size(try rest.strip_suffix("]")) }
+
+fn parse_size(word: Str) -> MemorySize? { MemorySize.of(try parse_number(word)) }
+
+fn parse_defaults(values: Str, kind: Kind, count: Int) -> List<Int> {
+  given =
+    values.words().map(word => parse_value(word, kind) else fail Mistake.bad_default(word, kind))
+  if given.size == 1 { return List.filled(count, given[0]) }
+  if given.size != count { fail Mistake.wrong_default_count(count, given.size) }
+  given
+}
+
+fn parse_value(word: Str, kind: Kind) -> Int? {
+  if kind is :bool { return ["false", "true"].find(word) }
+  value = try parse_number(word)
+  if kind.holds(value) { value } else { none }
+}
+
+fn parse_number(word: Str) -> Int? {
+  if word.strip_prefix("0x") is some(digits) { digits.parse_digits(16) } else { word.to_int() }
+}

@@ -1,0 +1,84 @@
+fn with_heading(lines: Str) -> Text { "release 1\nmemory 8\n{lines}" }
+
+fn mistake_in(text: Str) -> Mistake? {
+  _ = parse(text) catch e { return e.mistake }
+  none
+}
+
+fn defaults_of(line: Str) -> List<Int> { parse(with_heading(line)).settings[0].defaults }
+
+test "reads every kind of line" {
+  text = "\u{feff}# Spring\r\nrelease 2.0-rc+1\r\n\nmemory 0x40\nretire 1.0 1.1\nretire 1.2\n"
+    + "u16 valve_minutes[3] = 10 15 20  # by row\n\tbool memory revision 2=true"
+  expect parse(text) == Request {
+    release: "2.0-rc+1",
+    memory_size: 64,
+    retires: ["1.0", "1.1", "1.2"],
+    settings: [
+      Setting { meaning: Meaning { name: "valve_minutes", kind: :u16 }, defaults: [10, 15, 20] },
+      Setting { meaning: Meaning { name: "memory", kind: :bool, revision: 2 }, defaults: [1] },
+    ],
+  }
+}
+
+test "one default fills an array, and any other number has to match its count" {
+  expect defaults_of("i8 a[3] = -2") == [-2, -2, -2]
+  expect mistake_in(with_heading("u8 a[3] = 1 2")) == :wrong_default_count(3, 2)
+  expect mistake_in(with_heading("u8 a = 1 2")) == :wrong_default_count(1, 2)
+  expect mistake_in(with_heading("u8 a =")) == :wrong_default_count(1, 0)
+}
+
+test "a default has to fit its type" {
+  (kind, lowest, highest) = each(
+    ("u8", 0, 255),
+    ("i8", -128, 127),
+    ("u16", 0, 65535),
+    ("i16", -32768, 32767),
+    ("u32", 0, 4294967295),
+    ("i32", -2147483648, 2147483647),
+  )
+  expect defaults_of("{kind} a[2] = {lowest} {highest}") == [lowest, highest]
+  for word in ["{lowest - 1}", "{highest + 1}", "true", "1.5", "0x", "99999999999999999999"] {
+    expect mistake_in(with_heading("{kind} a = {word}")) is some(:bad_default(_, _))
+  }
+}
+
+expect defaults_of("bool a[2] = false true") == [0, 1]
+expect mistake_in(with_heading("bool a = 1")) == :bad_default("1", :bool)
+
+test "refuses a malformed line" {
+  expect mistake_in(with_heading("float a = 1")) == :unknown_word("float")
+  expect mistake_in(with_heading(each("u8 a", "u8 = 1", "u8 a [2] = 1"))) == :bad_setting
+  expect mistake_in(with_heading("u8 {each("A", "9a", "a-b", "[2]")} = 1")) == :bad_setting_name
+  expect mistake_in(with_heading("u8 a{each("[0]", "[2", "[]", "[65537]")} = 1")) == :bad_count
+  expect mistake_in(with_heading("u8 a revision {each("0", "x")} = 1")) == :bad_revision
+}
+
+test "refuses a malformed heading" {
+  expect mistake_in(each("release", "release a b", "release */", "retire")) == :bad_release_name
+  expect mistake_in(each("memory", "memory 0", "memory 65537")) == :bad_memory_size
+  expect mistake_in("memory 8") == :missing_line("release")
+  expect mistake_in("release 1") == :missing_line("memory")
+}
+
+test "nothing may be given twice" {
+  expect mistake_in(with_heading("release 2")) == :repeated("release")
+  expect mistake_in(with_heading("memory 8")) == :repeated("memory")
+  expect parse(with_heading("u8 a = 1\nu16 a revision 2 = 1")) fails ListError {
+    line_number: some(4),
+    mistake: :repeated("a"),
+  }
+}
+
+expect mistake_in(with_heading("u16 a[32768] = 1")) is none
+expect mistake_in(with_heading("u16 a[32768] = 1\nu8 b = 1")) == :too_large
+
+test "a damaged list is read or refused" (position: u8, new_byte: u8) {
+  var bytes = copy with_heading("retire 0\nu16 a[2] revision 3 = 0x1 2 # b\nbool c = true").bytes
+  bytes[Int(position) % bytes.size] = new_byte
+  request = parse(bytes.utf8_lossy()) catch _ { return }
+  for setting in request.settings {
+    expect setting.defaults.size > 0
+    expect setting.defaults.all(value => setting.meaning.kind.holds(value))
+  }
+}

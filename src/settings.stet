@@ -1,0 +1,55 @@
+// What a developer asks of a release: its settings, and the memory that they have to fit in.
+import json { Json }
+
+// Offsets have 16 bits.
+pub const max_memory_size = 65_536
+
+pub type MemorySize = Int where 1 <= it <= max_memory_size
+pub type Revision = Int where it >= 1
+
+// A setting's name is part of identifiers in C, and a release's name goes in strings and comments.
+pub type SettingName = Text where is_setting_name(it), "isn't a setting's name"
+pub type ReleaseName = Text where is_release_name(it), "isn't a release's name"
+
+fn is_setting_name(text: Str) -> Bool {
+  text.get(0) is some('a'..='z') and text.bytes.all(byte => byte is 'a'..='z' | '0'..='9' | '_')
+}
+
+fn is_release_name(text: Str) -> Bool {
+  not text.is_empty()
+    and text.bytes.all(byte => byte.is_letter() or byte.is_digit() or byte is '.' | '_' | '-' | '+')
+}
+
+// The type of a value. Its width is in bytes.
+pub table Kind | width: Int | lowest: Int  | highest: Int {
+  bool         | 1          | 0            | 1
+  u8           | 1          | 0            | 0xff
+  i8           | 1          | -0x80        | 0x7f
+  u16          | 2          | 0            | 0xffff
+  i16          | 2          | -0x8000      | 0x7fff
+  u32          | 4          | 0            | 0xffff_ffff
+  i32          | 4          | -0x8000_0000 | 0x7fff_ffff
+}
+
+pub fn Kind.holds(self, value: Int) -> Bool { @lowest <= value <= @highest }
+
+// What a stored value means. Two releases have the same setting if all of this is the same.
+pub data Meaning { name: SettingName, kind: Kind, revision: Revision = 1 }
+
+pub Meaning is Json { kind as "type" }
+
+pub Meaning is Shown {
+  fn text(self) -> Text {
+    if @revision == 1 { @name } else { "{@name} revision {@revision}" }
+  }
+}
+
+// An array has a default for each element, and a single value is an array of one.
+pub data Setting { meaning: Meaning, defaults: List<Int> }
+
+pub data Request {
+  release: ReleaseName,
+  memory_size: MemorySize,
+  retires: List<ReleaseName> = [],
+  settings: List<Setting> = [],
+}
