@@ -1,0 +1,76 @@
+// Keeps track of which value each byte of the settings memory is set aside for.
+import ./settings { Meaning, MemorySize, max_memory_size }
+
+pub type Offset = Int where 0 <= it < max_memory_size
+
+// One value: a single setting, or one element of an array.
+pub data Cell { meaning: Meaning, index: Size }
+
+pub fn Cell.width(self) -> Int { @meaning.kind.width }
+
+// Whether a byte belongs to a cell that starts at `offset`.
+pub spec fn covers(cell: Cell, offset: Int, address: Int) -> Bool {
+  offset <= address < offset + cell.width()
+}
+
+// Whether two cells that start at these offsets have no byte in common.
+pub spec fn are_apart(a: Cell, a_offset: Int, b: Cell, b_offset: Int) -> Bool {
+  a_offset + a.width() <= b_offset or b_offset + b.width() <= a_offset
+}
+
+// A run of free bytes.
+pub data Gap { offset: Int, size: Int }
+
+pub type Conflict = moved | overlaps | out_of_range
+
+// A Map gives each cell just one home, and `pin` is the only way to add to it.
+pub type Memory { pub readonly homes: Map<Cell, Offset>, pub readonly is_taken: List<Bool> }
+  claim every cell, offset in @homes {
+    offset + cell.width() <= @is_taken.size
+      and every address in offset..offset + cell.width() { @is_taken[address] }
+  }
+
+  // No byte has two meanings.
+  claim every a, a_offset in @homes {
+    every b, b_offset in @homes { a == b or are_apart(a, a_offset, b, b_offset) }
+  }
+
+pub fn Memory.new(size: MemorySize) -> Memory {
+  claim result.homes.is_empty() and result.size() == size
+
+  Memory { homes: Map(), is_taken: List.filled(size, false) }
+}
+
+pub fn Memory.size(self) -> Int { @is_taken.size }
+
+// Sets bytes aside for a cell, unless it has them already.
+pub fn Memory.pin(edit self, cell: Cell, offset: Offset) fails Conflict {
+  claim if succeeds { @homes.get(cell) == offset }
+  claim every other, home in old @homes { @homes.get(other) == home }
+  claim every other, _ in @homes { other == cell or (old @homes).has(other) }
+  claim @size() == old @size()
+
+  if @homes.get(cell) is some(home) {
+    if home != offset { fail Conflict.moved }
+    return
+  }
+
+  end = offset + cell.width()
+  if end > @size() { fail Conflict.out_of_range }
+  if @is_taken[offset..end].has(true) { fail Conflict.overlaps }
+  @is_taken[offset..end].fill(true)
+  @homes[cell] = offset
+}
+
+// Returns the longest runs of free bytes, in order of offset.
+pub fn Memory.gaps(self) -> List<Gap> {
+  var gaps = List<Gap>(), offset = 0
+  for run in @is_taken.chunks_by(is_taken => is_taken) {
+    if not run[0] { gaps.push(Gap { offset, size: run.size }) }
+    offset += run.size
+  }
+
+  gaps
+}
+
+pub fn Memory.free_bytes(self) -> Int { @is_taken.count(is_taken => not is_taken) }
