@@ -1,5 +1,5 @@
 // Keeps track of which value each byte of the settings memory is set aside for.
-import ./settings { Meaning, MemorySize, max_memory_size }
+import ./settings { Meaning, MemorySize, Setting, max_memory_size }
 
 pub type Offset = Int where 0 <= it < max_memory_size
 
@@ -74,3 +74,7 @@ pub fn Memory.gaps(self) -> List<Gap> {
 }
 
 pub fn Memory.free_bytes(self) -> Int { @is_taken.count(is_taken => not is_taken) }
+
+pub fn cells_of(setting: Setting) -> List<Cell> {
+  List.filled_by(setting.defaults.size, index => Cell { meaning: setting.meaning, index })
+}
