@@ -1,6 +1,4 @@
-import ./settings { Kind }
-
-fn cell(name: Str, kind: Kind) -> Cell { Cell { meaning: Meaning { name, kind }, index: 0 } }
+import ./samples { cell }
 
 test "a cell has one home, and a byte has one cell" {
   var memory = Memory(8)

@@ -1,0 +1,104 @@
+// The layouts of the releases that may be running at one time, which all have to agree.
+import ./memory { Cell, Conflict, Memory, Offset, are_apart }
+import ./settings { MemorySize, ReleaseName }
+
+pub data Slot { offset: Offset, default: Int }
+
+// Where one release looks for each of its values.
+pub data Layout { release: ReleaseName, slots: Map<Cell, Slot> }
+  where every cell, slot in slots { cell.meaning.kind.holds(slot.default) }
+
+// Whether two releases keep each value that they share in the same place, and share no other byte.
+pub spec fn agree(a: Layout, b: Layout) -> Bool {
+  every a_cell, a_slot in a.slots {
+    every b_cell, b_slot in b.slots {
+      if a_cell == b_cell {
+        a_slot.offset == b_slot.offset
+      } else {
+        are_apart(a_cell, a_slot.offset, b_cell, b_slot.offset)
+      }
+    }
+  }
+}
+
+pub type Fleet {
+  pub readonly layouts: List<Layout>,  // oldest first
+  pub readonly memory: Memory,
+  pub readonly newest: Map<Cell, Size>,  // the position of the last layout that has each cell
+}
+  claim every layout in @layouts {
+    every cell, slot in layout.slots { @memory.homes.get(cell) == slot.offset }
+  }
+
+  claim every a in @layouts {
+    every b in @layouts { agree(a, b) }
+  }
+  claim is_index_of(@newest, @layouts)
+
+pub spec fn is_index_of(newest: Map<Cell, Size>, layouts: [Layout]) -> Bool {
+  (every cell, last in newest { last < layouts.size and layouts[last].slots.has(cell) })
+    and every position, layout in layouts {
+      every cell, _ in layout.slots { newest.get(cell) is some(last) and position <= last }
+    }
+}
+
+// A cell that can't be where its release says that it is.
+pub data Clash { release: ReleaseName, cell: Cell, conflict: Conflict }
+
+pub fn Fleet.of(memory_size: MemorySize, take layouts: List<Layout>) -> Fleet fails Clash {
+  claim if succeeds { identical(result.layouts, old layouts) }
+  claim if succeeds { result.memory.size() == memory_size }
+
+  var memory = Memory(memory_size)
+  for position, layout in layouts {
+    invariant memory.size() == memory_size
+    invariant every earlier in layouts[..position] {
+      every cell, slot in earlier.slots { memory.homes.get(cell) == slot.offset }
+    }
+
+    pin_layout(edit memory, layout)
+  }
+
+  newest = index_newest(layouts)
+  Fleet { layouts, memory, newest }
+}
+
+fn pin_layout(edit memory: Memory, layout: Layout) {
+  claim if succeeds {
+    every cell, slot in layout.slots { memory.homes.get(cell) == slot.offset }
+  }
+
+  claim every cell, home in old memory.homes { memory.homes.get(cell) == home }
+  claim memory.size() == old memory.size()
+
+  for cell, slot in layout.slots {
+    memory.pin(cell, slot.offset) catch conflict {
+      fail Clash { release: layout.release, cell, conflict }
+    }
+  }
+}
+
+fn index_newest(layouts: [Layout]) -> Map<Cell, Size> {
+  claim is_index_of(result, layouts)
+
+  var newest = Map<Cell, Size>()
+  for position, layout in layouts {
+    invariant is_index_of(newest, layouts[..position])
+
+    spec before = newest
+    for cell, _ in layout.slots {
+      invariant every other: Cell {
+        newest.get(other)
+          == if layout.slots.has(other) and not _rest.has(other) {
+            some(position)
+          } else {
+            before.get(other)
+          }
+      }
+
+      newest[cell] = position
+    }
+  }
+
+  newest
+}
