@@ -3,7 +3,7 @@
 // Old firmware knows nothing of what came after it, so a rollback runs no steps. An upgrade
 // therefore also initializes the values of any supported release that it skips.
 import ./fleet { Fleet }
-import ./memory { Cell, Offset }
+import ./memory { Cell, Offset, are_apart, covers }
 import ./settings { Kind }
 
 // Writes the defaults of some consecutive elements of one setting.
@@ -16,19 +16,114 @@ pub data Step {
 
 pub fn Step.count(self) -> Int { @bytes.size / @first.width() }
 
+// The byte that's left at an address once the steps have run in order, or none if no step writes
+// there. In that case it's safe however few of them ran.
+pub spec fn written(steps: [Step], address: Int) -> u8? {
+  claim (result is none) == every step in steps { step.bytes.get(address - step.offset) is none }
+
+  last = steps.last() else return none
+  last.bytes.get(address - last.offset) else written(steps[..steps.size - 1], address)
+}
+
+pub spec fn leaves_alone(steps: [Step], cell: Cell, offset: Int) -> Bool {
+  every address in offset..offset + cell.width() { written(steps, address) is none }
+}
+
+// What firmware reads from a cell after the steps, or none if they don't write all of it.
+pub spec fn value_written(steps: [Step], cell: Cell, offset: Int) -> Int? {
+  low = Int(try written(steps, offset))
+  if cell.width() == 1 { return signed(cell.meaning.kind, low) }
+  half = low + 0x100 * Int(try written(steps, offset + 1))
+  if cell.width() == 2 { return signed(cell.meaning.kind, half) }
+  high = Int(try written(steps, offset + 2)) + 0x100 * Int(try written(steps, offset + 3))
+  signed(cell.meaning.kind, half + 0x1_0000 * high)
+}
+
+pub spec fn signed(kind: Kind, bits: Int) -> Int {
+  match kind {
+    :i8 if bits >= 0x80 => bits - 0x100
+    :i16 if bits >= 0x8000 => bits - 0x1_0000
+    :i32 if bits >= 0x8000_0000 => bits - 0x1_0000_0000
+    else => bits
+  }
+}
+
+pub spec fn is_new(cell: Cell, fleet: Fleet, source: Size?) -> Bool {
+  source is not some(position)
+    or fleet.layouts.get(position) is not some(layout)
+    or not layout.slots.has(cell)
+}
+
 // `source` is the position of the release that the controller ran last, or none if it's blank.
 pub fn steps_from(fleet: Fleet, source: Size?) -> List<Step> {
   require source is not some(position) or position < fleet.layouts.size
 
+  // No step touches a value of the release that's being replaced.
+  claim if source is some(position) {
+    every cell, slot in fleet.layouts[position].slots { leaves_alone(result, cell, slot.offset) }
+  }
+
+  // Each new value holds exactly its default.
+  claim if fleet.layouts.last() is some(target) {
+    every cell, slot in target.slots {
+      if is_new(cell, fleet, source) { value_written(result, cell, slot.offset) == slot.default }
+    }
+  }
+
+  // So does each that a rollback to a skipped release would need. If several releases have it, the
+  // default is the newest one's.
+  claim every position in (source else -1) + 1..fleet.layouts.size {
+    every cell, slot in fleet.layouts[position].slots {
+      if is_new(cell, fleet, source) {
+        value_written(result, cell, slot.offset)
+          == fleet.layouts[fleet.newest[cell]].slots[cell].default
+      }
+    }
+  }
+
+  // A rollback to an older release finds the values that only it had just as they were.
+  claim every cell, newest in fleet.newest {
+    if newest <= (source else -1) { leaves_alone(result, cell, fleet.memory.homes[cell]) }
+  }
+
+  // Nothing is written past the end of the memory.
+  claim every address: Int {
+    address < fleet.memory.size() or written(result, address) is none
+  }
+
+  write_defaults(defaults_due(fleet, source))
+}
+
+data Default { cell: Cell, offset: Offset, value: Int, release: Size }
+
+fn newest_default(fleet: Fleet, cell: Cell) -> Default {
+  proved require fleet.newest.has(cell)
+
+  release = fleet.newest[cell]
+  slot = fleet.layouts[release].slots[cell]
+  Default { cell, offset: slot.offset, value: slot.default, release }
+}
+
+// Returns the defaults to write, in order of offset.
+fn defaults_due(fleet: Fleet, source: Size?) -> List<Default> {
+  proved require source is not some(position) or position < fleet.layouts.size
+  claim every each in result {
+    fleet.newest.has(each.cell)
+      and each == newest_default(fleet, each.cell)
+      and needs_default(fleet, source, each.cell, each.release)
+  }
+
+  claim every cell, release in fleet.newest {
+    if needs_default(fleet, source, cell, release) { result.has(newest_default(fleet, cell)) }
+  }
+
   var due = List<Default>()
   for cell, release in fleet.newest {
-    if not needs_default(fleet, source, cell, release) { continue }
-    slot = fleet.layouts[release].slots[cell]
-    due.push(Default { cell, offset: slot.offset, value: slot.default, release })
+    if needs_default(fleet, source, cell, release) { due.push(newest_default(fleet, cell)) }
   }
 
   due.sort_by(each => each.offset)
-  write_defaults(due)
+  due
 }
 
 // A value that only older releases have is left alone, since a rollback will want it as it was.
@@ -37,11 +132,26 @@ fn needs_default(fleet: Fleet, source: Size?, cell: Cell, newest: Size) -> Bool 
   newest > position and not fleet.layouts[position].slots.has(cell)
 }
 
-data Default { cell: Cell, offset: Offset, value: Int, release: Size }
+// Whether the steps write these defaults, and nothing else.
+spec fn write_only(steps: [Step], due: [Default]) -> Bool {
+  (every each in due { value_written(steps, each.cell, each.offset) == each.value })
+    and every address: Int {
+      written(steps, address) is none or any each in due { covers(each.cell, each.offset, address) }
+    }
+}
 
 fn write_defaults(due: [Default]) -> List<Step> {
+  proved require every each in due { each.cell.meaning.kind.holds(each.value) }
+  proved require every a in due {
+    every b in due { a == b or are_apart(a.cell, a.offset, b.cell, b.offset) }
+  }
+
+  claim write_only(result, due)
+
   var steps = List<Step>()
-  for each in due {
+  for at, each in due {
+    invariant write_only(steps, due[..at])
+
     bytes = encode(each.cell.meaning.kind, each.value)
     add_step(edit steps, Step {
       offset: each.offset,
@@ -55,6 +165,11 @@ fn write_defaults(due: [Default]) -> List<Step> {
 }
 
 fn add_step(edit steps: List<Step>, take step: Step) {
+  claim every address: Int {
+    written(steps, address)
+      == ((old step).bytes.get(address - (old step).offset) else written(old steps, address))
+  }
+
   if edit steps.last() is some(last) and step.continues(last) {
     last.bytes.extend(step.bytes)
   } else {
@@ -71,5 +186,17 @@ fn Step.continues(self, previous: Step) -> Bool {
 
 // Little-endian, in two's complement.
 fn encode(kind: Kind, value: Int) -> List<u8> {
+  claim result.size == kind.width
+  claim if kind.holds(value) { signed(kind, little_endian(result)) == value }
+
   List.filled_by(kind.width, place => u8.wrap(value >> (8 * place)))
+}
+
+spec fn little_endian(bytes: [u8]) -> Int {
+  match bytes {
+    [a] => a
+    [a, b] => a + 0x100 * b
+    [a, b, c, d] => a + 0x100 * b + 0x1_0000 * c + 0x100_0000 * d
+    else => 0
+  }
 }
