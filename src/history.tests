@@ -1,0 +1,61 @@
+import ./fleet { Clash }
+import ./samples { cell, layout }
+
+const sample = `
+  {"releases":[
+  {"name":"1","memory_size":8,"settings":[
+    {"name":"a","type":"u16","pieces":[{"offset":0,"defaults":[1,2]}]},
+    {"name":"b","type":"i8","pieces":[{"offset":4,"defaults":[-3]}]}]},
+  {"name":"2","memory_size":8,"settings":[
+    {"name":"a","type":"u16","pieces":[{"offset":0,"defaults":[1,2]},{"offset":5,"defaults":[4]}]}]},
+  {"name":"3","memory_size":8,"retires":["1"],"settings":[
+    {"name":"c","type":"bool","revision":2,"pieces":[{"offset":4,"defaults":[1]}]}]}]}
+  `
+
+test "a history reads back as it was written" {
+  history = decode(sample)
+  expect decode(history.encode()) == history
+}
+
+test "an array's elements are numbered across its pieces" {
+  release = decode(sample).releases[1]
+  expect release.layout() == layout("2", [
+    (cell("a", :u16), 0, 1),
+    (cell("a", :u16, 1), 2, 2),
+    (cell("a", :u16, 2), 5, 4),
+  ])
+  expect release.request().settings[0].defaults == [1, 2, 4]
+}
+
+test "each release supports those that hadn't been retired by then" {
+  (position, names) = each((0, "1"), (1, "1 2"), (2, "2 3"))
+  expect decode(sample).fleet_at(position).layouts.map(it => it.release).join(" ") == names
+}
+
+test "a history whose supported releases disagree has no fleet" {
+  history = decode(sample.replace(`"retires":["1"],`, ""))
+  expect history.fleet_at(2) fails Clash { release: "3", conflict: :overlaps, .. }
+}
+
+test "a history that makes no sense is refused" {
+  (before, after, message) = each(
+    (`[-3]`, `[]`, "has no defaults"),
+    (`[-3]`, `[128]`, "doesn't fit its type"),
+    (`[{"offset":4,"defaults":[-3]}]`, `[]`, "has no pieces"),
+    (`"offset":5`, `"offset":7`, "past the end"),
+    (`"offset":5`, `"offset":-1`, "offset"),
+    (`"name":"b"`, `"name":"a"`, "two settings"),
+    (`"name":"b"`, `"name":"b;"`, "isn't a setting's name"),
+    (`"name":"2"`, `"name":"1"`, "two releases"),
+    (`["1"]`, `["3"]`, "isn't before it"),
+    (`"retires"`, `"retire"`, "isn't known"),
+    (`"revision"`, `"version"`, "isn't known"),
+    (sample, `{"releases":[]}`, "has no releases"),
+  )
+  error = "{decode(sample.replace(before, after)).releases.size}" catch e { "{e}" }
+  expect error.contains(message)
+}
+
+test "a history that's cut short is refused" {
+  for size in 0..sample.size { expect decode(sample.bytes[..size]) fails json.Error { .. } }
+}
