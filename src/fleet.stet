@@ -42,6 +42,10 @@ pub spec fn is_index_of(newest: Map<Cell, Size>, layouts: [Layout]) -> Bool {
     }
 }
 
+pub spec fn Fleet.has(self, layout: Layout) -> Bool {
+  any own in @layouts { identical(own, layout) }
+}
+
 // A cell that can't be where its release says that it is.
 pub data Clash { release: ReleaseName, cell: Cell, conflict: Conflict }
 

@@ -41,13 +41,29 @@ fn Placed.fits(self, memory_size: Int) -> Bool {
 }
 
 fn retires_only_earlier(releases: [Release]) -> Bool {
-  var earlier = Set<Text>()
-  for release in releases {
+  claim if result {
+    every position, release in releases { retires_among(release, releases[..position]) }
+  }
+
+  var earlier = Set<ReleaseName>()
+  for position, release in releases {
+    invariant every name in earlier {
+      any other in releases[..position] { other.name == name }
+    }
+
+    invariant every at in 0..position { retires_among(releases[at], releases[..at]) }
+
     if not release.retires.all(name => earlier.has(name)) { return false }
     earlier.add(release.name)
   }
 
   true
+}
+
+pub spec fn retires_among(release: Release, others: [Release]) -> Bool {
+  every name in release.retires {
+    any other in others { other.name == name }
+  }
 }
 
 pub fn decode(saved: [u8]) -> History { json.decode_saved<History>(saved) }
@@ -108,7 +124,24 @@ pub fn supported(releases: [Release]) -> List<Release> {
 // The releases that could be running when the one at this position was the newest.
 pub fn History.fleet_at(self, position: Size) -> Fleet {
   require position < @releases.size
+  claim if succeeds {
+    every release in @releases[..position + 1] {
+      if is_supported(release, @releases[..position + 1]) { result.has(release.layout()) }
+    }
+  }
 
-  layouts = supported(@releases[..position + 1]).map(release => release.layout())
-  Fleet.of(@releases[position].memory_size, layouts)
+  Fleet.of(@releases[position].memory_size, layouts_of(supported(@releases[..position + 1])))
+}
+
+pub fn layouts_of(releases: [Release]) -> List<Layout> {
+  claim result.size == releases.size
+  claim every position, release in releases { identical(result[position], release.layout()) }
+
+  var layouts = List<Layout>()
+  for release in releases { layouts.push(release.layout()) }
+  layouts
+}
+
+pub fn find(releases: [Release], name: Str) -> Size? {
+  releases.find_where(release => release.name == name)
 }

@@ -1,0 +1,139 @@
+// Lays out a new release, given the ones before it.
+import format { Flat }
+import ./allocator { NoRoom }
+import ./fleet { Clash, Fleet, Layout, agree }
+import ./history { History, Piece, Placed, Release, is_supported }
+import ./memory { Cell, Memory, cells_of }
+import ./settings { Kind, Meaning, ReleaseName, Request, Setting }
+
+pub type Refusal =
+  | name_taken(ReleaseName)
+  | unknown_retired(ReleaseName)
+  | type_changed(meaning: Meaning, old_kind: Kind, release: ReleaseName)
+  | no_room(NoRoom)
+
+// Returns the history with the request in it. If it's there already, nothing changes, so that a run
+// can be repeated.
+pub fn record(earlier: [Release], request: Request) -> History fails Refusal | Clash {
+  // No recorded release changes.
+  claim if succeeds {
+    earlier.size <= result.releases.size <= earlier.size + 1
+      and result.releases[..earlier.size] == earlier
+  }
+
+  // The history has just the settings and defaults that were asked for.
+  claim if succeeds {
+    any release in result.releases { release.request() == request }
+  }
+
+  // A new release agrees with every one that it supports.
+  claim if succeeds and result.releases.get(earlier.size) is some(added) {
+    every other in earlier {
+      if is_supported(other, result.releases) { agree(other.layout(), added.layout()) }
+    }
+  }
+
+  // It moves nothing from where the previous release had it, even if it retires that one.
+  claim if succeeds
+      and result.releases.get(earlier.size) is some(added)
+      and earlier.last() is some(previous) {
+    every cell, slot in previous.layout().slots {
+      added.layout().slots.get(cell) is not some(now) or now.offset == slot.offset
+    }
+  }
+
+  if history.find(earlier, request.release) is some(position) {
+    if earlier[position].request() != request { fail Refusal.name_taken(request.release) }
+    return History { releases: earlier }
+  }
+
+  release = propose(earlier, request)
+  if release.request() != request { panic("the new release has what was asked for") }
+  if earlier.last() is some(previous) and moves_any(previous.layout(), release.layout()) {
+    panic("the new release moves nothing")
+  }
+
+  spec added = release
+  extended = History { releases: earlier + [release] }
+  _fleet = extended.fleet_at(earlier.size) catch _ { panic("the supported releases agree") }
+  prove extended.releases[..earlier.size + 1] == extended.releases
+  prove every position, other in extended.releases { not other.retires.has(added.name) } by {
+    prove history.retires_among(other, extended.releases[..position])
+  }
+
+  prove _fleet.has(added.layout())
+  prove every other in earlier {
+    if is_supported(other, extended.releases) { _fleet.has(other.layout()) }
+  }
+
+  extended
+}
+
+fn moves_any(before: Layout, after: Layout) -> Bool {
+  before.slots.any((cell, slot) => after.slots.get(cell) is some(now) and now.offset != slot.offset)
+}
+
+fn propose(earlier: [Release], request: Request) -> Release {
+  for name in request.retires {
+    if history.find(earlier, name) is none { fail Refusal.unknown_retired(name) }
+  }
+
+  supported = history.supported(earlier).filter(release => not request.retires.has(release.name))
+  refuse_type_changes(supported, request.settings)
+
+  var memory = copy Fleet.of(request.memory_size, history.layouts_of(supported)).memory
+  if earlier.last() is some(previous) {
+    pin_survivors(edit memory, previous.layout(), request.settings)
+  }
+
+  allocator.allocate(edit memory, request.settings) catch no_room { fail Refusal.no_room(no_room) }
+
+  Release {
+    name: request.release,
+    memory_size: request.memory_size,
+    retires: request.retires,
+    settings: request.settings.map(setting => in_pieces(setting, memory)),
+  }
+}
+
+// A value isn't converted, so a change of type would quietly reset a setting that seems to survive.
+fn refuse_type_changes(supported: [Release], settings: [Setting]) {
+  wanted = Map.of(settings, setting => (setting.meaning.name, setting.meaning))
+  for release in supported {
+    for placed in release.settings {
+      had = placed.meaning.value
+      if wanted.get(had.name) is some(meaning)
+          and meaning.revision == had.revision
+          and meaning.kind != had.kind {
+        fail Refusal.type_changed(meaning, had.kind, release.name)
+      }
+    }
+  }
+}
+
+// Keeps the previous release's values where they are, even if that release is being retired.
+fn pin_survivors(edit memory: Memory, previous: Layout, settings: [Setting]) {
+  for setting in settings {
+    for cell in cells_of(setting) {
+      slot = previous.slots.get(cell) else continue
+      memory.pin(cell, slot.offset) catch conflict {
+        fail Clash { release: previous.release, cell, conflict }
+      }
+    }
+  }
+}
+
+fn in_pieces(setting: Setting, memory: Memory) -> Placed {
+  width = setting.meaning.kind.width
+  var pieces = List<Piece>()
+  for index, default in setting.defaults {
+    offset = memory.homes[Cell { meaning: setting.meaning, index }]
+    if edit pieces.last() is some(last) and offset == last.offset + last.defaults.size * width {
+      last.defaults.push(default)
+    } else {
+      pieces.push(Piece { offset, defaults: [default] })
+    }
+  }
+
+  Placed { meaning: Flat(setting.meaning), pieces }
+}
