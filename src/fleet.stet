@@ -46,6 +46,19 @@ pub spec fn Fleet.has(self, layout: Layout) -> Bool {
   any own in @layouts { identical(own, layout) }
 }
 
+// The release that the others upgrade to.
+pub fn Fleet.target(self) -> read Layout {
+  require not @layouts.is_empty()
+
+  @layouts[@layouts.size - 1]
+}
+
+pub fn Fleet.older(self) -> [Layout] {
+  require not @layouts.is_empty()
+
+  @layouts[..@layouts.size - 1]
+}
+
 // A cell that can't be where its release says that it is.
 pub data Clash { release: ReleaseName, cell: Cell, conflict: Conflict }
 

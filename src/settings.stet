@@ -38,10 +38,9 @@ pub data Meaning { name: SettingName, kind: Kind, revision: Revision = 1 }
 
 pub Meaning is Json { kind as "type" }
 
-pub Meaning is Shown {
-  fn text(self) -> Text {
-    if @revision == 1 { @name } else { "{@name} revision {@revision}" }
-  }
+// Names the setting as a list does.
+pub fn Meaning.label(self, brackets: Str) -> Text {
+  if @revision == 1 { "{@name}{brackets}" } else { "{@name}{brackets} revision {@revision}" }
 }
 
 // An array has a default for each element, and a single value is an array of one.

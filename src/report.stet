@@ -1,0 +1,92 @@
+// Describes a fleet's newest release for a person: its map, and the steps of each upgrade.
+import unicode
+import ./fleet { Fleet, Layout }
+import ./memory { Cell }
+import ./upgrade { Step, steps_from }
+
+const bytes_per_row = 16
+
+pub fn text(fleet: Fleet) -> Text {
+  // A blank controller is given every value of every supported release, so these are also the map.
+  pieces = steps_from(fleet, none)
+  var sections: List<Text> = [summary(fleet), "Map\n" + map_table(fleet, pieces)]
+  for source, layout in fleet.older() {
+    steps = steps_table(fleet, steps_from(fleet, source))
+    sections.push("Upgrade from {layout.release}\n{steps}{dropped(fleet, layout)}")
+  }
+
+  sections.push("Blank controller\n" + steps_table(fleet, pieces))
+  sections.join("\n")
+}
+
+fn summary(fleet: Fleet) -> Text {
+  target = fleet.target()
+  used = target.slots.keys().sum(cell => cell.width())
+  (size, free) = (fleet.memory.size(), fleet.memory.free_bytes())
+  older = fleet.older().map(layout => layout.release)
+  supports = if older.is_empty() { "no older release" } else { older.join(", ") }
+  "Release {target.release} supports {supports}.\n"
+    + "Memory: {size.with_noun("byte", "bytes")}, {used} used, {size - used - free} held for older releases, {free} free.\n"
+}
+
+fn map_table(fleet: Fleet, pieces: [Step]) -> Text {
+  var rows = List<(Int, List<Text>)>()
+  for piece in pieces {
+    kind = piece.first.meaning.kind
+    label = step_label(fleet, piece, "held, last used by")
+    rows.push(
+      (piece.offset, ["", hex_offset(piece.offset), "{piece.bytes.size}", kind.name, label])
+    )
+  }
+
+  for gap in fleet.memory.gaps() {
+    rows.push((gap.offset, ["", hex_offset(gap.offset), "{gap.size}", "", "(free)"]))
+  }
+
+  rows.sort_by(row => row.0)
+  heading: List<Text> = ["", "offset", "bytes", "type", "setting"]
+  unicode.format_table([heading] + rows.map(row => row.1), [:left, :left, :right])
+}
+
+fn steps_table(fleet: Fleet, steps: [Step]) -> Text {
+  if steps.is_empty() { return "  nothing to write\n" }
+
+  var rows = List<List<Text>>()
+  for step in steps {
+    for row, bytes in step.bytes.chunks(bytes_per_row) {
+      offset = hex_offset(step.offset + row * bytes_per_row)
+      label = if row == 0 { step_label(fleet, step, "for a rollback to") } else { "" }
+      rows.push(["", "write {offset}", bytes.map(byte => byte.hex(2)).join(" "), label])
+    }
+  }
+
+  unicode.format_table(rows, [])
+}
+
+// Lists what an upgrade leaves behind, which shows up a name that was changed by mistake.
+fn dropped(fleet: Fleet, source: Layout) -> Text {
+  cells = source.slots.keys().filter(cell => not fleet.target().slots.has(cell))
+  cells
+    .chunks_by(cell => cell.meaning)
+    .map(run => "  no longer reads {name_of(fleet, run[0], run.size)}\n")
+    .join("")
+}
+
+fn step_label(fleet: Fleet, step: Step, if_older: Str) -> Text {
+  name = name_of(fleet, step.first, step.count())
+  if fleet.older().get(step.release) is some(layout) {
+    "{name} ({if_older} {layout.release})"
+  } else {
+    name
+  }
+}
+
+// Names consecutive elements. A setting that no supported release has two of gets no brackets.
+fn name_of(fleet: Fleet, first: Cell, count: Int) -> Text {
+  if not fleet.newest.has(Cell { ..first, index: 1 }) { return first.meaning.label("") }
+  first.meaning.label(
+    if count == 1 { "[{first.index}]" } else { "[{first.index}-{first.index + count - 1}]" }
+  )
+}
+
+pub fn hex_offset(offset: Int) -> Text { "0x{offset.hex(4)}" }

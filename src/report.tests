@@ -1,0 +1,51 @@
+import ./samples { cell, layout }
+
+test "shows each piece, each held or free byte, and each upgrade" {
+  minutes = [(cell("minutes", :u16), 0, 10), (cell("minutes", :u16, 1), 2, 300)]
+  fleet = Fleet.of(12, [
+    layout("1.0", minutes[..] + [(cell("pump", :u8), 4, 3)]),
+    layout("1.1", minutes[..] + [(cell("frost", :i8), 5, -2)]),
+    layout("2.0", minutes[..] + [(cell("minutes", :u16, 2), 8, 15)]),
+  ])
+  expect text(fleet) == """
+    Release 2.0 supports 1.0, 1.1.
+    Memory: 12 bytes, 6 used, 2 held for older releases, 4 free.
+
+    Map
+      offset  bytes  type  setting
+      0x0000      4  u16   minutes[0-1]
+      0x0004      1  u8    pump (held, last used by 1.0)
+      0x0005      1  i8    frost (held, last used by 1.1)
+      0x0006      2        (free)
+      0x0008      2  u16   minutes[2]
+      0x000a      2        (free)
+
+    Upgrade from 1.0
+      write 0x0005  fe     frost (for a rollback to 1.1)
+      write 0x0008  0f 00  minutes[2]
+      no longer reads pump
+
+    Upgrade from 1.1
+      write 0x0008  0f 00  minutes[2]
+      no longer reads frost
+
+    Blank controller
+      write 0x0000  0a 00 2c 01  minutes[0-1]
+      write 0x0004  03           pump (for a rollback to 1.0)
+      write 0x0005  fe           frost (for a rollback to 1.1)
+      write 0x0008  0f 00        minutes[2]
+
+    """
+}
+
+test "a long step takes several rows" {
+  fleet =
+    Fleet.of(18, [layout("1", List.filled_by(18, index => (cell("a", :u8, index), index, index)))])
+  expect text(fleet).ends_with("0d 0e 0f  a[0-17]\n  write 0x0010  10 11\n")
+}
+
+test "a release may have no settings" {
+  shown = text(Fleet.of(1, [layout("1", [])]))
+  expect shown.starts_with("Release 1 supports no older release.\nMemory: 1 byte, 0 used")
+  expect shown.ends_with("Blank controller\n  nothing to write\n")
+}
