@@ -62,6 +62,17 @@ pub fn Fleet.older(self) -> [Layout] {
 // A cell that can't be where its release says that it is.
 pub data Clash { release: ReleaseName, cell: Cell, conflict: Conflict }
 
+pub Clash is Shown {
+  fn text(self) -> Text {
+    subject = "release {@release} keeps {@cell.meaning.label("[{@cell.index}]")}"
+    match @conflict {
+      :out_of_range => "the memory is too small: {subject} past its end"
+      :moved => "the history contradicts itself: {subject} where an earlier release doesn't"
+      :overlaps => "the history contradicts itself: {subject} in another value's bytes"
+    }
+  }
+}
+
 pub fn Fleet.of(memory_size: MemorySize, take layouts: List<Layout>) -> Fleet fails Clash {
   claim if succeeds { identical(result.layouts, old layouts) }
   claim if succeeds { result.memory.size() == memory_size }

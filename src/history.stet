@@ -70,6 +70,8 @@ pub fn decode(saved: [u8]) -> History { json.decode_saved<History>(saved) }
 
 pub fn History.encode(self) -> Text { json.pretty(json.encode(self)) + "\n" }
 
+pub fn History.newest(self) -> read Release { @releases[@releases.size - 1] }
+
 // What the release was asked to be, with no offsets.
 pub fn Release.request(self) -> Request {
   settings = @settings.map(placed => Setting {

@@ -1,20 +1,121 @@
 // setmap gives a controller's saved settings offsets that last from one release to the next.
+//
+// The history is the only file that it writes. What it prints is worked out from the history alone.
 import cli
 import io
 import system
+import ./fleet { Clash }
+import ./history { History, Release }
 import ./list_file
+import ./planner { Refusal }
+import ./report
+import ./settings { Request }
 
-// Checks a list of settings.
-data Options { list: cli.File }
+// Assigns a controller's saved settings to offsets that last across firmware releases.
+data Options { command: Command }
 
-Options is cli.Cli { list as "LIST" }
+type Command =
+  | add(history: cli.File, list: cli.File, Add)  // lay out a new release, record it and print it
+  | show(history: cli.File, Show)                // print a recorded release
+
+data Add {
+  first: Bool,    // start a new history
+  dry_run: Bool,  // print the release, but don't record it
+}
+
+data Show {
+  release: Text?,  // which one, if not the newest
+}
+
+Options is cli.Cli { command as "COMMAND" }
+Add is cli.Cli
+Show is cli.Cli { release as "--release NAME" }
+
+// Why a run ended early, with the message for the user.
+type Failure = refused(Text) | bad_input(Text) | output_lost(Text)
 
 fn main() -> u8 {
   options = cli.read<Options>("setmap") catch e { return cli.report(e) }
-  request = list_file.parse(io.read_text(options.list.path())) catch e {
-    return io.report(2, "setmap: {system.unquoted_line("{e}")}")
+  run(options.command) catch e {
+    return match e {
+      Refusal(refusal) => report_error(1, "{refusal}")
+      Clash(clash) => report_error(1, "{clash}")
+      Failure(:refused(message)) => report_error(1, message)
+      Failure(:bad_input(message)) => report_error(2, message)
+      io.Error(error) => report_error(2, "{error}")
+      Failure(:output_lost(message)) => report_error(3, message)
+    }
   }
 
-  Console.print("{request.release} has {request.settings.size} settings")
   0
+}
+
+fn report_error(exit_code: u8, message: Str) -> u8 {
+  io.report(exit_code, "setmap: {system.unquoted_line(message)}")
+}
+
+fn run(command: Command) {
+  match command {
+    :add(file, list, options) => {
+      request = read_list(list.path())
+      print_release(add(file.path(), request, options), request.release)
+    }
+    :show(file, options) => {
+      recorded = decode_history(file.path(), io.read(file.path()))
+      print_release(recorded, options.release else recorded.newest().name)
+    }
+  }
+}
+
+fn read_list(path: Path) -> Request {
+  text = io.read_text(path)
+  list_file.parse(text) catch e { fail Failure.bad_input("{path}: {e}") }
+}
+
+fn decode_history(path: Path, saved: [u8]) -> History {
+  history.decode(saved) catch e { fail Failure.bad_input("{path} isn't a valid history: {e}") }
+}
+
+fn add(path: Path, request: Request, options: Add) -> History {
+  claim if options.dry_run { io.update never called }
+  claim never uses files except [files.read, io.update]
+
+  if options.dry_run {
+    saved: List<u8>? = some(io.read(path)) catch io.Error { reason: :missing, .. } { none }
+    return planner.record(earlier_releases(path, saved, request, options), request)
+  }
+
+  var recorded: History? = none
+  io.update(path, saved => {
+    extended = planner.record(earlier_releases(path, saved, request, options), request)
+    bytes = extended.encode().into_bytes()
+    recorded = extended
+    bytes
+  })
+
+  recorded else panic("an update that succeeds has called its function")
+}
+
+// A history is only started on request, since a mistyped path would otherwise move every setting.
+fn earlier_releases(path: Path, saved: [u8]?, request: Request, options: Add) -> List<Release> {
+  bytes = saved else {
+    if options.first { return [] }
+    fail Failure.bad_input("{path} doesn't exist. To start a new history, pass --first")
+  }
+
+  releases = decode_history(path, bytes).releases
+  if options.first and releases[0].name != request.release {
+    fail Failure.refused(
+      "{path} already starts with release {releases[0].name}, so leave out --first"
+    )
+  }
+
+  releases
+}
+
+fn print_release(recorded: History, name: Str) {
+  position = history.find(recorded.releases, name)
+    else fail Failure.refused("the history has no release {name}")
+  output = report.text(recorded.fleet_at(position))
+  io.write_stdout(output) catch e { fail Failure.output_lost("the output is incomplete: {e}") }
 }

@@ -12,6 +12,24 @@ pub type Refusal =
   | type_changed(meaning: Meaning, old_kind: Kind, release: ReleaseName)
   | no_room(NoRoom)
 
+pub Refusal is Shown {
+  fn text(self) -> Text {
+    match self {
+      :name_taken(name) =>
+        "release {name} is already recorded with a different list, so give this one a new name"
+      :unknown_retired(name) => "can't retire {name}, which isn't an earlier release"
+      :type_changed(meaning, old_kind, release) => {
+        "{meaning.label("")} has the type {old_kind.name} in release {release}, and its value can't be kept as {meaning.kind.name}. "
+          + "To start again from its default, give it a new revision or a new name"
+      }
+      :no_room(NoRoom { bytes_needed, bytes_free }) => {
+        gaps = if bytes_free >= bytes_needed { ", but in gaps that are too narrow" } else { "" }
+        "no room: the new settings need {bytes_needed.with_noun("byte", "bytes")}, and the memory has {bytes_free} free{gaps}"
+      }
+    }
+  }
+}
+
 // Returns the history with the request in it. If it's there already, nothing changes, so that a run
 // can be repeated.
 pub fn record(earlier: [Release], request: Request) -> History fails Refusal | Clash {

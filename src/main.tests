@@ -1,0 +1,116 @@
+// These tests run the real main on a simulated machine.
+import server/scenarios {
+  CommandResult, check_all_or_nothing, check_concurrent, read_file, run_command, start_command,
+  write_file,
+}
+
+// The machine starts with release 1 recorded in h, and the lists of releases 1 to 3.
+fn with_tool(scene: fn()) {
+  scenarios.run(main, autostart: false, files: [], () => {
+    write_file("one", "release 1\nmemory 6\nu8 a = 1\nu16 b = 2\n")
+    write_file("two", "release 2\nmemory 6\nu8 a[2] = 7\n")
+    write_file("three", "release 3\nmemory 6\nu8 c = 3\n")
+    expect run_command("add h one --first").exit_code == 0
+    scene()
+  })
+}
+
+fn failed(exit_code: Int, message: Str) -> CommandResult {
+  CommandResult { exit_code, stderr: "setmap: {message}\n" }
+}
+
+test "add prints what show prints later, however many releases follow" with scenarios {
+  with_tool(() => {
+    added = run_command("add h two")
+    expect added.stdout.contains("Upgrade from 1\n  write 0x0003  07  a[1]\n  no longer reads b\n")
+    expect run_command("show h") == added
+    expect run_command("add h three").exit_code == 0
+    expect run_command("show h --release 2") == added
+    expect run_command("add h two") == added
+    expect run_command("show h --release 9") == failed(1, "the history has no release 9")
+  })
+}
+
+test "a dry run prints the same, and writes nothing" with scenarios {
+  with_tool(() => {
+    before = read_file("h")
+    preview = run_command("add h two --dry-run")
+    expect read_file("h") == before
+    expect preview == run_command("add h two")
+    expect run_command("add new one --first --dry-run").exit_code == 0
+    expect read_file("new") is none
+  })
+}
+
+test "a history is only started on request, and never twice" with scenarios {
+  with_tool(() => {
+    expect run_command("add typo two")
+      == failed(2, "typo doesn't exist. To start a new history, pass --first")
+    expect read_file("typo") is none
+    expect run_command("add h two --first")
+      == failed(1, "h already starts with release 1, so leave out --first")
+    expect run_command("add h one --first") == run_command("show h")
+  })
+}
+
+table Refused | lines: Str                       | exit_code: Int        | message: Str {
+  renamed     | "release 1\nmemory 6"            | 1                     | "release 1 is already recorded with a different list, so give this one a new name"
+  unknown     | "release 2\nmemory 6\nretire 0"  | 1                     | "can't retire 0, which isn't an earlier release"
+  full        | "release 2\nmemory 6\nu32 c = 0" | 1                     | "no room: the new settings need 4 bytes, and the memory has 3 free"
+  narrow      | "release 2\nmemory 6\nretire 1\nu8 a = 1\nu32 c = 0" | 1 | "no room: the new settings need 4 bytes, and the memory has 5 free, but in gaps that are too narrow"
+  shrunk      | "release 2\nmemory 2"            | 1                     | "the memory is too small: release 1 keeps a[0] past its end"
+  retyped     | "release 2\nmemory 6\ni8 a = 1"  | 1                     | "a has the type u8 in release 1, and its value can't be kept as i8. To start again from its default, give it a new revision or a new name"
+  misspelled  | "release 2\nu8 a = 256"          | 2                     | "list: line 2: the default `256` isn't a whole number from 0 to 255"
+}
+
+test "a refusal says why, and leaves the history alone" with scenarios {
+  with_tool(() => {
+    before = read_file("h")
+    for refused in Refused.all {
+      write_file("list", refused.lines)
+      expect run_command("add h list") == failed(refused.exit_code, refused.message)
+      expect read_file("h") == before
+    }
+  })
+}
+
+test "a damaged history is neither used nor replaced" with scenarios {
+  with_tool(() => {
+    good = read_file("h") else panic("it was recorded")
+    write_file("h", "")
+    expect run_command("add h one --first").stderr.starts_with("setmap: h isn't a valid history: ")
+    expect read_file("h") == ""
+
+    write_file("h", good.replace(`"offset": 2`, `"offset": 1`))
+    for command in ["show h", "add h two"] {
+      expect run_command(command) == failed(
+        1,
+        "the history contradicts itself: release 1 keeps b[0] in another value's bytes",
+      )
+    }
+  })
+}
+
+test "a missing file or a wrong option exits with 2" with scenarios {
+  with_tool(() => {
+    expect run_command("show x") == failed(2, "\"x\": no such file or folder")
+    expect run_command("add h x") == failed(2, "\"x\": no such file or folder")
+    expect run_command("add h").exit_code == 2
+  })
+}
+
+test "output that's lost exits with 3" with scenarios {
+  with_tool(() => {
+    process = start_command("show h")
+    process.close_output()
+    expect process.wait_for_exit(1m) == 3
+  })
+}
+
+test "two releases added at once don't get the same bytes" with scenarios {
+  with_tool(() => check_concurrent("add h two", "add h three"))
+}
+
+test "whatever fails, the history is the old one or the new one" with scenarios {
+  with_tool(() => check_all_or_nothing("add h two", reads: ["show h"]))
+}
