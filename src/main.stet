@@ -4,6 +4,7 @@
 import cli
 import io
 import system
+import ./c_header
 import ./fleet { Clash }
 import ./history { History, Release }
 import ./list_file
@@ -19,17 +20,21 @@ type Command =
   | show(history: cli.File, Show)                // print a recorded release
 
 data Add {
-  first: Bool,    // start a new history
-  dry_run: Bool,  // print the release, but don't record it
+  first: Bool,             // start a new history
+  dry_run: Bool,           // print the release, but don't record it
+  format: Format = :text,  // a report to read, or a header for the firmware
 }
 
 data Show {
-  release: Text?,  // which one, if not the newest
+  release: Text?,          // which one, if not the newest
+  format: Format = :text,  // a report to read, or a header for the firmware
 }
 
+type Format = text | c
+
 Options is cli.Cli { command as "COMMAND" }
-Add is cli.Cli
-Show is cli.Cli { release as "--release NAME" }
+Add is cli.Cli { format as "--format" }
+Show is cli.Cli { release as "--release NAME", format as "--format" }
 
 // Why a run ended early, with the message for the user.
 type Failure = refused(Text) | bad_input(Text) | output_lost(Text)
@@ -58,11 +63,11 @@ fn run(command: Command) {
   match command {
     :add(file, list, options) => {
       request = read_list(list.path())
-      print_release(add(file.path(), request, options), request.release)
+      print_release(add(file.path(), request, options), request.release, options.format)
     }
     :show(file, options) => {
       recorded = decode_history(file.path(), io.read(file.path()))
-      print_release(recorded, options.release else recorded.newest().name)
+      print_release(recorded, options.release else recorded.newest().name, options.format)
     }
   }
 }
@@ -113,9 +118,14 @@ fn earlier_releases(path: Path, saved: [u8]?, request: Request, options: Add) ->
   releases
 }
 
-fn print_release(recorded: History, name: Str) {
+fn print_release(recorded: History, name: Str, format: Format) {
   position = history.find(recorded.releases, name)
     else fail Failure.refused("the history has no release {name}")
-  output = report.text(recorded.fleet_at(position))
+  supported = recorded.fleet_at(position)
+  output = match format {
+    :text => report.text(supported)
+    :c => c_header.text(recorded.releases[..position + 1], supported)
+  }
+
   io.write_stdout(output) catch e { fail Failure.output_lost("the output is incomplete: {e}") }
 }

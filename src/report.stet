@@ -72,7 +72,7 @@ fn dropped(fleet: Fleet, source: Layout) -> Text {
     .join("")
 }
 
-fn step_label(fleet: Fleet, step: Step, if_older: Str) -> Text {
+pub fn step_label(fleet: Fleet, step: Step, if_older: Str) -> Text {
   name = name_of(fleet, step.first, step.count())
   if fleet.older().get(step.release) is some(layout) {
     "{name} ({if_older} {layout.release})"
