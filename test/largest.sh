@@ -1,0 +1,27 @@
+#!/bin/sh
+# Runs the largest memory through each command, cut into as many settings and gaps as it can have.
+set -eu
+
+# Writes a list with a byte for each of PREFIX0 to PREFIX65535, counting by STEP.
+bytes() { awk -v prefix="$1" -v step="$2" 'BEGIN { for (i = 0; i < 65536; i += step) print "u8 " prefix i " = 1" }'; }
+heading() { printf 'release %s\nmemory 65536\n' "$1"; }
+
+{ heading 1; bytes a 1; } > list
+"$PROGRAM" add history list --first > out
+grep -q '65536 used, 0 held for older releases, 0 free' out
+
+# Dropping every other setting leaves 32,768 gaps, for as many new settings.
+{ heading 2; bytes a 2; } > list
+"$PROGRAM" add history list > out
+grep -q '32768 used, 32768 held for older releases, 0 free' out
+
+{ heading 3; echo 'retire 1'; bytes a 2; bytes b 2; } > list
+"$PROGRAM" add history list --dry-run > out
+grep -Eq '^  write 0xffff  01  b65534$' out
+
+# Or for one array, in as many pieces.
+{ heading 3; echo 'retire 1'; bytes a 2; echo 'u8 c[32768] = 2'; } > list
+"$PROGRAM" add history list > out
+grep -Eq '^  write 0xffff  02  c\[32767\]$' out
+"$PROGRAM" show history | cmp - out
+"$PROGRAM" show history --format c | grep -Fq 'store(0xffff, bytes, sizeof bytes);'
