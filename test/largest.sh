@@ -24,4 +24,5 @@ grep -Eq '^  write 0xffff  01  b65534$' out
 "$PROGRAM" add history list > out
 grep -Eq '^  write 0xffff  02  c\[32767\]$' out
 "$PROGRAM" show history | cmp - out
-"$PROGRAM" show history --format c | grep -Fq 'store(0xffff, bytes, sizeof bytes);'
+"$PROGRAM" show history --format c > out
+grep -Fq 'store(0xffff, bytes, sizeof bytes);' out
