@@ -23,3 +23,23 @@ SPEC.md is a short brief. These are the choices that its owner is likeliest to w
 7. I'm told that the memory is full only if there's no way to fit my settings in.
 
 ## Other rules
+- A new default doesn't reset a setting that survives.
+- A single value is an array of one, so it can grow into an array and keep its value as element 0.
+- The elements that an array loses are held, like a dropped setting, until their releases are retired.
+- A dropped setting or element that comes back returns to its old bytes, if a supported release still
+  has it. An upgrade from a release that has it keeps its value, and one from any other resets it.
+- After a rollback, a setting that the newer release lacks holds its last value or a default, which
+  may be a later release's default for it.
+- An upgrade that lost power may have half reset a setting that came back. Finish the upgrade before
+  rolling back further than the release that it started from.
+- Bytes can be recycled by the same release that retires their last user.
+- New values are placed widest first, and then in the list's order. Each setting's go in the smallest
+  gap that holds them all, or else they fill the largest gaps. One value is never split.
+- The memory's size may change, as long as no supported or surviving value is past its end.
+- Adding a recorded release again prints it and changes nothing. That takes the same settings, in
+  the same order, and the same size and retirements. Otherwise it's refused.
+- A missing history is an error without `--first`, since a mistyped path would move every setting.
+- Retiring a release twice is harmless. Retiring one that isn't in the history is refused.
+- A setting's name is a lower-case letter, and then any of those, digits and `_`. A release's name is
+  made of letters, digits and `. _ - +`. Releases are ordered by when they were added, not by name.
+- Numbers in a list are decimal, or hexadecimal after `0x`. A revision is decimal, and 1 if left out.
