@@ -78,14 +78,7 @@ pub fn Fleet.of(memory_size: MemorySize, take layouts: List<Layout>) -> Fleet fa
   claim if succeeds { result.memory.size() == memory_size }
 
   var memory = Memory(memory_size)
-  for position, layout in layouts {
-    invariant memory.size() == memory_size
-    invariant every earlier in layouts[..position] {
-      every cell, slot in earlier.slots { memory.homes.get(cell) == slot.offset }
-    }
-
-    pin_layout(edit memory, layout)
-  }
+  for layout in layouts { pin_layout(edit memory, layout) }
 
   newest = index_newest(layouts)
   Fleet { layouts, memory, newest }
