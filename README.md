@@ -42,6 +42,7 @@ or a file that can't be read, understood or saved, and 3 if output was lost.
     memory 24                      # bytes, up to 65536
     retire 1.0                     # no controller will run this release again
 
+    u8 last_release = 0
     u16 valve_minutes[6] = 10      # one default for all, or one for each
     bool rain_sensor = true
     u8 start_hour revision 2 = 5
@@ -82,6 +83,7 @@ miss nothing:
 **Only tested:**
 - Reading the list, reading and saving the history (also through power cuts, and with two runs at
   once), and turning its pieces into the layouts that the proofs and checks start from.
+- Each type's width and range, which the proofs take from the same table as the code.
 - The report and the C header. A script compiles headers, and upgrades and rolls back with them.
 - That "no room" means that nothing would fit, against a full search of small memories.
 - That no sequence of releases, upgrades and rollbacks misreads a value, on random ones.
