@@ -1,12 +1,26 @@
 // The layouts of the releases that may be running at one time, which all have to agree.
-import ./memory { Cell, Conflict, Memory, Offset, are_apart }
-import ./settings { MemorySize, ReleaseName }
+import ./memory { Cell, Conflict, Memory, Offset, are_apart, is_element }
+import ./settings { MemorySize, ReleaseName, Setting }
 
 pub data Slot { offset: Offset, default: Int }
 
 // Where one release looks for each of its values.
 pub data Layout { release: ReleaseName, slots: Map<Cell, Slot> }
   where every cell, slot in slots { cell.meaning.kind.holds(slot.default) }
+
+// Whether it has each element of these settings with its default, and nothing else.
+pub spec fn Layout.has_just(self, settings: [Setting]) -> Bool {
+  (every cell, _ in @slots {
+    any setting in settings { is_element(cell, setting) }
+  })
+    and every setting in settings {
+      every cell: Cell {
+        if is_element(cell, setting) {
+          @slots.get(cell) is some(slot) and slot.default == setting.defaults[cell.index]
+        }
+      }
+    }
+}
 
 // Whether two releases keep each value that they share in the same place, and share no other byte.
 pub spec fn agree(a: Layout, b: Layout) -> Bool {

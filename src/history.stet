@@ -74,6 +74,14 @@ pub fn History.newest(self) -> read Release { @releases[@releases.size - 1] }
 
 // What the release was asked to be, with no offsets.
 pub fn Release.request(self) -> Request {
+  claim result.release == @name
+    and result.memory_size == @memory_size
+    and result.retires == @retires
+  claim result.settings.size == @settings.size and every at, placed in @settings {
+    result.settings[at].meaning == placed.meaning.value
+      and result.settings[at].defaults == defaults_in(placed.pieces)
+  }
+
   settings = @settings.map(placed => Setting {
     meaning: placed.meaning.value,
     defaults: placed.pieces.flat_map(piece => piece.defaults),
@@ -82,21 +90,99 @@ pub fn Release.request(self) -> Request {
   Request { release: @name, memory_size: @memory_size, retires: @retires, settings }
 }
 
-pub fn Release.layout(self) -> Layout {
-  var slots = Map<Cell, Slot>()
-  for placed in @settings {
-    meaning = placed.meaning.value
-    var index = 0
-    for piece in placed.pieces {
-      for position, default in piece.defaults {
-        offset = piece.offset + position * meaning.kind.width
-        slots[Cell { meaning, index }] = Slot { offset, default }
-        index += 1
+pub spec fn defaults_in(pieces: [Piece]) -> [Int] { pieces.flat_map(piece => piece.defaults) }
+
+// Whether a cell is an element of these pieces, and the slot has that element's offset and default.
+pub spec fn is_recorded(cell: Cell, slot: Slot, pieces: [Piece]) -> Bool {
+  defaults_in(pieces).get(cell.index) == slot.default and any at, piece in pieces {
+    position = cell.index - defaults_in(pieces[..at]).size
+    0 <= position < piece.defaults.size and slot.offset == piece.offset + position * cell.width()
+  }
+}
+
+// Whether the slots are those of every recorded element, and no others.
+pub spec fn are_slots_of(slots: Map<Cell, Slot>, settings: [Placed]) -> Bool {
+  opaque
+  (every placed in settings {
+    every cell: Cell {
+      if cell.meaning == placed.meaning.value and cell.index < defaults_in(placed.pieces).size {
+        slots.get(cell) is some(slot) and is_recorded(cell, slot, placed.pieces)
       }
     }
+  })
+    and every cell, slot in slots {
+      any placed in settings {
+        cell.meaning == placed.meaning.value and is_recorded(cell, slot, placed.pieces)
+      }
+    }
+}
+
+pub fn Release.layout(self) -> Layout {
+  claim result.release == @name and are_slots_of(result.slots, @settings)
+
+  var slots = Map<Cell, Slot>()
+  for done, placed in @settings {
+    invariant are_slots_of(slots, @settings[..done])
+
+    prove every earlier in @settings[..done] { earlier.meaning.value != placed.meaning.value }
+    add_slots(edit slots, placed)
   }
 
   Layout { release: @name, slots }
+}
+
+// The steps are worked out from the same elements and defaults that the release was asked to have.
+pub proof fn layout_is_as_requested(release: Release) {
+  claim if release.layout() returns layout and release.request() returns request {
+    layout.has_just(request.settings)
+  }
+}
+
+// Whether the only change is that a setting's first `count` elements have their slots.
+spec fn adds_slots(
+  before: Map<Cell, Slot>,
+  after: Map<Cell, Slot>,
+  placed: Placed,
+  count: Int,
+) -> Bool {
+  every cell: Cell {
+    if cell.meaning == placed.meaning.value and cell.index < count {
+      after.get(cell) is some(slot) and is_recorded(cell, slot, placed.pieces)
+    } else {
+      after.get(cell) == before.get(cell)
+    }
+  }
+}
+
+fn add_slots(edit slots: Map<Cell, Slot>, placed: Placed) {
+  claim adds_slots(old slots, slots, placed, defaults_in(placed.pieces).size)
+
+  meaning = placed.meaning.value
+  var index = 0
+  for at, piece in placed.pieces {
+    invariant index == defaults_in(placed.pieces[..at]).size
+    invariant adds_slots(old slots, slots, placed, index)
+
+    for position, default in piece.defaults {
+      invariant index == defaults_in(placed.pieces[..at]).size + position
+      invariant adds_slots(old slots, slots, placed, index)
+
+      proof default_at(placed.pieces, at, position)
+      offset = piece.offset + position * meaning.kind.width
+      slots[Cell { meaning, index }] = Slot { offset, default }
+      index += 1
+    }
+  }
+}
+
+proof fn default_at(pieces: [Piece], at: Int, position: Int) {
+  require 0 <= at < pieces.size, 0 <= position < pieces[at].defaults.size
+  claim defaults_in(pieces).get(defaults_in(pieces[..at]).size + position)
+    == pieces[at].defaults[position]
+
+  prove pieces == pieces[..at] + [pieces[at]] + pieces[at + 1..]
+  prove defaults_in(pieces)
+    == defaults_in(pieces[..at]) + pieces[at].defaults + defaults_in(pieces[at + 1..])
 }
 
 // A release is supported until any release retires it, and then never again.

@@ -75,6 +75,10 @@ pub fn Memory.gaps(self) -> List<Gap> {
 
 pub fn Memory.free_bytes(self) -> Int { @is_taken.count(is_taken => not is_taken) }
 
+pub spec fn is_element(cell: Cell, setting: Setting) -> Bool {
+  cell.meaning == setting.meaning and cell.index < setting.defaults.size
+}
+
 pub fn cells_of(setting: Setting) -> List<Cell> {
   List.filled_by(setting.defaults.size, index => Cell { meaning: setting.meaning, index })
 }
