@@ -218,7 +218,37 @@ pub fn History.fleet_at(self, position: Size) -> Fleet {
     }
   }
 
+  // It has no others, and they're oldest first.
+  claim if succeeds {
+    kept =
+      @releases[..position + 1].filter(release => is_supported(release, @releases[..position + 1]))
+    result.layouts.size == kept.size
+      and every at, release in kept { identical(result.layouts[at], release.layout()) }
+  }
+
+  // The one that the others upgrade to is the one that was asked for, in its own memory.
+  claim if succeeds {
+    result.layouts.last() is some(target)
+      and identical(target, @releases[position].layout())
+      and result.memory.size() == @releases[position].memory_size
+  }
+
+  proof newest_is_supported(self, position)
   Fleet.of(@releases[position].memory_size, layouts_of(supported(@releases[..position + 1])))
+}
+
+pub proof fn newest_is_supported(history: History, position: Int) {
+  require 0 <= position < history.releases.size
+
+  spec releases = history.releases[..position + 1]
+  claim is_supported(releases[position], releases)
+  claim releases.filter(release => is_supported(release, releases)).last() == releases[position]
+
+  prove every at, other in releases { not other.retires.has(releases[position].name) } by {
+    prove retires_among(other, history.releases[..at])
+  }
+
+  prove releases == releases[..position] + [releases[position]]
 }
 
 pub fn layouts_of(releases: [Release]) -> List<Layout> {

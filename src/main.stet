@@ -119,6 +119,14 @@ fn earlier_releases(path: Path, saved: [u8]?, request: Request, options: Add) ->
 }
 
 fn print_release(recorded: History, name: Str, format: Format) {
+  // What's printed is for the release that was named.
+  claim before report.text(shown) { shown.layouts.last()?.release == name }
+  claim before c_header.text(releases, shown) {
+    shown.layouts.last()?.release == name
+      and releases.last()?.name == name
+      and releases.is_prefix_of(recorded.releases)
+  }
+
   position = history.find(recorded.releases, name)
     else fail Failure.refused("the history has no release {name}")
   supported = recorded.fleet_at(position)
