@@ -31,7 +31,30 @@ pub table Kind | width: Int | lowest: Int  | highest: Int {
   i32          | 4          | -0x8000_0000 | 0x7fff_ffff
 }
 
-pub fn Kind.holds(self, value: Int) -> Bool { @lowest <= value <= @highest }
+// Every other proof takes its widths from the table, so this checks them against the types' names.
+claim every kind: Kind {
+  8 * kind.width == if kind is :bool { 8 } else { bits_in(kind) }
+}
+
+spec fn bits_in(kind: Kind) -> Int {
+  match kind {
+    :bool => 1
+    :u8 | :i8 => 8
+    :u16 | :i16 => 16
+    :u32 | :i32 => 32
+  }
+}
+
+pub fn Kind.holds(self, value: Int) -> Bool {
+  claim result
+    == if self is :i8 | :i16 | :i32 {
+      -(1 << bits_in(self)) <= 2 * value < (1 << bits_in(self))
+    } else {
+      0 <= value < (1 << bits_in(self))
+    }
+
+  @lowest <= value <= @highest
+}
 
 // What a stored value means. Two releases have the same setting if all of this is the same.
 pub data Meaning { name: SettingName, kind: Kind, revision: Revision = 1 }
