@@ -1,5 +1,6 @@
-// Short ways to write the values that tests need.
+// Short ways to write the values that tests need, and their own way to read a recorded release.
 import ./fleet { Layout, Slot }
+import ./history { Release }
 import ./memory { Cell }
 import ./settings { Kind, Meaning }
 
@@ -10,4 +11,40 @@ pub fn cell(name: Str, kind: Kind, index: Size = 0) -> Cell {
 // Each row has a cell, its offset and its default.
 pub fn layout(release: Str, rows: [(Cell, Int, Int)]) -> Layout {
   Layout { release, slots: Map.of(rows, row => (row.0, Slot { offset: row.1, default: row.2 })) }
+}
+
+// One element as a firmware sees it. Its name has the setting's name, revision, type and index.
+pub data Value { name: Text, type_name: Text, offset: Int, width: Int, default: Int }
+
+pub fn Value.end(self) -> Int { @offset + @width }
+
+pub fn value_name(meaning: Meaning, index: Int) -> Text {
+  "{meaning.name} {meaning.revision} {meaning.kind.name} {index}"
+}
+
+// A type's name has its bits, and a bool has a byte.
+pub fn width_of(kind: Kind) -> Int { (kind.name[1..].to_int() else 8) / 8 }
+
+pub fn values_of(release: Release) -> List<Value> {
+  var values = List<Value>()
+  for placed in release.settings {
+    meaning = placed.meaning.value
+    width = width_of(meaning.kind)
+    var index = 0
+    for piece in placed.pieces {
+      for position, default in piece.defaults {
+        values.push(Value {
+          name: value_name(meaning, index),
+          type_name: meaning.kind.name,
+          offset: piece.offset + position * width,
+          width,
+          default,
+        })
+
+        index += 1
+      }
+    }
+  }
+
+  values
 }
