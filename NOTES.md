@@ -2,6 +2,12 @@
 
 ## Open questions
 SPEC.md is a short brief. These are the choices that its owner is likeliest to want otherwise.
+- **Is rule 5's one exception acceptable?** Say that release 1 has `u16 minutes`, 2 drops it and 3
+  brings it back. The upgrade from 2 to 3 resets it (rule 4), in the bytes where 1 has it (rule 1).
+  If the power fails between those two bytes, and the controller is then rolled back to 1, it reads
+  half of each value. No order of writes avoids that. It would take a journal in the memory, a
+  returning setting that isn't reset, or a refusal to bring one back, which would stop an array
+  that shrank from growing again. Each of those gives up something else, so here the exception stays.
 - **Does a setting survive a change of type?** Here it doesn't, and no value is ever converted. So
   that nobody loses a valve time by accident, the change is refused while a supported release has
   the old type, until the developer gives the setting a new revision or a new name.
@@ -19,6 +25,7 @@ SPEC.md is a short brief. These are the choices that its owner is likeliest to w
    failed partway through it.
 4. After any supported upgrade, or on a blank controller, new settings hold exactly their defaults.
 5. After a rollback to a supported release, each of its settings holds a value that was meant for it.
+   The one exception is a setting that came back in an upgrade that lost power, as set out below.
 6. A release that I've recorded never changes, and a refused one leaves the history as it was.
 7. I'm told that the memory is full only if there's no way to fit my settings in.
 
@@ -30,8 +37,10 @@ SPEC.md is a short brief. These are the choices that its owner is likeliest to w
   has it. An upgrade from a release that has it keeps its value, and one from any other resets it.
 - After a rollback, a setting that the newer release lacks holds its last value or a default, which
   may be a later release's default for it.
-- An upgrade that lost power may have half reset a setting that came back. Finish the upgrade before
-  rolling back further than the release that it started from.
+- An upgrade that lost power may have half reset a value that came back: one of several bytes, which
+  the release that it started from lacks, but an older and a newer supported release both have. Only
+  a rollback to such an older release reads it. It's whole again once an upgrade that resets it has
+  finished. One that comes back with a new revision has its own bytes, and is never at risk.
 - Bytes can be recycled by the same release that retires their last user.
 - New values are placed widest first, and then in the list's order. Each setting's go in the smallest
   gap that holds them all, or else they fill the largest gaps. One value is never split.

@@ -61,7 +61,9 @@ last. Having `u8 last_release = 0` in every list will do for 254 releases:
     if (!is_rollback && !setmap_upgrade(last, store)) setmap_initialize(store);
     if (last != now) store(setmap_offset_last_release(0), &now, 1);
 
-A rollback needs no steps. An upgrade that lost power is simply run again.
+A rollback needs no steps. An upgrade that lost power is simply run again. Let it finish before you
+roll back further than the release that it started from, or a setting that was dropped and came back
+may be half reset (NOTES.md says exactly when).
 
 ## How sure it is
 **Proved,** of the steps for any set of supported layouts:

@@ -54,6 +54,12 @@ pub spec fn is_new(cell: Cell, fleet: Fleet, source: Size?) -> Bool {
     or not layout.slots.has(cell)
 }
 
+// Whether the release at `source` lacks a cell that a later one has.
+pub spec fn comes_back(cell: Cell, fleet: Fleet, source: Size) -> Bool {
+  is_new(cell, fleet, source)
+    and any position, later in fleet.layouts { position > source and later.slots.has(cell) }
+}
+
 // `source` is the position of the release that the controller ran last, or none if it's blank.
 pub fn steps_from(fleet: Fleet, source: Size?) -> List<Step> {
   require source is not some(position) or position < fleet.layouts.size
@@ -84,6 +90,16 @@ pub fn steps_from(fleet: Fleet, source: Size?) -> List<Step> {
   // A rollback to an older release finds the values that only it had just as they were.
   claim every cell, newest in fleet.newest {
     if newest <= (source else -1) { leaves_alone(result, cell, fleet.memory.homes[cell]) }
+  }
+
+  // Of an older release's values, the steps touch just those that came back. So those are the only
+  // ones that a rollback could find half written, if the power failed partway.
+  claim if source is some(position) {
+    every older in fleet.layouts[..position] {
+      every cell, slot in older.slots {
+        leaves_alone(result, cell, slot.offset) == not comes_back(cell, fleet, position)
+      }
+    }
   }
 
   // Nothing is written past the end of the memory.
