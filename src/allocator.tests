@@ -1,3 +1,4 @@
+import ./samples { can_fit }
 import ./settings { Kind, Meaning }
 
 fn setting(name: Str, kind: Kind, count: Int = 1) -> Setting {
@@ -53,19 +54,6 @@ test "a growing array keeps its elements, and gets a new piece" {
 expect allocated("#", []) == "#"
 expect allocated("#", [setting("a", :u8)]) fails NoRoom { bytes_needed: 1, bytes_free: 0 }
 expect allocated(".#.#.", [setting("a", :u16)]) fails NoRoom { bytes_needed: 2, bytes_free: 3 }
-
-// Tries every offset for every value.
-fn can_fit(picture: [u8], widths: [Int]) -> Bool {
-  width = widths.first() else return true
-  for offset in 0..=picture.size - width {
-    if picture[offset..offset + width].has('#') { continue }
-    var rest = copy picture
-    rest[offset..offset + width].fill('#')
-    if can_fit(rest, widths[1..]) { return true }
-  }
-
-  false
-}
 
 test "in every memory of 9 bytes, it gives up only if a full search does" {
   set_time_limit(120s)

@@ -1,4 +1,4 @@
-// Short ways to write the values that tests need, and their own way to read a recorded release.
+// Short ways to write the values that tests need, and their own ways to read and search a layout.
 import ./fleet { Layout, Slot }
 import ./history { Release }
 import ./memory { Cell }
@@ -47,4 +47,17 @@ pub fn values_of(release: Release) -> List<Value> {
   }
 
   values
+}
+
+// Tries every offset for every value. In the picture, # is a byte that's taken.
+pub fn can_fit(picture: [u8], widths: [Int]) -> Bool {
+  width = widths.first() else return true
+  for offset in 0..=picture.size - width {
+    if picture[offset..offset + width].has('#') { continue }
+    var rest = copy picture
+    rest[offset..offset + width].fill('#')
+    if can_fit(rest, widths[1..]) { return true }
+  }
+
+  false
 }

@@ -1,0 +1,99 @@
+// Checks every answer of `record` through random histories in tiny memories. The model comes from
+// NOTES.md: it works out which bytes are held for itself, and tries every offset for every value.
+import random
+import ./fleet { Clash }
+import ./history { Release }
+import ./planner { Refusal }
+import ./samples { can_fit, value_name, values_of, width_of }
+import ./settings { Kind, Meaning, Request, Setting }
+
+type Answer = accepted | type_changed | too_small | no_room
+
+fn expected_answer(earlier: [Release], request: Request) -> Answer {
+  retired = earlier.flat_map(release => release.retires) + request.retires
+  var wanted = Map<Text, Int>()  // each value's width
+  for setting in request.settings {
+    for index in 0..setting.defaults.size {
+      wanted[value_name(setting.meaning, index)] = width_of(setting.meaning.kind)
+    }
+  }
+
+  supported = earlier.filter(release => not retired.has(release.name))
+  for had in supported.flat_map(release => release.request().settings) {
+    for setting in request.settings {
+      if setting.meaning != had.meaning
+          and setting.meaning == (Meaning { ..had.meaning, kind: setting.meaning.kind }) {
+        return :type_changed
+      }
+    }
+  }
+
+  var held = supported.flat_map(release => values_of(release))
+  if earlier.last() is some(previous) {
+    held.append(values_of(previous).filter(value => wanted.has(value.name)))
+  }
+
+  var picture = List.filled(request.memory_size, u8('.'))
+  for value in held {
+    if value.end() > picture.size { return :too_small }
+    picture[value.offset..value.end()].fill('#')
+    _ = wanted.swap_remove(value.name)
+  }
+
+  if can_fit(picture, wanted.values().sorted().reversed()) { :accepted } else { :no_room }
+}
+
+fn random_request(edit rng: random.Rng, earlier: [Release]) -> Request {
+  var settings = List<Setting>()
+  for position in 0..5 {
+    if rng.below(2) == 0 { continue }
+    kind = Kind.all[if rng.below(12) == 0 { rng.below(Kind.all.size) } else { position + 1 }]
+    meaning = Meaning { name: "s{position}", kind, revision: if rng.below(8) == 0 { 2 } else { 1 } }
+    settings.push(Setting { meaning, defaults: List.filled(1 + rng.below(3) / 2, 1) })
+  }
+
+  rng.shuffle(edit settings)
+  Request {
+    release: "r{earlier.size}",
+    memory_size: if rng.below(4) == 0 { 8 + rng.below(6) } else { 11 },
+    retires: earlier.filter(_ => rng.below(3) == 0).map(release => release.name),
+    settings,
+  }
+}
+
+// Returns the answers that a random history got.
+fn answers_from(seed: u32) -> List<Answer> {
+  var rng = random.new(seed), releases = List<Release>(), answers = List<Answer>()
+  for _ in 0..16 {
+    request = random_request(edit rng, releases)
+    expected = expected_answer(releases, request)
+    answer = {
+      releases = planner.record(releases, request).releases
+      Answer.accepted
+    } catch e {
+      match e {
+        Refusal(:type_changed(_, _, _)) => :type_changed
+        Clash(Clash { conflict: :out_of_range, .. }) => :too_small
+        Refusal(:no_room(_)) => :no_room
+        else => panic("the names are all in order")
+      }
+    }
+
+    expect answer == expected
+    answers.push(answer)
+  }
+
+  answers
+}
+
+test "a release is refused just when the model finds no way to lay it out" (seed: u32) {
+  set_time_limit(120s)
+  _ = answers_from(seed)
+}
+
+test "the random histories often get each answer" {
+  set_time_limit(120s)
+  var answers = List<Answer>()
+  for seed in 0..50 { answers.append(answers_from(u32(seed))) }
+  for answer in Answer.all { expect answers.count(each => each == answer) >= 30 }
+}
