@@ -35,6 +35,20 @@ pub spec fn agree(a: Layout, b: Layout) -> Bool {
   }
 }
 
+// Whether these releases could all run in one memory.
+pub spec fn can_coexist(layouts: [Layout], memory_size: Int) -> Bool {
+  every a in layouts {
+    (every cell, slot in a.slots { slot.offset + cell.width() <= memory_size })
+      and every b in layouts { agree(a, b) }
+  }
+}
+
+pub spec fn holds_only(memory: Memory, layouts: [Layout]) -> Bool {
+  every cell, home in memory.homes {
+    any layout in layouts { layout.slots.get(cell) is some(slot) and slot.offset == home }
+  }
+}
+
 pub type Fleet {
   pub readonly layouts: List<Layout>,  // oldest first
   pub readonly memory: Memory,
@@ -43,6 +57,9 @@ pub type Fleet {
   claim every layout in @layouts {
     every cell, slot in layout.slots { @memory.homes.get(cell) == slot.offset }
   }
+
+  // So the bytes of a release that's left out are free.
+  claim holds_only(@memory, @layouts)
 
   claim every a in @layouts {
     every b in @layouts { agree(a, b) }
@@ -88,11 +105,20 @@ pub Clash is Shown {
 }
 
 pub fn Fleet.of(memory_size: MemorySize, take layouts: List<Layout>) -> Fleet fails Clash {
+  claim succeeds == can_coexist(old layouts, memory_size)
   claim if succeeds { identical(result.layouts, old layouts) }
   claim if succeeds { result.memory.size() == memory_size }
 
   var memory = Memory(memory_size)
-  for layout in layouts { pin_layout(edit memory, layout) }
+  for layout in layouts {
+    invariant holds_only(memory, layouts)
+
+    pin_layout(edit memory, layout)
+  }
+
+  prove every a in layouts {
+    every b in layouts { agree(a, b) }
+  }
 
   newest = index_newest(layouts)
   Fleet { layouts, memory, newest }
@@ -103,10 +129,24 @@ fn pin_layout(edit memory: Memory, layout: Layout) {
     every cell, slot in layout.slots { memory.homes.get(cell) == slot.offset }
   }
 
+  claim if fails {
+    not agree(layout, layout)
+      or any cell, slot in layout.slots { not (old memory).allows(cell, slot.offset) }
+  }
+
   claim every cell, home in old memory.homes { memory.homes.get(cell) == home }
+  claim if succeeds {
+    every cell, _ in memory.homes { (old memory.homes).has(cell) or layout.slots.has(cell) }
+  }
+
   claim memory.size() == old memory.size()
 
   for cell, slot in layout.slots {
+    invariant every other, home in memory.homes {
+      (old memory.homes).get(other) == home
+        or layout.slots.get(other) is some(own) and own.offset == home
+    }
+
     memory.pin(cell, slot.offset) catch conflict {
       fail Clash { release: layout.release, cell, conflict }
     }

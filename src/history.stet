@@ -1,7 +1,7 @@
 // The record of every release's layout, which is saved as JSON.
 import format { Flat }
 import json { Json }
-import ./fleet { Fleet, Layout, Slot }
+import ./fleet { Fleet, Layout, Slot, can_coexist }
 import ./memory { Cell, Offset }
 import ./settings { Meaning, MemorySize, ReleaseName, Request, Setting }
 
@@ -229,8 +229,14 @@ pub fn History.fleet_at(self, position: Size) -> Fleet {
   // The one that the others upgrade to is the one that was asked for, in its own memory.
   claim if succeeds {
     result.layouts.last() is some(target)
+      and target.release == @releases[position].name
       and identical(target, @releases[position].layout())
       and result.memory.size() == @releases[position].memory_size
+  }
+
+  // It fails only if those releases can't all run in that memory.
+  claim if layouts_of(supported(@releases[..position + 1])) returns layouts {
+    succeeds == can_coexist(layouts, @releases[position].memory_size)
   }
 
   proof newest_is_supported(self, position)
@@ -254,6 +260,7 @@ pub proof fn newest_is_supported(history: History, position: Int) {
 pub fn layouts_of(releases: [Release]) -> List<Layout> {
   claim result.size == releases.size
   claim every position, release in releases { identical(result[position], release.layout()) }
+  claim every position, release in releases { result[position].release == release.name }
 
   var layouts = List<Layout>()
   for release in releases { layouts.push(release.layout()) }

@@ -30,6 +30,11 @@ pub type Memory { pub readonly homes: Map<Cell, Offset>, pub readonly is_taken: 
       and every address in offset..offset + cell.width() { @is_taken[address] }
   }
 
+  // No byte is taken for nothing.
+  claim every address, is_taken in @is_taken {
+    not is_taken or any cell, offset in @homes { covers(cell, offset, address) }
+  }
+
   // No byte has two meanings.
   claim every a, a_offset in @homes {
     every b, b_offset in @homes { a == b or are_apart(a, a_offset, b, b_offset) }
@@ -43,8 +48,16 @@ pub fn Memory.new(size: MemorySize) -> Memory {
 
 pub fn Memory.size(self) -> Int { @is_taken.size }
 
+// Whether a cell could start at this offset, without moving or overlapping any that has a home.
+pub spec fn Memory.allows(self, cell: Cell, offset: Int) -> Bool {
+  offset + cell.width() <= @size() and every other, home in @homes {
+    if other == cell { home == offset } else { are_apart(other, home, cell, offset) }
+  }
+}
+
 // Sets bytes aside for a cell, unless it has them already.
 pub fn Memory.pin(edit self, cell: Cell, offset: Offset) fails Conflict {
+  claim succeeds == (old self).allows(cell, offset)
   claim if succeeds { @homes.get(cell) == offset }
   claim every other, home in old @homes { @homes.get(other) == home }
   claim every other, _ in @homes { other == cell or (old @homes).has(other) }
