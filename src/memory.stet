@@ -75,15 +75,40 @@ pub fn Memory.pin(edit self, cell: Cell, offset: Offset) fails Conflict {
   @homes[cell] = offset
 }
 
+pub spec fn Gap.has(self, address: Int) -> Bool { @offset <= address < @offset + @size }
+
 // Returns the longest runs of free bytes, in order of offset.
 pub fn Memory.gaps(self) -> List<Gap> {
-  var gaps = List<Gap>(), offset = 0
-  for run in @is_taken.chunks_by(is_taken => is_taken) {
-    if not run[0] { gaps.push(Gap { offset, size: run.size }) }
-    offset += run.size
+  claim are_gaps_of(result, @is_taken)
+
+  var gaps = List<Gap>(), start = 0
+  for address, is_taken in @is_taken {
+    invariant 0 <= start <= address and (start == 0 or @is_taken[start - 1])
+    invariant every free in start..address { not @is_taken[free] }
+    invariant are_gaps_of(gaps, @is_taken[..start])
+
+    if is_taken {
+      if start < address { gaps.push(Gap { offset: start, size: address - start }) }
+      start = address + 1
+    }
   }
 
+  if start < @size() { gaps.push(Gap { offset: start, size: @size() - start }) }
   gaps
+}
+
+// Whether the gaps have just the free bytes, and each goes on until a taken one or the end.
+pub spec fn are_gaps_of(gaps: [Gap], is_taken: [Bool]) -> Bool {
+  (every gap in gaps {
+    0 <= gap.offset
+      and gap.size > 0
+      and gap.offset + gap.size <= is_taken.size
+      and is_taken.get(gap.offset + gap.size) != false
+      and every address in gap.offset..gap.offset + gap.size { not is_taken[address] }
+  })
+    and every address, taken in is_taken {
+      taken or any gap in gaps { gap.has(address) }
+    }
 }
 
 pub fn Memory.free_bytes(self) -> Int { @is_taken.count(is_taken => not is_taken) }

@@ -74,4 +74,4 @@ pub data Request {
   memory_size: MemorySize,
   retires: List<ReleaseName> = [],
   settings: List<Setting> = [],
-}
+} where Set.of(settings.map(setting => setting.meaning.name)).size == settings.size
