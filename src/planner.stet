@@ -1,9 +1,9 @@
 // Lays out a new release, given the ones before it.
 import format { Flat }
-import ./allocator { NoRoom }
-import ./fleet { Clash, Fleet, Layout, agree }
+import ./allocator { NoRoom, fits }
+import ./fleet { Clash, Fleet, Layout, agree, can_coexist }
 import ./history { History, Piece, Placed, Release, is_supported }
-import ./memory { Cell, Memory, cells_of }
+import ./memory { Cell, Memory, cells_of, is_element }
 import ./settings { Kind, Meaning, ReleaseName, Request, Setting }
 
 pub type Refusal =
@@ -27,6 +27,20 @@ pub Refusal is Shown {
         "no room: the new settings need {bytes_needed.with_noun("byte", "bytes")}, and the memory has {bytes_free} free{gaps}"
       }
     }
+  }
+}
+
+// Whether a layout has what was asked for, agrees with the layouts that are still supported, and
+// moves nothing from the previous release's. It may use any other byte, whoever had it before.
+pub spec fn would_do(layout: Layout, request: Request, held: [Layout], previous: Layout?) -> Bool {
+  layout.has_just(request.settings)
+    and can_coexist(held + [layout], request.memory_size)
+    and (previous is not some(before) or keeps_offsets(before, layout))
+}
+
+pub spec fn keeps_offsets(before: Layout, after: Layout) -> Bool {
+  every cell, slot in before.slots {
+    after.slots.get(cell) is not some(now) or now.offset == slot.offset
   }
 }
 
@@ -58,6 +72,12 @@ pub fn record(earlier: [Release], request: Request) -> History fails Refusal | C
     every cell, slot in previous.layout().slots {
       added.layout().slots.get(cell) is not some(now) or now.offset == slot.offset
     }
+  }
+
+  // It's refused for lack of room, or for a clash, only if no layout at all would do.
+  claim if (fails Refusal.no_room(_) or fails Clash)
+      and history.layouts_of(still_supported(earlier, request)) returns held {
+    every layout: Layout { not would_do(layout, request, held, last_layout(earlier)) }
   }
 
   if history.find(earlier, request.release) is some(position) {
@@ -96,22 +116,67 @@ fn propose(earlier: [Release], request: Request) -> Release {
     if history.find(earlier, name) is none { fail Refusal.unknown_retired(name) }
   }
 
-  supported = history.supported(earlier).filter(release => not request.retires.has(release.name))
+  supported = still_supported(earlier, request)
   refuse_type_changes(supported, request.settings)
-
-  var memory = copy Fleet.of(request.memory_size, history.layouts_of(supported)).memory
-  if earlier.last() is some(previous) {
-    pin_survivors(edit memory, previous.layout(), request.settings)
-  }
-
-  allocator.allocate(edit memory, request.settings) catch no_room { fail Refusal.no_room(no_room) }
-
+  memory = lay_out(request, history.layouts_of(supported), last_layout(earlier))
   Release {
     name: request.release,
     memory_size: request.memory_size,
     retires: request.retires,
     settings: request.settings.map(setting => in_pieces(setting, memory)),
   }
+}
+
+// The earlier releases that the requested one would support.
+fn still_supported(earlier: [Release], request: Request) -> List<Release> {
+  claim result == earlier.filter(
+    release => is_supported(release, earlier) and not request.retires.has(release.name)
+  )
+
+  proof filter_twice(
+    earlier,
+    release => is_supported(release, earlier),
+    release => not request.retires.has(release.name),
+  )
+  history.supported(earlier).filter(release => not request.retires.has(release.name))
+}
+
+proof fn filter_twice(releases: [Release], f: fn(Release) -> Bool, g: fn(Release) -> Bool) {
+  claim releases.filter(f).filter(g) == releases.filter(release => f(release) and g(release))
+}
+
+fn last_layout(earlier: [Release]) -> Layout? {
+  claim if earlier.last() is some(previous) {
+    result is some(layout) and identical(layout, previous.layout())
+  } else {
+    result is none
+  }
+
+  (try earlier.last()).layout()
+}
+
+// Finds a home for each of the request's values.
+fn lay_out(request: Request, take held: List<Layout>, previous: Layout?) -> Memory {
+  claim if fails {
+    every layout: Layout { not would_do(layout, request, old held, previous) }
+  }
+
+  prove every layout: Layout {
+    if would_do(layout, request, held, previous) { can_coexist(held, request.memory_size) }
+  }
+
+  var memory = copy Fleet.of(request.memory_size, held).memory
+  prove every layout: Layout {
+    if would_do(layout, request, old held, previous) { fits(layout, request.settings, memory) }
+  }
+
+  if previous is some(before) { pin_survivors(edit memory, before, request.settings) }
+  prove every layout: Layout {
+    if would_do(layout, request, old held, previous) { fits(layout, request.settings, memory) }
+  }
+
+  allocator.allocate(edit memory, request.settings) catch no_room { fail Refusal.no_room(no_room) }
+  memory
 }
 
 // A value isn't converted, so a change of type would quietly reset a setting that seems to survive.
@@ -131,8 +196,27 @@ fn refuse_type_changes(supported: [Release], settings: [Setting]) {
 
 // Keeps the previous release's values where they are, even if that release is being retired.
 fn pin_survivors(edit memory: Memory, previous: Layout, settings: [Setting]) {
+  claim every layout: Layout {
+    if fits(layout, settings, old memory) and keeps_offsets(previous, layout) {
+      succeeds and fits(layout, settings, memory)
+    }
+  }
+
   for setting in settings {
+    invariant every layout: Layout {
+      if fits(layout, settings, old memory) and keeps_offsets(previous, layout) {
+        fits(layout, settings, memory)
+      }
+    }
+
     for cell in cells_of(setting) {
+      invariant every layout: Layout {
+        if fits(layout, settings, old memory) and keeps_offsets(previous, layout) {
+          fits(layout, settings, memory)
+        }
+      }
+
+      prove is_element(cell, setting)
       slot = previous.slots.get(cell) else continue
       memory.pin(cell, slot.offset) catch conflict {
         fail Clash { release: previous.release, cell, conflict }
