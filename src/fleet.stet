@@ -77,6 +77,11 @@ pub spec fn Fleet.has(self, layout: Layout) -> Bool {
   any own in @layouts { identical(own, layout) }
 }
 
+pub proof fn some_can_coexist(fleet: Fleet, layouts: [Layout]) {
+  require every layout in layouts { fleet.has(layout) }
+  claim can_coexist(layouts, fleet.memory.size())
+}
+
 // The release that the others upgrade to.
 pub fn Fleet.target(self) -> read Layout {
   require not @layouts.is_empty()

@@ -44,6 +44,20 @@ pub spec fn keeps_offsets(before: Layout, after: Layout) -> Bool {
   }
 }
 
+// Whether one of the releases has a setting's name and revision, but with another type.
+pub spec fn changes_a_type(settings: [Setting], releases: [Release]) -> Bool {
+  any release in releases {
+    any placed in release.settings {
+      had = placed.meaning.value
+      any setting in settings {
+        setting.meaning.name == had.name
+          and setting.meaning.revision == had.revision
+          and setting.meaning.kind != had.kind
+      }
+    }
+  }
+}
+
 // Returns the history with the request in it. If it's there already, nothing changes, so that a run
 // can be repeated.
 pub fn record(earlier: [Release], request: Request) -> History fails Refusal | Clash {
@@ -80,28 +94,85 @@ pub fn record(earlier: [Release], request: Request) -> History fails Refusal | C
     every layout: Layout { not would_do(layout, request, held, last_layout(earlier)) }
   }
 
+  // The layout that it records is one that would do, so `would_do` doesn't ask the impossible.
+  claim if succeeds
+      and result.releases.get(earlier.size) is some(added)
+      and history.layouts_of(still_supported(earlier, request)) returns held {
+    would_do(added.layout(), request, held, last_layout(earlier))
+  }
+
+  // Each other refusal is true, too.
+  claim if fails Refusal.name_taken(_) {
+    any other in earlier { other.name == request.release and other.request() != request }
+  }
+
+  claim if fails Refusal.unknown_retired(name) {
+    request.retires.has(name) and every other in earlier { other.name != name }
+  }
+
+  claim if still_supported(earlier, request) returns supported {
+    if fails Refusal.type_changed(_, _, _) { changes_a_type(request.settings, supported) }
+  }
+
+  claim if succeeds
+      and result.releases.size > earlier.size
+      and still_supported(earlier, request) returns supported {
+    not changes_a_type(request.settings, supported)
+  }
+
   if history.find(earlier, request.release) is some(position) {
     if earlier[position].request() != request { fail Refusal.name_taken(request.release) }
     return History { releases: earlier }
   }
 
-  release = propose(earlier, request)
+  with_checked(earlier, propose(earlier, request), request)
+}
+
+// Adds a release once it has passed the checks, so that nothing rests on how its bytes were chosen.
+fn with_checked(earlier: [Release], release: Release, request: Request) -> History {
+  claim result.releases == earlier + [release] and release.request() == request
+  claim every other in earlier {
+    if is_supported(other, result.releases) { agree(other.layout(), release.layout()) }
+  }
+
+  claim if earlier.last() is some(previous) { keeps_offsets(previous.layout(), release.layout()) }
+  claim if history.layouts_of(still_supported(earlier, request)) returns held {
+    would_do(release.layout(), request, held, last_layout(earlier))
+  }
+
   if release.request() != request { panic("the new release has what was asked for") }
-  if earlier.last() is some(previous) and moves_any(previous.layout(), release.layout()) {
+  added = release.layout()
+  if last_layout(earlier) is some(previous) and moves_any(previous, added) {
     panic("the new release moves nothing")
   }
 
-  spec added = release
   extended = History { releases: earlier + [release] }
   _fleet = extended.fleet_at(earlier.size) catch _ { panic("the supported releases agree") }
   prove extended.releases[..earlier.size + 1] == extended.releases
-  prove every position, other in extended.releases { not other.retires.has(added.name) } by {
-    prove history.retires_among(other, extended.releases[..position])
-  }
-
-  prove _fleet.has(added.layout())
+  proof history.newest_is_supported(extended, earlier.size)
+  proof history.layout_is_as_requested(release)
+  prove added.has_just(request.settings)
+  prove _fleet.has(added)
   prove every other in earlier {
     if is_supported(other, extended.releases) { _fleet.has(other.layout()) }
+  }
+
+  prove if still_supported(earlier, request) returns supported {
+    every other in supported {
+      earlier.has(other) and is_supported(other, extended.releases)
+    }
+  }
+
+  prove if history.layouts_of(still_supported(earlier, request)) returns held {
+    every layout in held { _fleet.has(layout) }
+  }
+
+  prove if history.layouts_of(still_supported(earlier, request)) returns held {
+    can_coexist(held + [added], request.memory_size)
+  } by {
+    if history.layouts_of(still_supported(earlier, request)) returns held {
+      fleet.some_can_coexist(_fleet, held + [added])
+    }
   }
 
   extended
@@ -181,6 +252,10 @@ fn lay_out(request: Request, take held: List<Layout>, previous: Layout?) -> Memo
 
 // A value isn't converted, so a change of type would quietly reset a setting that seems to survive.
 fn refuse_type_changes(supported: [Release], settings: [Setting]) {
+  proved require settings.all_distinct(setting => setting.meaning.name)
+  claim fails == changes_a_type(settings, supported)
+  claim succeeds or fails Refusal.type_changed(_, _, _)
+
   wanted = Map.of(settings, setting => (setting.meaning.name, setting.meaning))
   for release in supported {
     for placed in release.settings {
