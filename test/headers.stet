@@ -1,0 +1,168 @@
+// Compiles and runs the C header of each release in some random histories. It has to give just the
+// offsets and the writes that are proved right, and the report has to list the same writes.
+import error
+import exec
+import io
+import random
+import system
+import /src/fleet { Fleet }
+import /src/history { History }
+import /src/memory { Cell }
+import /src/settings { Kind }
+import /src/upgrade
+
+const history_count = 8
+const releases_per_history = 7
+
+fn random_default(edit rng: random.Rng, kind: Kind) -> Text {
+  if kind is :bool { return "{rng.below(2) == 0}" }
+  values = [kind.lowest, kind.highest, kind.lowest + rng.below(kind.highest - kind.lowest)]
+  "{values[rng.below(3)]}"
+}
+
+// There's a setting for each type. They come and go, shrink and grow, and change type with their
+// revision. The filler pushes some of them past offset 255.
+fn random_list(edit rng: random.Rng, number: Int) -> Text {
+  var list = "release v{number}.0-rc+1\nmemory {900 + number}\nu32 filler[60] = {number}\n"
+  if number > 1 and rng.below(2) == 0 { list.add("retire v{1 + rng.below(number - 1)}.0-rc+1\n") }
+  for position in 0..Kind.all.size {
+    if rng.below(3) == 0 { continue }
+    revision = if rng.below(5) == 0 { 2 } else { 1 }
+    kind = Kind.all[(position + revision) % Kind.all.size]
+    defaults = List.filled_by(1 + rng.below(5), _ => random_default(edit rng, kind))
+    list.add(
+      "{kind.name} s_{position}[{defaults.size}] revision {revision} = {defaults.join(" ")}\n"
+    )
+  }
+
+  list
+}
+
+// A C program that prints all that the header has to say.
+fn probe(recorded: History) -> Text {
+  settings = recorded.newest().settings.map(placed => {
+    name = placed.meaning.value.name
+    "  SHOW({name}, {name.upper_ascii()})\n"
+  })
+
+  `
+    #include <stdio.h>
+    #include "setmap.h"
+
+    #define SHOW(name, NAME) \
+      printf(#name " has width %d:", SETMAP_WIDTH_##NAME); \
+      for (uint32_t i = 0; i <= SETMAP_COUNT_##NAME; i++) printf(" %ld", (long)setmap_offset_##name(i)); \
+      printf(" %ld\n", (long)setmap_offset_##name(UINT32_MAX));
+
+    static void store(uint16_t offset, const uint8_t *bytes, size_t size) {
+      for (size_t i = 0; i < size; i++) printf(" %zu=%d", offset + i, bytes[i]);
+    }
+
+    int main(void) {
+      printf("%s %d %d\n", SETMAP_RELEASE, SETMAP_RELEASE_NUMBER, SETMAP_MEMORY_SIZE);
+      for (unsigned from = 0; from <= SETMAP_RELEASE_NUMBER + 1; from++) {
+        printf("from %u:", from);
+        puts(setmap_upgrade(from, store) ? "" : " unsupported");
+      }
+      printf("blank:");
+      setmap_initialize(store);
+      puts("");
+    `
+    + "\n{settings.join("")}}\n"
+}
+
+fn expected_of_probe(recorded: History, fleet: Fleet) -> Text {
+  release = recorded.newest()
+  var lines = "{release.name} {recorded.releases.size} {release.memory_size}\n"
+  for from in 0..=recorded.releases.size + 1 {
+    source = fleet.layouts.find_where(layout => layout.release == "v{from}.0-rc+1")
+    lines.add("from {from}:{if source is none { " unsupported" } else { writes(fleet, source) }}\n")
+  }
+
+  lines.add("blank:{writes(fleet, none)}\n")
+  for setting in release.request().settings {
+    meaning = setting.meaning
+    lines.add("{meaning.name} has width {meaning.kind.width}:")
+    for index in 0..setting.defaults.size {
+      lines.add(" {fleet.target().slots[Cell { meaning, index }].offset}")
+    }
+
+    lines.add(" -1 -1\n")
+  }
+
+  lines
+}
+
+fn writes(fleet: Fleet, source: Size?) -> Text {
+  var text = ""
+  for step in upgrade.steps_from(fleet, source) {
+    for place, byte in step.bytes { text.add(" {step.offset + place}={byte}") }
+  }
+
+  text
+}
+
+// Reads the report's rows of writes, as someone who didn't use the header would.
+fn writes_in_report(report: Str) -> Text {
+  var text = ""
+  for line in report.lines() {
+    if line.starts_with("Upgrade from ") or line == "Blank controller" { text.add("\n{line}:") }
+    row = line.strip_prefix("  write 0x") else continue
+    columns = row.split_text("  ").list()
+    offset = columns[0].parse_digits(16) else panic("an offset is hexadecimal")
+    for place, word in columns[1].words().list() {
+      text.add(" {offset + place}={word.parse_digits(16) else panic("a byte is hexadecimal")}")
+    }
+  }
+
+  text
+}
+
+fn expected_of_report(fleet: Fleet) -> Text {
+  var text = ""
+  for source, layout in fleet.older() {
+    text.add("\nUpgrade from {layout.release}:{writes(fleet, source)}")
+  }
+
+  text + "\nBlank controller:{writes(fleet, none)}"
+}
+
+fn compare(found: Str, expected: Str) {
+  if found == expected { return }
+  io.print_error("found:\n{found}\nexpected:\n{expected}\nhistory:\n{io.read_text("history")}")
+  fail error.other("the output differs from the steps")
+}
+
+fn main() {
+  if Env.get("SKIP_FILE") is some(skip_file) and not has_compiler() {
+    io.save("{skip_file}", "there's no C compiler")
+    return
+  }
+
+  program = Env.get("PROGRAM") else fail error.other("PROGRAM isn't set")
+  for seed in 0..history_count {
+    var rng = random.new(u32(seed))
+    io.remove("history")
+    for number in 1..=releases_per_history {
+      io.save("list", random_list(edit rng, number))
+      report = if number == 1 {
+        exec.output("{program} add history list --first", timeout: 1m)
+      } else {
+        exec.output("{program} add history list", timeout: 1m)
+      }
+
+      recorded = history.decode(io.read("history"))
+      fleet = recorded.fleet_at(number - 1)
+      compare(writes_in_report(report), expected_of_report(fleet))
+
+      io.save("setmap.h", exec.output("{program} show history --format c", timeout: 1m))
+      io.save("probe.c", probe(recorded))
+      _ = exec.output("cc -std=c99 -pedantic -Wall -Wextra -Werror -o probe probe.c", timeout: 1m)
+      compare(exec.output("./probe", timeout: 1m), expected_of_probe(recorded, fleet))
+    }
+  }
+}
+
+fn has_compiler() -> Bool {
+  exec.run("sh -c {exec.any_argument("command -v cc")}", timeout: 1m).code() == 0
+}
