@@ -8,17 +8,30 @@ if ! command -v cc > /dev/null; then
 fi
 
 # Starts as README.md suggests, sets the first valve if it's given a time, and prints its settings.
+# If POWER is set, the power fails after that many bytes have been written.
 cat > firmware.c <<'END'
 #include <stdio.h>
 #include <stdlib.h>
-#include <string.h>
 #include "setmap.h"
 
 static uint8_t eeprom[SETMAP_MEMORY_SIZE];
 
+static void save(void) {
+  FILE *file = fopen("eeprom", "wb");
+  if (!file || fwrite(eeprom, sizeof eeprom, 1, file) != 1 || fclose(file)) abort();
+}
+
 static void store(uint16_t offset, const uint8_t *bytes, size_t size) {
+  static int written;
   if (offset + size > sizeof eeprom) abort();
-  memcpy(eeprom + offset, bytes, size);
+  for (size_t i = 0; i < size; i++) {
+    if (getenv("POWER") && written++ == atoi(getenv("POWER"))) {
+      save();
+      puts("power lost");
+      exit(0);
+    }
+    eeprom[offset + i] = bytes[i];
+  }
 }
 
 static void start(void) {
@@ -29,10 +42,11 @@ static void start(void) {
 }
 
 static unsigned load16(int32_t offset) { return eeprom[offset] | eeprom[offset + 1] << 8; }
+#define LOAD32(offset) (load16(offset) | (uint32_t)load16((offset) + 2) << 16)
 
 int main(int argc, char **argv) {
-  FILE *file = fopen("eeprom", "r+b");
-  if (!file || fread(eeprom, sizeof eeprom, 1, file) != 1) return 1;
+  FILE *file = fopen("eeprom", "rb");
+  if (!file || fread(eeprom, sizeof eeprom, 1, file) != 1 || fclose(file)) return 1;
   start();
   if (argc > 1) eeprom[setmap_offset_valve_minutes(0)] = (uint8_t)atoi(argv[1]);
 
@@ -50,9 +64,15 @@ int main(int argc, char **argv) {
 #ifdef SETMAP_COUNT_FLOW
   printf(" flow=%u", load16(setmap_offset_flow(0)));
 #endif
+#ifdef SETMAP_COUNT_RAIN
+  printf(" rain=%d", eeprom[setmap_offset_rain(0)]);
+  printf(" tilt=%d", (int16_t)load16(setmap_offset_tilt(0)));
+  printf(" liters=%lu", (unsigned long)LOAD32(setmap_offset_liters(0)));
+  printf(" drift=%ld", (long)(int32_t)LOAD32(setmap_offset_drift(0)));
+#endif
   printf("\n");
-  rewind(file);
-  return fwrite(eeprom, sizeof eeprom, 1, file) != 1 || fclose(file);
+  save();
+  return 0;
 }
 END
 
@@ -91,6 +111,51 @@ c 1 2 3 4 5 6 7 8 999
 a 1 2 pump=300
 d 1 2 3 4 5 6 7 8 999 flow=900
 END
+
+# A second history has the other types. Its pump comes back in g, and gets a new revision in h.
+rm history
+first=--first
+others() {
+  release "$@" 'u16 valve_minutes = 10' 'bool rain = true' 'i16 tilt = -300' \
+    'u32 liters = 4000000000' 'i32 drift = -2000000000'
+}
+
+release e 'u16 valve_minutes = 10' 'u16 pump = 1000'
+release f 'u16 valve_minutes = 10'
+others g 'u16 pump = 300'
+others h 'u16 pump revision 2 = 7'
+rest='rain=1 tilt=-300 liters=4000000000 drift=-2000000000'
+
+{
+  erase; ./e 42; ./g; ./f; ./g; ./e; ./h; ./g
+  erase; ./e; ./f; POWER=1 ./g; ./e  # Rule 5's exception: 812 is half of 300 and half of 1000.
+} > seen
+
+diff - seen <<END
+e 42 pump=1000
+g 42 pump=1000 $rest
+f 42
+g 42 pump=300 $rest
+e 42 pump=300
+h 42 pump=7 $rest
+g 42 pump=300 $rest
+e 10 pump=1000
+f 10
+power lost
+e 10 pump=812
+END
+
+# Wherever the power fails, the old firmware still starts, and the new one can try again. The upgrade
+# writes 13 bytes and the release's number, and a blank controller takes 3 more.
+for power in $(seq 0 13); do
+  { erase; ./f 42; POWER=$power ./g; ./f; POWER=$power ./g; ./g; ./e; } > seen
+  printf '%s\n' 'f 42' 'power lost' 'f 42' 'power lost' "g 42 pump=300 $rest" 'e 42 pump=300' | diff - seen
+done
+
+for power in $(seq 0 16); do
+  { erase; POWER=$power ./g; ./g; ./e; } > seen
+  printf '%s\n' 'power lost' "g 10 pump=300 $rest" 'e 10 pump=300' | diff - seen
+done
 
 # A release with no settings has a header too.
 printf 'release 1\nmemory 1\n' > list
