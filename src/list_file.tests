@@ -73,6 +73,30 @@ test "nothing may be given twice" {
 expect mistake_in(with_heading("u16 a[32768] = 1")) is none
 expect mistake_in(with_heading("u16 a[32768] = 1\nu8 b = 1")) == :too_large
 
+data Written { kind: Kind, revision: Revision, first: u32, others: List<u32>, is_hex: Bool }
+
+test "a list reads back as the settings that it was written from" (lines: List<Written>) {
+  var text = with_heading(""), settings = List<Setting>()
+  for position, line in lines {
+    kind = line.kind
+    defaults = ([line.first] + line.others).map(
+      bits => kind.lowest + Int(bits) % (kind.highest - kind.lowest + 1)
+    )
+    words = defaults.map(value => {
+      if kind is :bool { return "{value == 1}" }
+      if line.is_hex and value >= 0 { "0x{value.hex(1)}" } else { "{value}" }
+    })
+
+    text.add("{kind.name} s{position}[{words.size}] revision {line.revision} = {words.join(" ")}\n")
+    settings.push(Setting {
+      meaning: Meaning { name: "s{position}", kind, revision: line.revision },
+      defaults,
+    })
+  }
+
+  expect parse(text).settings == settings
+}
+
 test "a damaged list is read or refused" (position: u8, new_byte: u8) {
   var bytes = copy with_heading("retire 0\nu16 a[2] revision 3 = 0x1 2 # b\nbool c = true").bytes
   bytes[Int(position) % bytes.size] = new_byte

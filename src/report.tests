@@ -1,4 +1,5 @@
 import ./samples { cell, layout }
+import ./settings { Meaning }
 
 test "shows each piece, each held or free byte, and each upgrade" {
   minutes = [(cell("minutes", :u16), 0, 10), (cell("minutes", :u16, 1), 2, 300)]
@@ -36,6 +37,15 @@ test "shows each piece, each held or free byte, and each upgrade" {
       write 0x0008  0f 00        minutes[2]
 
     """
+}
+
+test "two revisions of a setting can be told apart" {
+  first = cell("pump", :u8)
+  second = Cell { ..first, meaning: Meaning { ..first.meaning, revision: 2 } }
+  shown = text(Fleet.of(2, [layout("1", [(first, 0, 3)]), layout("2", [(second, 1, 4)])]))
+  expect shown.contains(
+    "Upgrade from 1\n  write 0x0001  04  pump revision 2\n  no longer reads pump\n"
+  )
 }
 
 test "a long step takes several rows" {
