@@ -12,6 +12,9 @@ import ./planner { Refusal }
 import ./report
 import ./settings { Request }
 
+// Only `add` can change a file, so no other command can bypass the checks in `planner.record`.
+claim never uses files except [files.read, add]
+
 // Assigns a controller's saved settings to offsets that last across firmware releases.
 data Options { command: Command }
 
@@ -84,6 +87,11 @@ fn decode_history(path: Path, saved: [u8]) -> History {
 fn add(path: Path, request: Request, options: Add) -> History {
   claim if options.dry_run { io.update never called }
   claim never uses files except [files.read, io.update]
+
+  // What's encoded for saving is just what was recorded for this request.
+  claim before History.encode(saved) {
+    last planner.record(_, asked) returned recorded and asked == request and recorded == saved
+  }
 
   if options.dry_run {
     saved: List<u8>? = some(io.read(path)) catch io.Error { reason: :missing, .. } { none }
