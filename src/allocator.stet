@@ -25,7 +25,6 @@ pub fn allocate(edit memory: Memory, settings: [Setting]) {
   }
 
   var batches = new_cells(memory, settings)
-  spec unsorted = batches
   no_room = NoRoom {
     bytes_needed: batches.sum(cells => cells.size * cells[0].width()),
     bytes_free: memory.free_bytes(),
@@ -34,7 +33,6 @@ pub fn allocate(edit memory: Memory, settings: [Setting]) {
   // Each width divides the larger ones. So as long as the widest values go first, and each goes at
   // the start of a gap, no choice of gap can take room from a later value that another would leave.
   batches.sort_by(cells => -cells[0].width())
-  proof permutation_distinct(unsorted, batches, cells => cells.first()?.meaning)
   prove are_batches(batches, settings, old memory)
   gaps = memory.gaps()
   spec free = gaps
@@ -59,9 +57,7 @@ fn new_cells(memory: Memory, settings: [Setting]) -> List<List<Cell>> {
     invariant are_batches(batches, settings[..at], memory)
 
     cells = cells_of(setting).filter(cell => not memory.homes.has(cell))
-    prove cells_of(setting).all_distinct(cell => cell)
     prove cells.all_distinct(cell => cell)
-    prove every cell in cells { is_element(cell, setting) }
     if not cells.is_empty() { batches.push(cells) }
   }
 
@@ -111,7 +107,6 @@ fn place(cells: [Cell], edit gaps: List<Gap>, edit memory: Memory) -> Bool {
     Gap { offset, size } = gaps[chosen]
     count = min(size / width, cells.size - placed)
     if count == 0 {
-      prove every gap in gaps { gap.size < width }
       prove room_in(gaps, cells[0].meaning.kind) == 0
       return false
     }
@@ -120,9 +115,7 @@ fn place(cells: [Cell], edit gaps: List<Gap>, edit memory: Memory) -> Bool {
       memory.pin(cell, offset + position * width) catch _ { panic("a gap's bytes are free") }
     }
 
-    spec before = gaps
     gaps[chosen] = Gap { offset: offset + count * width, size: size - count * width }
-    proof filling_uses_room(before, chosen, gaps[chosen], count, cells[0].meaning.kind)
     placed += count
     if gaps[chosen].size == 0 { _ = gaps.remove(chosen) }
   }

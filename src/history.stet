@@ -164,9 +164,6 @@ fn add_slots(edit slots: Map<Cell, Slot>, placed: Placed) {
     invariant adds_slots(old slots, slots, placed, index)
 
     for position, default in piece.defaults {
-      invariant index == defaults_in(placed.pieces[..at]).size + position
-      invariant adds_slots(old slots, slots, placed, index)
-
       proof default_at(placed.pieces, at, position)
       offset = piece.offset + position * meaning.kind.width
       slots[Cell { meaning, index }] = Slot { offset, default }
@@ -179,10 +176,6 @@ proof fn default_at(pieces: [Piece], at: Int, position: Int) {
   require 0 <= at < pieces.size, 0 <= position < pieces[at].defaults.size
   claim defaults_in(pieces).get(defaults_in(pieces[..at]).size + position)
     == pieces[at].defaults[position]
-
-  prove pieces == pieces[..at] + [pieces[at]] + pieces[at + 1..]
-  prove defaults_in(pieces)
-    == defaults_in(pieces[..at]) + pieces[at].defaults + defaults_in(pieces[at + 1..])
 }
 
 // A release is supported until any release retires it, and then never again.
@@ -253,8 +246,6 @@ pub proof fn newest_is_supported(history: History, position: Int) {
   prove every at, other in releases { not other.retires.has(releases[position].name) } by {
     prove retires_among(other, history.releases[..at])
   }
-
-  prove releases == releases[..position] + [releases[position]]
 }
 
 pub fn layouts_of(releases: [Release]) -> List<Layout> {

@@ -137,7 +137,6 @@ fn print_release(recorded: History, name: Str, format: Format) {
 
   position = history.find(recorded.releases, name)
     else fail Failure.refused("the history has no release {name}")
-  prove recorded.releases[position].name == name
   supported = recorded.fleet_at(position)
   output = match format {
     :text => report.text(supported)

@@ -148,11 +148,7 @@ fn with_checked(earlier: [Release], release: Release, request: Request) -> Histo
 
   extended = History { releases: earlier + [release] }
   _fleet = extended.fleet_at(earlier.size) catch _ { panic("the supported releases agree") }
-  prove extended.releases[..earlier.size + 1] == extended.releases
-  proof history.newest_is_supported(extended, earlier.size)
   proof history.layout_is_as_requested(release)
-  prove added.has_just(request.settings)
-  prove _fleet.has(added)
   prove every other in earlier {
     if is_supported(other, extended.releases) { _fleet.has(other.layout()) }
   }
@@ -232,16 +228,10 @@ fn lay_out(request: Request, take held: List<Layout>, previous: Layout?) -> Memo
     every layout: Layout { not would_do(layout, request, old held, previous) }
   }
 
-  prove every layout: Layout {
-    if would_do(layout, request, held, previous) { can_coexist(held, request.memory_size) }
-  }
-
   var memory = copy Fleet.of(request.memory_size, held).memory
-  prove every layout: Layout {
-    if would_do(layout, request, old held, previous) { fits(layout, request.settings, memory) }
-  }
-
   if previous is some(before) { pin_survivors(edit memory, before, request.settings) }
+
+  // Nothing that's been set aside so far is in the way of any layout that would do.
   prove every layout: Layout {
     if would_do(layout, request, old held, previous) { fits(layout, request.settings, memory) }
   }

@@ -43,14 +43,6 @@ spec fn are_batches(batches: [List<Cell>], settings: [Setting], memory: Memory) 
   }
 }
 
-proof fn filling_uses_room(gaps: [Gap], at: Int, rest: Gap, count: Int, placed: Kind) {
-  require 0 <= at < gaps.size,
-    count >= 0,
-    0 <= rest.size,
-    rest.size == gaps[at].size - count * placed.width
-  claim uses_room(gaps, gaps.with_item_at(at, rest), count, placed)
-}
-
 proof fn fitting_takes_room(
   layout: Layout,
   batches: [List<Cell>],
@@ -72,11 +64,6 @@ proof fn fitting_takes_room(
   }
 
   gaps_hold(cells, layout, gaps, kind)
-  sum_same(
-    cells,
-    cell => units(cell.width(), kind),
-    cell => if is_in_any(cell, layout, gaps) { units(cell.width(), kind) } else { 0 },
-  )
 }
 
 proof fn joined_batches(batches: [List<Cell>], kind: Kind) {
@@ -89,7 +76,6 @@ proof fn joined_batches(batches: [List<Cell>], kind: Kind) {
     rest = batches[..batches.size - 1]
     joined_batches(rest, kind)
     prove batches.flat_map(batch => batch) == rest.flat_map(batch => batch) + last
-    prove every cell in rest.flat_map(batch => batch) { cell.meaning != last[0].meaning }
   }
 }
 
@@ -109,9 +95,7 @@ proof fn free_cell_is_in_gap(cell: Cell, layout: Layout, memory: Memory, gaps: [
   claim is_in_any(cell, layout, gaps)
 
   offset = layout.slots[cell].offset
-  prove every address in offset..offset + cell.width() { not memory.is_taken[address] }
   prove not memory.is_taken[offset]
-  prove any gap in gaps { gap.has(offset) }
 }
 
 spec fn room_within(cells: [Cell], layout: Layout, from: Int, to: Int, kind: Kind) -> Int {
@@ -158,14 +142,5 @@ proof fn gaps_hold(cells: [Cell], layout: Layout, gaps: [Gap], kind: Kind) {
     rest = gaps[..gaps.size - 1]
     gaps_hold(cells, layout, rest, kind)
     range_holds(cells, layout, last.offset, last.offset + last.size, kind)
-    prove every cell in cells {
-      is_in_any(cell, layout, gaps)
-        == (is_in_any(cell, layout, rest)
-          or is_within(cell, layout, last.offset, last.offset + last.size))
-    }
-
-    prove room_in_any(cells, layout, gaps, kind)
-      <= room_in_any(cells, layout, rest, kind)
-        + room_within(cells, layout, last.offset, last.offset + last.size, kind)
   }
 }
