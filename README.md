@@ -66,26 +66,48 @@ roll back further than the release that it started from, or a setting that was d
 may be half reset (NOTES.md says exactly when).
 
 ## How sure it is
-**Proved,** of the steps for any set of supported layouts:
+The proofs start from a list and a history that have been read, and stop at the layouts and the steps
+that are handed over to be printed. They cover runs that don't crash. That none does is only tested.
+
+**Proved,** of the layouts for any history:
+- A release's layout has just the elements, offsets and defaults that its pieces record, and each type
+  has the width and range that its name says.
+- A release's steps are worked out from just the releases that it supports, oldest first, with itself
+  last. No other release holds a byte. It's the release that was asked for that's printed.
+
+**Proved,** of the steps:
 - An upgrade writes no byte of the release that it starts from, so surviving settings hold their old
-  values, however few of its steps ran.
+  values, however few of its bytes were written.
 - After it, or on a blank controller, each new setting reads as exactly its default.
-- It also gives defaults to the settings that only skipped releases have, and leaves alone those that
-  only older releases have.
+- It also gives defaults to the settings that only skipped releases have.
+- Of an older release's values, it touches just those that came back. So only those can be half
+  written when the power fails.
 - Nothing is written past the end of the memory.
 
-Adding a release to a history is also proved to leave the earlier ones as they were.
+**Proved,** of adding a release:
+- The earlier releases stay as they were. Only `add` changes a file, and a dry run changes none.
+- "No room" means that no layout at all would fit, without splitting a value, moving one or taking a
+  supported release's byte. So a retired release's bytes are recycled whenever they're needed.
+- The same goes for "the memory is too small" and "the history contradicts itself": there's no layout
+  that could run in that memory along with the supported releases, and move nothing.
+- A release is refused for a name that's taken, an unknown retirement or a changed type only if that's
+  so. A new release that changes a type is never accepted while a supported release has the old one.
 
 **Checked on every run that adds a release,** before anything is saved, by checks that are proved to
-miss nothing:
+miss nothing. That the allocator always passes them is only tested.
 - No value moves from where a supported release, or the previous one, has it.
 - No byte has another meaning in a supported release.
 - The release has just the settings and defaults that were asked for.
 
 **Only tested:**
-- Reading the list, reading and saving the history (also through power cuts, and with two runs at
-  once), and turning its pieces into the layouts that the proofs and checks start from.
-- Each type's width and range, which the proofs take from the same table as the code.
-- The report and the C header. A script compiles headers, and upgrades and rolls back with them.
-- That "no room" means that nothing would fit, against a full search of small memories.
-- That no sequence of releases, upgrades and rollbacks misreads a value, on random ones.
+- Reading the list, which also refuses one that's too large for any memory, and the rules for `--first`.
+- Reading and saving the history, also through power cuts and with two runs at once, and that a
+  refusal leaves its file alone.
+- Which free bytes a new value gets, and the words and numbers in a refusal. Each acceptance and
+  refusal is also compared with a full search, through random histories in tiny memories.
+- The report and the C header. Headers of random histories, with every type, are compiled and run,
+  and they and the reports have to give just the proved steps. Firmware that starts as shown above
+  is upgraded and rolled back, and loses power at each byte of one upgrade and one first start.
+- That a rollback finds each setting's last value or a default, whatever ran before it. The proofs are
+  about one upgrade at a time. Random lifetimes add rollbacks, changes of memory size and upgrades
+  that lose power at any byte, and allow only the exception that NOTES.md gives for rule 5.
