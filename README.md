@@ -100,7 +100,8 @@ miss nothing. That the allocator always passes them is only tested.
 - The release has just the settings and defaults that were asked for.
 
 **Only tested:**
-- Reading the list, which also refuses one that's too large for any memory, and the rules for `--first`.
+- Reading the command line and the list, the rules for `--first`, and refusing a list that's too large
+  for any memory.
 - Reading and saving the history, also through power cuts and with two runs at once, and that a
   refusal leaves its file alone.
 - Which free bytes a new value gets, and the words and numbers in a refusal. Each acceptance and
