@@ -91,6 +91,18 @@ test "a damaged history is neither used nor replaced" with scenarios {
   })
 }
 
+test "a repeated release leaves the file as git checked it out, even if it's refused"
+    with scenarios {
+  (offset, exit_code) = each((2, 0), (1, 1))
+  with_tool(() => {
+    good = read_file("h") else panic("it was recorded")
+    checked_out = good.replace("\n", "\r\n").replace(`"offset": 2`, "\"offset\": {offset}")
+    write_file("h", checked_out)
+    expect run_command("add h one").exit_code == exit_code
+    expect read_file("h") == checked_out
+  })
+}
+
 test "a missing file or a wrong option exits with 2" with scenarios {
   with_tool(() => {
     expect run_command("show x") == failed(2, "\"x\": no such file or folder")
