@@ -100,6 +100,16 @@ fn add(path: Path, request: Request, options: Add) -> History {
 
   var recorded: History? = none
   io.update(path, saved => {
+    // The file keeps its bytes unless it gains a release, and then it has just what was recorded.
+    claim if succeeds {
+      last planner.record(earlier, _) returned extended
+        and if extended.releases == earlier {
+          saved == result
+        } else {
+          last History.encode(extended) returned text and result == text.bytes
+        }
+    }
+
     extended = planner.record(earlier_releases(path, saved, request, options), request)
     bytes = extended.encode().into_bytes()
     recorded = extended
