@@ -110,10 +110,11 @@ fn add(path: Path, request: Request, options: Add) -> History {
         }
     }
 
-    extended = planner.record(earlier_releases(path, saved, request, options), request)
-    bytes = extended.encode().into_bytes()
+    earlier = earlier_releases(path, saved, request, options)
+    extended = planner.record(earlier, request)
     recorded = extended
-    bytes
+    if extended.releases == earlier { return saved else panic("the releases came from the file") }
+    extended.encode().into_bytes()
   })
 
   recorded else panic("an update that succeeds has called its function")
