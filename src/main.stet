@@ -5,7 +5,7 @@ import cli
 import io
 import system
 import ./c_header
-import ./fleet { Clash }
+import ./fleet { Clash, Fleet }
 import ./history { History, Release }
 import ./list_file
 import ./planner { Refusal }
@@ -63,6 +63,23 @@ fn report_error(exit_code: u8, message: Str) -> u8 {
 }
 
 fn run(command: Command) {
+  claim if command is not :add(_, _, Add { dry_run: false, .. }) { io.update never called }
+
+  // `add` prints the list's release, and `show` the one that was named, or else the newest.
+  claim before print_release(printed, name, _) {
+    match command {
+      :add(_, _, options) => last read_list returned request
+        and last add(_, asked, given) returned recorded
+        and asked == request
+        and given == options
+        and printed == recorded
+        and name == request.release
+      :show(_, options) => last decode_history returned recorded
+        and printed == recorded
+        and name == (options.release else recorded.releases[recorded.releases.size - 1].name)
+    }
+  }
+
   match command {
     :add(file, list, options) => {
       request = read_list(list.path())
@@ -81,11 +98,23 @@ fn read_list(path: Path) -> Request {
 }
 
 fn decode_history(path: Path, saved: [u8]) -> History {
+  claim if succeeds { are_releases_in(saved, result.releases) }
+
   history.decode(saved) catch e { fail Failure.bad_input("{path} isn't a valid history: {e}") }
+}
+
+// Whether these are all of a file's releases. A missing file has none.
+spec fn are_releases_in(saved: [u8]?, releases: [Release]) -> Bool {
+  bytes = saved else return releases.is_empty()
+  history.decode(bytes) returns recorded and recorded.releases == releases
 }
 
 fn add(path: Path, request: Request, options: Add) -> History {
   claim if options.dry_run { io.update never called }
+  claim if succeeds {
+    planner.record returned result and (options.dry_run or io.update returned _)
+  }
+
   claim never uses files except [files.read, io.update]
 
   // What's encoded for saving is just what was recorded for this request.
@@ -100,6 +129,9 @@ fn add(path: Path, request: Request, options: Add) -> History {
 
   var recorded: History? = none
   io.update(path, saved => {
+    // No release in the file is left out, where its bytes would be taken for free.
+    claim before planner.record(earlier, _) { are_releases_in(saved, earlier) }
+
     // The file keeps its bytes unless it gains a release, and then it has just what was recorded.
     claim if succeeds {
       last planner.record(earlier, _) returned extended
@@ -122,6 +154,8 @@ fn add(path: Path, request: Request, options: Add) -> History {
 
 // A history is only started on request, since a mistyped path would otherwise move every setting.
 fn earlier_releases(path: Path, saved: [u8]?, request: Request, options: Add) -> List<Release> {
+  claim if succeeds { are_releases_in(saved, result) }
+
   bytes = saved else {
     if options.first { return [] }
     fail Failure.bad_input("{path} doesn't exist. To start a new history, pass --first")
@@ -137,11 +171,20 @@ fn earlier_releases(path: Path, saved: [u8]?, request: Request, options: Add) ->
   releases
 }
 
+// Whether a fleet is the one that the history gave for the release with this name.
+spec fn is_fleet_of(shown: Fleet, recorded: History, name: Str) -> Bool {
+  shown.layouts.last()?.release == name
+    and last History.fleet_at(source, position) returned supported
+    and source == recorded
+    and recorded.releases.get(position)?.name == name
+    and identical(shown, supported)
+}
+
 fn print_release(recorded: History, name: Str, format: Format) {
-  // What's printed is for the release that was named.
-  claim before report.text(shown) { shown.layouts.last()?.release == name }
+  // What's printed is for the release that was named, with all that it supports.
+  claim before report.text(shown) { is_fleet_of(shown, recorded, name) }
   claim before c_header.text(releases, shown) {
-    shown.layouts.last()?.release == name
+    is_fleet_of(shown, recorded, name)
       and releases.last()?.name == name
       and releases.is_prefix_of(recorded.releases)
   }
