@@ -38,9 +38,11 @@ SPEC.md is a short brief. These are the choices that its owner is likeliest to w
 - After a rollback, a setting that the newer release lacks holds its last value or a default, which
   may be a later release's default for it.
 - An upgrade that lost power may have half reset a value that came back: one of several bytes, which
-  the release that it started from lacks, but an older and a newer supported release both have. Only
-  a rollback to such an older release reads it. It's whole again once an upgrade that resets it has
-  finished. One that comes back with a new revision has its own bytes, and is never at risk.
+  the release that it started from lacks, but an older and a newer supported release both have. The
+  newer one may be one that the upgrade skips. It takes a rollback to such an older release to read
+  it, but upgrades from there keep it like any other value. It's whole again once an upgrade that
+  resets it has finished. One that comes back with a new revision has its own bytes, and is never at
+  risk.
 - Bytes can be recycled by the same release that retires their last user.
 - New values are placed widest first, and then in the list's order. Each setting's go in the smallest
   gap that holds them all, or else they fill the largest gaps. One value is never split.

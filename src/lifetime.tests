@@ -252,6 +252,24 @@ test "it's whole again once an upgrade that resets it has finished, but not afte
   expect life.minutes_after_rollback() == minutes
 }
 
+test "once a rollback has read it torn, later releases keep it that way" {
+  var life = after_dropping_minutes()
+  life.add_release("memory 8\nu16 minutes = 0x012c")
+  life.install(2, power: 1)
+  life.install(0)
+  life.install(2)
+  expect life.values_in_use()[0].load(life.eeprom) == 0x032c
+}
+
+test "it's reset, and can be torn, even if only a release that's skipped brought it back" {
+  (power, minutes) = each((1, 0x032c), (2, 0x012c))
+  var life = after_dropping_minutes()
+  life.add_release("memory 8\nu16 minutes = 0x012c")
+  life.add_release("memory 8")
+  life.install(3, power)
+  expect life.minutes_after_rollback() == minutes
+}
+
 test "it can't be torn if it came back with a new revision" {
   var life = after_dropping_minutes()
   life.add_release("memory 8\nu16 minutes revision 2 = 0x012c")
