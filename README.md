@@ -63,7 +63,12 @@ last. Having `u8 last_release = 0` in every list will do for 254 releases:
 
 A rollback needs no steps. An upgrade that lost power is simply run again. Let it finish before you
 roll back further than the release that it started from, or a setting that was dropped and came back
-may be half reset (NOTES.md says exactly when).
+may be half reset (NOTES.md says exactly when). The report warns of each upgrade with that risk, so
+`--dry-run` shows it while you can still give the setting a new revision:
+
+    Upgrade from 2.0
+      write 0x0008  2c 01  pump_delay
+      if it loses power, a rollback past 2.0 may find pump_delay half reset
 
 ## How sure it is
 The proofs start from a list and a history that have been read, and stop at the layouts and the steps
@@ -81,7 +86,8 @@ that are handed over to be printed. They cover runs that don't crash. That none 
 - After it, or on a blank controller, each new setting reads as exactly its default.
 - It also gives defaults to the settings that only skipped releases have.
 - Of an older release's values, it touches just those that came back. So only those can be half
-  written when the power fails.
+  written when the power fails, and the ones of several bytes are just those that are listed for the
+  report's warnings.
 - Nothing is written past the end of the memory.
 
 **Proved,** of adding a release:

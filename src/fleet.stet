@@ -52,7 +52,8 @@ pub spec fn holds_only(memory: Memory, layouts: [Layout]) -> Bool {
 pub type Fleet {
   pub readonly layouts: List<Layout>,  // oldest first
   pub readonly memory: Memory,
-  pub readonly newest: Map<Cell, Size>,  // the position of the last layout that has each cell
+  pub readonly oldest: Map<Cell, Size>,  // the position of the first layout that has each cell
+  pub readonly newest: Map<Cell, Size>,  // and of the last
 }
   claim every layout in @layouts {
     every cell, slot in layout.slots { @memory.homes.get(cell) == slot.offset }
@@ -64,7 +65,15 @@ pub type Fleet {
   claim every a in @layouts {
     every b in @layouts { agree(a, b) }
   }
+  claim is_oldest_of(@oldest, @layouts)
   claim is_index_of(@newest, @layouts)
+
+pub spec fn is_oldest_of(oldest: Map<Cell, Size>, layouts: [Layout]) -> Bool {
+  (every cell, first in oldest { first < layouts.size and layouts[first].slots.has(cell) })
+    and every position, layout in layouts {
+      every cell, _ in layout.slots { oldest.get(cell) is some(first) and first <= position }
+    }
+}
 
 pub spec fn is_index_of(newest: Map<Cell, Size>, layouts: [Layout]) -> Bool {
   (every cell, last in newest { last < layouts.size and layouts[last].slots.has(cell) })
@@ -125,8 +134,8 @@ pub fn Fleet.of(memory_size: MemorySize, take layouts: List<Layout>) -> Fleet fa
     every b in layouts { agree(a, b) }
   }
 
-  newest = index_newest(layouts)
-  Fleet { layouts, memory, newest }
+  (oldest, newest) = (index_oldest(layouts), index_newest(layouts))
+  Fleet { layouts, memory, oldest, newest }
 }
 
 fn pin_layout(edit memory: Memory, layout: Layout) {
@@ -156,6 +165,31 @@ fn pin_layout(edit memory: Memory, layout: Layout) {
       fail Clash { release: layout.release, cell, conflict }
     }
   }
+}
+
+fn index_oldest(layouts: [Layout]) -> Map<Cell, Size> {
+  claim is_oldest_of(result, layouts)
+
+  var oldest = Map<Cell, Size>()
+  for position, layout in layouts {
+    invariant is_oldest_of(oldest, layouts[..position])
+
+    spec before = oldest
+    for cell, _ in layout.slots {
+      invariant every other: Cell {
+        oldest.get(other)
+          == if layout.slots.has(other) and not _rest.has(other) and not before.has(other) {
+            some(position)
+          } else {
+            before.get(other)
+          }
+      }
+
+      if not oldest.has(cell) { oldest[cell] = position }
+    }
+  }
+
+  oldest
 }
 
 fn index_newest(layouts: [Layout]) -> Map<Cell, Size> {

@@ -5,7 +5,7 @@ import ./fleet { Clash }
 import ./history { History, Release }
 import ./list_file
 import ./planner { Refusal }
-import ./samples { Value, values_of }
+import ./samples { Value, value_name, values_of }
 import ./upgrade
 
 // Each release uses some of the controller's bytes, and may use more or fewer than the last.
@@ -141,6 +141,11 @@ fn Life.run_steps(edit self, target: Int, before: Map<Text, Int>, power: Int?) -
   )
   in_use = @values_in_use()
   returning = @wide_values_that_return(target)
+  if source is some(position) {
+    warned = upgrade.at_risk(fleet, position).map(cell => value_name(cell.meaning, cell.index))
+    expect Set.of(warned) == Set.of(returning)
+  }
+
   var bytes_written = 0
   for step in upgrade.steps_from(fleet, source) {
     expect step.offset + step.bytes.size <= @releases[target].memory_size

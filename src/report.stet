@@ -2,7 +2,7 @@
 import unicode
 import ./fleet { Fleet, Layout }
 import ./memory { Cell }
-import ./upgrade { Step, steps_from }
+import ./upgrade { Step, at_risk, steps_from }
 
 const bytes_per_row = 16
 
@@ -12,7 +12,9 @@ pub fn text(fleet: Fleet) -> Text {
   var sections: List<Text> = [summary(fleet), "Map\n" + map_table(fleet, pieces)]
   for source, layout in fleet.older() {
     steps = steps_table(fleet, steps_from(fleet, source))
-    sections.push("Upgrade from {layout.release}\n{steps}{dropped(fleet, layout)}")
+    sections.push(
+      "Upgrade from {layout.release}\n{steps}{dropped(fleet, layout)}{warnings(fleet, source)}"
+    )
   }
 
   sections.push("Blank controller\n" + steps_table(fleet, pieces))
@@ -70,6 +72,18 @@ fn dropped(fleet: Fleet, source: Layout) -> Text {
     .chunks_by(cell => cell.meaning)
     .map(run => "  no longer reads {name_of(fleet, run[0], run.size)}\n")
     .join("")
+}
+
+// Names the values that come back and could be torn, so that a dry run shows the risk in time.
+fn warnings(fleet: Fleet, source: Size) -> Text {
+  release = fleet.layouts[source].release
+  var lines = ""
+  for _, cells in at_risk(fleet, source).group_by(cell => cell.meaning) {
+    name = name_of(fleet, cells[0], cells.size)
+    lines.add("  if it loses power, a rollback past {release} may find {name} half reset\n")
+  }
+
+  lines
 }
 
 pub fn step_label(fleet: Fleet, step: Step, if_older: Str) -> Text {

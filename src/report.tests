@@ -48,6 +48,25 @@ test "two revisions of a setting can be told apart" {
   )
 }
 
+test "an upgrade warns of the values of several bytes that come back" {
+  minutes = List.filled_by(4, index => (cell("minutes", :u16, index), 2 * index, 10))
+  others = [(cell("hour", :u8), 8, 5), (cell("flow", :i32), 9, 0)]
+  shown = text(Fleet.of(13, [
+    layout("1", minutes[..2] + others),
+    layout("2", minutes[..3]),
+    layout("3", minutes[..1]),
+    layout("4", minutes[..] + others),
+  ]))
+  expect shown.lines().filter(line => line.starts_with("Upgrade") or line.contains("power")) == [
+    "Upgrade from 1",
+    "Upgrade from 2",
+    "  if it loses power, a rollback past 2 may find flow half reset",
+    "Upgrade from 3",
+    "  if it loses power, a rollback past 3 may find minutes[1-2] half reset",
+    "  if it loses power, a rollback past 3 may find flow half reset",
+  ]
+}
+
 test "a long step takes several rows" {
   fleet =
     Fleet.of(18, [layout("1", List.filled_by(18, index => (cell("a", :u8, index), index, index)))])

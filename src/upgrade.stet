@@ -110,6 +110,31 @@ pub fn steps_from(fleet: Fleet, source: Size?) -> List<Step> {
   write_defaults(defaults_due(fleet, source))
 }
 
+// The values that a rollback could find half written, if the upgrade from `source` lost power.
+pub fn at_risk(fleet: Fleet, source: Size) -> List<Cell> {
+  require source < fleet.layouts.size
+
+  // By the claims of `steps_from`, these are just the older releases' values that take several
+  // writes.
+  claim every cell: Cell {
+    result.has(cell)
+      == (cell.width() > 1
+        and comes_back(cell, fleet, source)
+        and any older in fleet.layouts[..source] { older.slots.has(cell) })
+  }
+
+  var cells = List<Cell>()
+  for cell, newest in fleet.newest {
+    if cell.width() > 1
+        and fleet.oldest[cell] < source
+        and needs_default(fleet, source, cell, newest) {
+      cells.push(cell)
+    }
+  }
+
+  cells
+}
+
 data Default { cell: Cell, offset: Offset, value: Int, release: Size }
 
 fn newest_default(fleet: Fleet, cell: Cell) -> Default {
