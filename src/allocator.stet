@@ -20,6 +20,14 @@ pub spec fn fits(layout: Layout, settings: [Setting], memory: Memory) -> Bool {
 pub fn allocate(edit memory: Memory, settings: [Setting]) {
   proved require settings.all_distinct(setting => setting.meaning)
   claim every cell, home in old memory.homes { memory.homes.get(cell) == home }
+  claim if succeeds {
+    every setting in settings {
+      every cell: Cell {
+        if is_element(cell, setting) { memory.homes.has(cell) }
+      }
+    }
+  }
+
   claim if fails {
     every layout: Layout { not fits(layout, settings, old memory) }
   }
@@ -34,6 +42,7 @@ pub fn allocate(edit memory: Memory, settings: [Setting]) {
   // the start of a gap, no choice of gap can take room from a later value that another would leave.
   batches.sort_by(cells => -cells[0].width())
   prove are_batches(batches, settings, old memory)
+  prove have_every_new_cell(batches, settings, old memory)
   gaps = memory.gaps()
   spec free = gaps
   if place_all(batches, gaps, edit memory) is some(kind) {
@@ -51,13 +60,23 @@ pub fn allocate(edit memory: Memory, settings: [Setting]) {
 fn new_cells(memory: Memory, settings: [Setting]) -> List<List<Cell>> {
   proved require settings.all_distinct(setting => setting.meaning)
   claim are_batches(result, settings, memory)
+  claim have_every_new_cell(result, settings, memory)
 
   var batches = List<List<Cell>>()
   for at, setting in settings {
     invariant are_batches(batches, settings[..at], memory)
+    invariant have_every_new_cell(batches, settings[..at], memory)
 
     cells = cells_of(setting).filter(cell => not memory.homes.has(cell))
     prove cells.all_distinct(cell => cell)
+    prove every cell: Cell {
+      if is_element(cell, setting) { cells_of(setting)[cell.index] == cell }
+    }
+
+    prove every cell: Cell {
+      if is_element(cell, setting) { memory.homes.has(cell) or cells.has(cell) }
+    }
+
     if not cells.is_empty() { batches.push(cells) }
   }
 
@@ -74,8 +93,17 @@ fn place_all(batches: [List<Cell>], take gaps: List<Gap>, edit memory: Memory) -
 
   claim every cell, home in old memory.homes { memory.homes.get(cell) == home }
   claim if result is some(kind) { room_in(old gaps, kind) < room_for(batches, kind) }
+  claim if result is none {
+    every cells in batches {
+      every cell in cells { memory.homes.has(cell) }
+    }
+  }
 
   for at, cells in batches {
+    invariant every done in batches[..at] {
+      every cell in done { memory.homes.has(cell) }
+    }
+
     invariant every gap in gaps { gap.size >= 0 }
     invariant every kind: Kind {
       if at == 0 or kind.width <= batches[at - 1][0].width() {
@@ -94,6 +122,10 @@ fn place(cells: [Cell], edit gaps: List<Gap>, edit memory: Memory) -> Bool {
   proved require not cells.is_empty() and every gap in gaps { gap.size >= 0 }
   claim every cell, home in old memory.homes { memory.homes.get(cell) == home }
   claim every gap in gaps { gap.size >= 0 }
+  claim if result {
+    every cell in cells { memory.homes.has(cell) }
+  }
+
   claim result or room_in(old gaps, cells[0].meaning.kind) < cells.size
   claim if result { uses_room(old gaps, gaps, cells.size, cells[0].meaning.kind) }
 
@@ -102,6 +134,7 @@ fn place(cells: [Cell], edit gaps: List<Gap>, edit memory: Memory) -> Bool {
   while placed < cells.size {
     invariant 0 <= placed <= cells.size and every gap in gaps { gap.size >= 0 }
     invariant uses_room(old gaps, gaps, placed, cells[0].meaning.kind)
+    invariant every cell in cells[..placed] { memory.homes.has(cell) }
 
     chosen = choose_gap(gaps, (cells.size - placed) * width) else return false
     Gap { offset, size } = gaps[chosen]
@@ -112,6 +145,8 @@ fn place(cells: [Cell], edit gaps: List<Gap>, edit memory: Memory) -> Bool {
     }
 
     for position, cell in cells[placed..placed + count] {
+      invariant every done in cells[..placed + position] { memory.homes.has(done) }
+
       memory.pin(cell, offset + position * width) catch _ { panic("a gap's bytes are free") }
     }
 

@@ -43,6 +43,16 @@ spec fn are_batches(batches: [List<Cell>], settings: [Setting], memory: Memory) 
   }
 }
 
+spec fn have_every_new_cell(batches: [List<Cell>], settings: [Setting], memory: Memory) -> Bool {
+  every setting in settings {
+    every cell: Cell {
+      if is_element(cell, setting) {
+        memory.homes.has(cell) or any cells in batches { cells.has(cell) }
+      }
+    }
+  }
+}
+
 proof fn fitting_takes_room(
   layout: Layout,
   batches: [List<Cell>],
