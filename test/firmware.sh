@@ -157,6 +157,26 @@ for power in $(seq 0 16); do
   printf '%s\n' 'power lost' "g 10 pump=300 $rest" 'e 10 pump=300' | diff - seen
 done
 
+# One byte numbers 254 releases. The next would take an erased byte for its own number, and so skip
+# a blank controller's defaults.
+rm history
+first=--first
+for number in $(seq 253); do
+  printf 'release r%s\nmemory 26\nu8 last_release = 0\n' "$number" > list
+  "$PROGRAM" add history list $first > /dev/null
+  first=
+done
+
+release r254 'u16 valve_minutes = 10'
+erase
+test "$(./r254)" = 'r254 10'
+if release r255 'u16 valve_minutes = 10' 2> errors; then
+  erase
+  echo "release 255 was built, and on a blank controller it prints: $(./r255)"
+  exit 1
+fi
+grep -q 'error: .*last_release' errors
+
 # A release with no settings has a header too.
 printf 'release 1\nmemory 1\n' > list
 "$PROGRAM" add empty list --first --format c > setmap.h
