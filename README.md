@@ -56,6 +56,9 @@ or a file that can't be read, understood or saved, and 3 if output was lost.
 The C header has each setting's offsets and the steps. The firmware has to remember which release ran
 last. Having `u8 last_release = 0` in every list will do for 254 releases:
 
+    #if SETMAP_RELEASE_NUMBER > 254
+    #error "last_release is too narrow for this release"
+    #endif
     uint8_t last = eeprom[setmap_offset_last_release(0)], now = SETMAP_RELEASE_NUMBER;
     bool is_rollback = last > now && last != 0xff;
     if (!is_rollback && !setmap_upgrade(last, store)) setmap_initialize(store);

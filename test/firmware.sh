@@ -35,6 +35,9 @@ static void store(uint16_t offset, const uint8_t *bytes, size_t size) {
 }
 
 static void start(void) {
+#if SETMAP_RELEASE_NUMBER > 254
+#error "last_release is too narrow for this release"
+#endif
   uint8_t last = eeprom[setmap_offset_last_release(0)], now = SETMAP_RELEASE_NUMBER;
   bool is_rollback = last > now && last != 0xff;
   if (!is_rollback && !setmap_upgrade(last, store)) setmap_initialize(store);
@@ -175,7 +178,7 @@ if release r255 'u16 valve_minutes = 10' 2> errors; then
   echo "release 255 was built, and on a blank controller it prints: $(./r255)"
   exit 1
 fi
-grep -q 'error: .*last_release' errors
+grep -q 'last_release is too narrow' errors
 
 # A release with no settings has a header too.
 printf 'release 1\nmemory 1\n' > list
