@@ -7,7 +7,18 @@ SPEC.md is a short brief. These are the choices that its owner is likeliest to w
   If the power fails between those two bytes, and the controller is then rolled back to 1, it reads
   half of each value. No order of writes avoids that. It would take a journal in the memory, a
   returning setting that isn't reset, or a refusal to bring one back, which would stop an array
-  that shrank from growing again. Each of those gives up something else, so here the exception stays.
+  that shrank from growing again. Each of those gives up something else, so here the exception stays,
+  and the report warns of each upgrade that has it.
+- **Is writing one byte all or nothing?** Rule 3 and README.md's firmware take it to be. If a power
+  cut can leave `last_release` erased, the controller looks blank, and every setting is reset. Such a
+  memory would need a second copy of that number.
+- **What should happen to a controller that's still on a retired release?** Here `setmap_upgrade`
+  returns false, and README.md's firmware then resets every setting. It could refuse to start instead.
+- **May a revision go back down?** Here it may, so that a change of meaning can be undone. But if
+  `revision 2` is left off a later list by mistake, the old meaning comes back, and an upgrade from a
+  release that has it keeps a value in the old unit. Only the report's "no longer reads" shows it.
+- **Should a dry run's header be marked?** Here it's the same as a recorded release's. If firmware is
+  shipped with it, the history doesn't know, and the next release may take its number and its bytes.
 - **Does a setting survive a change of type?** Here it doesn't, and no value is ever converted. So
   that nobody loses a valve time by accident, the change is refused while a supported release has
   the old type, until the developer gives the setting a new revision or a new name.
@@ -53,4 +64,5 @@ SPEC.md is a short brief. These are the choices that its owner is likeliest to w
 - Retiring a release twice is harmless. Retiring one that isn't in the history is refused.
 - A setting's name is a lower-case letter, and then any of those, digits and `_`. A release's name is
   made of letters, digits and `. _ - +`. Releases are ordered by when they were added, not by name.
+- A list's lines end with LF or CR LF. A CR by itself counts as a space, so it doesn't end a comment.
 - Numbers in a list are decimal, or hexadecimal after `0x`. A revision is decimal, and 1 if left out.

@@ -64,6 +64,9 @@ last. Having `u8 last_release = 0` in every list will do for 254 releases:
     if (!is_rollback && !setmap_upgrade(last, store)) setmap_initialize(store);
     if (last != now) store(setmap_offset_last_release(0), &now, 1);
 
+This resets every setting of a controller that last ran a retired release. So retire a release only
+once your controllers have left it, and not in the list that they're to upgrade to.
+
 A rollback needs no steps. An upgrade that lost power is simply run again. Let it finish before you
 roll back further than the release that it started from, or a setting that was dropped and came back
 may be half reset (NOTES.md says exactly when). The report warns of each upgrade with that risk, so
@@ -94,9 +97,11 @@ that are handed over to be printed. They cover runs that don't crash. That none 
 - Nothing is written past the end of the memory.
 
 **Proved,** of adding a release:
-- The earlier releases stay as they were. Only `add` changes a file, and a dry run changes none.
+- Every release that was read from the file is taken into account, and stays as it was. Only `add`
+  changes a file, and neither a dry run nor adding a recorded release again does.
 - "No room" means that no layout at all would fit, without splitting a value, moving one or taking a
-  supported release's byte. So a retired release's bytes are recycled whenever they're needed.
+  supported release's byte. So a retired release's bytes are recycled whenever they're needed. If the
+  allocator doesn't give up, it has found bytes for every value.
 - The same goes for "the memory is too small" and "the history contradicts itself": there's no layout
   that could run in that memory along with the supported releases, and move nothing.
 - A release is refused for a name that's taken, an unknown retirement or a changed type only if that's
