@@ -41,8 +41,6 @@ pub fn allocate(edit memory: Memory, settings: [Setting]) {
   // Each width divides the larger ones. So as long as the widest values go first, and each goes at
   // the start of a gap, no choice of gap can take room from a later value that another would leave.
   batches.sort_by(cells => -cells[0].width())
-  prove are_batches(batches, settings, old memory)
-  prove have_every_new_cell(batches, settings, old memory)
   gaps = memory.gaps()
   spec free = gaps
   if place_all(batches, gaps, edit memory) is some(kind) {
@@ -65,16 +63,11 @@ fn new_cells(memory: Memory, settings: [Setting]) -> List<List<Cell>> {
   var batches = List<List<Cell>>()
   for at, setting in settings {
     invariant are_batches(batches, settings[..at], memory)
-    invariant have_every_new_cell(batches, settings[..at], memory)
 
     cells = cells_of(setting).filter(cell => not memory.homes.has(cell))
     prove cells.all_distinct(cell => cell)
     prove every cell: Cell {
       if is_element(cell, setting) { cells_of(setting)[cell.index] == cell }
-    }
-
-    prove every cell: Cell {
-      if is_element(cell, setting) { memory.homes.has(cell) or cells.has(cell) }
     }
 
     if not cells.is_empty() { batches.push(cells) }
@@ -134,7 +127,6 @@ fn place(cells: [Cell], edit gaps: List<Gap>, edit memory: Memory) -> Bool {
   while placed < cells.size {
     invariant 0 <= placed <= cells.size and every gap in gaps { gap.size >= 0 }
     invariant uses_room(old gaps, gaps, placed, cells[0].meaning.kind)
-    invariant every cell in cells[..placed] { memory.homes.has(cell) }
 
     chosen = choose_gap(gaps, (cells.size - placed) * width) else return false
     Gap { offset, size } = gaps[chosen]

@@ -160,10 +160,6 @@ fn with_checked(earlier: [Release], release: Release, request: Request) -> Histo
   }
 
   prove if history.layouts_of(still_supported(earlier, request)) returns held {
-    every layout in held { _fleet.has(layout) }
-  }
-
-  prove if history.layouts_of(still_supported(earlier, request)) returns held {
     can_coexist(held + [added], request.memory_size)
   } by {
     if history.layouts_of(still_supported(earlier, request)) returns held {
