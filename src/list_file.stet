@@ -6,7 +6,8 @@
 //   u16 valve_minutes[4] = 10 10 15 20  # a comment
 //   u8 start_hour revision 2 = 5
 import ./settings {
-  Kind, Meaning, MemorySize, ReleaseName, Request, Revision, Setting, SettingName, max_memory_size,
+  Kind, Listing, Meaning, MemorySize, ReleaseName, Request, Revision, Setting, SettingName,
+  max_memory_size,
 }
 
 // The line is none if the mistake is that a line is missing.
@@ -66,22 +67,25 @@ type Draft {
   memory_size: MemorySize? = none,
   retires: List<ReleaseName> = [],
   settings: Map<Text, Setting> = Map(),
+  without_revision: Set<SettingName> = Set(),
   bytes_needed: Int = 0,
 }
 
-pub fn parse(text: Str) -> Request {
+pub fn parse(text: Str) -> Listing {
   var draft = Draft {}
   for index, line in text.trim_prefix("\u{feff}").lines() {
     (content, _comment) = line.cut('#')
     draft.add_line(content) catch mistake { fail ListError { line_number: index + 1, mistake } }
   }
 
-  Request {
+  request = Request {
     release: draft.release else fail missing_line("release"),
     memory_size: draft.memory_size else fail missing_line("memory"),
     retires: draft.retires,
     settings: draft.settings.values(),
   }
+
+  Listing { request, without_revision: draft.without_revision }
 }
 
 fn missing_line(word: Str) -> ListError {
@@ -105,9 +109,12 @@ fn Draft.add_line(edit self, line: Str) {
       if words.size == 1 { fail Mistake.bad_release_name }
       for name in words[1..] { @retires.push(parse_release_name(name)) }
     }
-    else => @add_setting(
-      parse_setting(line, Kind.from_name(words[0]) else fail Mistake.unknown_word(words[0]))
-    )
+    else => {
+      kind = Kind.from_name(words[0]) else fail Mistake.unknown_word(words[0])
+      (setting, has_revision) = parse_setting(line, kind)
+      if not has_revision { @without_revision.add(setting.meaning.name) }
+      @add_setting(setting)
+    }
   }
 }
 
@@ -125,10 +132,11 @@ fn parse_release_name(word: Str) -> ReleaseName {
   ReleaseName.of(word) else fail Mistake.bad_release_name
 }
 
-fn parse_setting(line: Str, kind: Kind) -> Setting {
+// Also returns whether the line gives a revision.
+fn parse_setting(line: Str, kind: Kind) -> (Setting, Bool) {
   (declaration, some(values)) = line.cut('=') else fail Mistake.bad_setting
-  (declarator, revision) = match declaration.words().list() {
-    [_, word] => (word, 1)
+  (declarator, revision): (Str, Revision?) = match declaration.words().list() {
+    [_, word] => (word, none)
     [_, word, "revision", number] => (word, parse_revision(number))
     else => fail Mistake.bad_setting
   }
@@ -136,10 +144,8 @@ fn parse_setting(line: Str, kind: Kind) -> Setting {
   (word, brackets) = declarator.cut('[')
   name = SettingName.of(word) else fail Mistake.bad_setting_name
   count = if brackets is some(rest) { parse_count(rest) else fail Mistake.bad_count } else { 1 }
-  Setting {
-    meaning: Meaning { name, kind, revision },
-    defaults: parse_defaults(values, kind, count),
-  }
+  meaning = Meaning { name, kind, revision: revision else 1 }
+  (Setting { meaning, defaults: parse_defaults(values, kind, count) }, revision is not none)
 }
 
 fn parse_revision(word: Str) -> Revision {

@@ -5,12 +5,12 @@ fn mistake_in(text: Str) -> Mistake? {
   none
 }
 
-fn defaults_of(line: Str) -> List<Int> { parse(with_heading(line)).settings[0].defaults }
+fn defaults_of(line: Str) -> List<Int> { parse(with_heading(line)).request.settings[0].defaults }
 
 test "reads every kind of line" {
   text = "\u{feff}# Spring\r\nrelease 2.0-rc+1\r\n\nmemory 0x40\nretire 1.0 1.1\nretire 1.2\n"
     + "u16 valve_minutes[3] = 10 15 20  # by row\n\tbool memory revision 2=true"
-  expect parse(text) == Request {
+  expect parse(text).request == Request {
     release: "2.0-rc+1",
     memory_size: 64,
     retires: ["1.0", "1.1", "1.2"],
@@ -19,6 +19,12 @@ test "reads every kind of line" {
       Setting { meaning: Meaning { name: "memory", kind: :bool, revision: 2 }, defaults: [1] },
     ],
   }
+}
+
+test "notes just the lines that give no revision" {
+  lines =
+    "u8 a = 1\nu8 b revision 1 = 1\nu8 c[2] revision 2 = 1\nu8 revision = 1\nu8 d = 1 # revision 2"
+  expect parse(with_heading(lines)).without_revision.keys() == ["a", "revision", "d"]
 }
 
 test "one default fills an array, and any other number has to match its count" {
@@ -94,14 +100,14 @@ test "a list reads back as the settings that it was written from" (lines: List<W
     })
   }
 
-  expect parse(text).settings == settings
+  expect parse(text).request.settings == settings
 }
 
 test "a damaged list is read or refused" (position: u8, new_byte: u8) {
   var bytes = copy with_heading("retire 0\nu16 a[2] revision 3 = 0x1 2 # b\nbool c = true").bytes
   bytes[Int(position) % bytes.size] = new_byte
-  request = parse(bytes.utf8_lossy()) catch _ { return }
-  for setting in request.settings {
+  listing = parse(bytes.utf8_lossy()) catch _ { return }
+  for setting in listing.request.settings {
     expect setting.defaults.size > 0
     expect setting.defaults.all(value => setting.meaning.kind.holds(value))
   }

@@ -94,7 +94,7 @@ fn run(command: Command) {
 
 fn read_list(path: Path) -> Request {
   text = io.read_text(path)
-  list_file.parse(text) catch e { fail Failure.bad_input("{path}: {e}") }
+  list_file.parse(text).request catch e { fail Failure.bad_input("{path}: {e}") }
 }
 
 fn decode_history(path: Path, saved: [u8]) -> History {

@@ -12,7 +12,7 @@ fn recorded(lists: [Str]) -> List<Release> {
 
 fn request(name: Str, lines: Str) -> Request {
   memory_line = if lines.contains("memory") { "" } else { "memory 8" }
-  list_file.parse("release {name};{memory_line};{lines}".replace(";", "\n"))
+  list_file.parse("release {name};{memory_line};{lines}".replace(";", "\n")).request
 }
 
 // Gives the last release's pieces, each as NAME@OFFSET.

@@ -75,3 +75,10 @@ pub data Request {
   retires: List<ReleaseName> = [],
   settings: List<Setting> = [],
 } where Set.of(settings.map(setting => setting.meaning.name)).size == settings.size
+
+// A list as it was written. A line that gives no revision asks for revision 1, but maybe by
+// mistake.
+pub data Listing { request: Request, without_revision: Set<SettingName> = Set() }
+  where request.settings.all(
+    setting => setting.meaning.revision == 1 or not without_revision.has(setting.meaning.name)
+  )
