@@ -51,6 +51,14 @@ or a file that can't be read, understood or saved, and 3 if output was lost.
 - Every release is supported until a list retires it, which can't be undone.
 - If a setting's type or meaning changes, as from minutes to seconds, give it a new revision. It's
   then a new setting, with its own bytes, and starts at its default. So is one that's renamed.
+- Keep the revision on its line from then on. A list that leaves it off is refused, even if the last
+  release to have the setting is retired:
+
+      setmap: valve_time has revision 2 in release 2.0, but none in this list. Write revision 2 to keep it, or revision 1 to go back
+
+- A revision that's written out is taken as meant, even a lower one, so that you can undo a bad
+  release. Nothing catches a wrong one: `revision 1` brings back the old meaning, and a controller that
+  upgrades from a release with that meaning keeps its old value.
 
 ## In the firmware
 The C header has each setting's offsets and the steps. The firmware has to remember which release ran

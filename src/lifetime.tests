@@ -69,8 +69,9 @@ fn Life.make_release(edit self) {
 }
 
 fn Life.add_release(edit self, lines: Str) {
-  request = list_file.parse("release r{@releases.size}\n{lines}").request
-  recorded = planner.record(@releases, request) catch e {
+  listing = list_file.parse("release r{@releases.size}\n{lines}")
+  request = listing.request
+  recorded = planner.record(@releases, listing) catch e {
     expect e is Refusal(:no_room(_)) | Clash(Clash { conflict: :out_of_range, .. })
     @seen.add(if e is Clash(_) { :too_small } else { :no_room })
     return

@@ -10,7 +10,7 @@ import ./history { History, Release }
 import ./list_file
 import ./planner { Refusal }
 import ./report
-import ./settings { Request }
+import ./settings { Listing, Request }
 
 // Only `add` can change a file, so no other command can bypass the checks in `planner.record`.
 claim never uses files except [files.read, add]
@@ -68,12 +68,12 @@ fn run(command: Command) {
   // `add` prints the list's release, and `show` the one that was named, or else the newest.
   claim before print_release(printed, name, _) {
     match command {
-      :add(_, _, options) => last read_list returned request
+      :add(_, _, options) => last read_list returned listing
         and last add(_, asked, given) returned recorded
-        and asked == request
+        and asked == listing
         and given == options
         and printed == recorded
-        and name == request.release
+        and name == listing.request.release
       :show(_, options) => last decode_history returned recorded
         and printed == recorded
         and name == (options.release else recorded.releases[recorded.releases.size - 1].name)
@@ -82,8 +82,8 @@ fn run(command: Command) {
 
   match command {
     :add(file, list, options) => {
-      request = read_list(list.path())
-      print_release(add(file.path(), request, options), request.release, options.format)
+      listing = read_list(list.path())
+      print_release(add(file.path(), listing, options), listing.request.release, options.format)
     }
     :show(file, options) => {
       recorded = decode_history(file.path(), io.read(file.path()))
@@ -92,9 +92,9 @@ fn run(command: Command) {
   }
 }
 
-fn read_list(path: Path) -> Request {
+fn read_list(path: Path) -> Listing {
   text = io.read_text(path)
-  list_file.parse(text).request catch e { fail Failure.bad_input("{path}: {e}") }
+  list_file.parse(text) catch e { fail Failure.bad_input("{path}: {e}") }
 }
 
 fn decode_history(path: Path, saved: [u8]) -> History {
@@ -109,7 +109,7 @@ spec fn are_releases_in(saved: [u8]?, releases: [Release]) -> Bool {
   history.decode(bytes) returns recorded and recorded.releases == releases
 }
 
-fn add(path: Path, request: Request, options: Add) -> History {
+fn add(path: Path, listing: Listing, options: Add) -> History {
   claim if options.dry_run { io.update never called }
   claim if succeeds {
     planner.record returned result and (options.dry_run or io.update returned _)
@@ -117,14 +117,14 @@ fn add(path: Path, request: Request, options: Add) -> History {
 
   claim never uses files except [files.read, io.update]
 
-  // What's encoded for saving is just what was recorded for this request.
+  // What's encoded for saving is just what was recorded for this list.
   claim before History.encode(saved) {
-    last planner.record(_, asked) returned recorded and asked == request and recorded == saved
+    last planner.record(_, asked) returned recorded and asked == listing and recorded == saved
   }
 
   if options.dry_run {
     saved: List<u8>? = some(io.read(path)) catch io.Error { reason: :missing, .. } { none }
-    return planner.record(earlier_releases(path, saved, request, options), request)
+    return planner.record(earlier_releases(path, saved, listing.request, options), listing)
   }
 
   var recorded: History? = none
@@ -142,8 +142,8 @@ fn add(path: Path, request: Request, options: Add) -> History {
         }
     }
 
-    earlier = earlier_releases(path, saved, request, options)
-    extended = planner.record(earlier, request)
+    earlier = earlier_releases(path, saved, listing.request, options)
+    extended = planner.record(earlier, listing)
     recorded = extended
     if extended.releases == earlier { return saved else panic("the releases came from the file") }
     extended.encode().into_bytes()

@@ -126,3 +126,97 @@ test "two releases added at once don't get the same bytes" with scenarios {
 test "whatever fails, the history is the old one or the new one" with scenarios {
   with_tool(() => check_all_or_nothing("add h two", reads: ["show h"]))
 }
+
+// Release 1.0 has valve_time in minutes, and 2.0 in seconds.
+fn with_revised_valve_time(scene: fn()) {
+  scenarios.run(main, autostart: false, files: [], () => {
+    expect add_list("release 1.0\nmemory 8\nu16 valve_time = 10", "--first").exit_code == 0
+    expect add_list("release 2.0\nmemory 8\nu16 valve_time revision 2 = 600").exit_code == 0
+    scene()
+  })
+}
+
+fn add_list(lines: Str, options: Str = "") -> CommandResult {
+  write_file("list", lines)
+  run_command("add h list {options}")
+}
+
+test "a revision that's left off is refused, on a dry run too" with scenarios {
+  with_revised_valve_time(() => {
+    refusal = failed(
+      1,
+      "valve_time has revision 2 in release 2.0, but none in this list. Write revision 2 to keep it, or revision 1 to go back",
+    )
+    before = read_file("h")
+    for options in ["", "--dry-run", "--format c"] {
+      expect add_list("release 3.0\nmemory 8\nu16 valve_time = 600", options) == refusal
+      expect add_list("release 3.0\nmemory 8\nu32 valve_time[4] = 600", options) == refusal
+      expect read_file("h") == before
+    }
+
+    expect add_list("release 3.0\nmemory 8\nretire 2.0\nu8 start_hour = 5").exit_code == 0
+    expect add_list("release 4.0\nmemory 8\nu8 start_hour = 5\nu16 valve_time = 600", "--dry-run")
+      == refusal
+  })
+}
+
+test "a bad release is undone by writing revision 1, which later lists needn't repeat"
+    with scenarios {
+  with_revised_valve_time(() => {
+    expect add_list("release 3.0\nmemory 8\nu16 valve_time revision 1 = 10") == CommandResult {
+      stdout: """
+        Release 3.0 supports 1.0, 2.0.
+        Memory: 8 bytes, 2 used, 2 held for older releases, 4 free.
+
+        Map
+          offset  bytes  type  setting
+          0x0000      2  u16   valve_time
+          0x0002      2  u16   valve_time revision 2 (held, last used by 2.0)
+          0x0004      4        (free)
+
+        Upgrade from 1.0
+          write 0x0002  58 02  valve_time revision 2 (for a rollback to 2.0)
+
+        Upgrade from 2.0
+          write 0x0000  0a 00  valve_time
+          no longer reads valve_time revision 2
+          if it loses power, a rollback past 2.0 may find valve_time half reset
+
+        Blank controller
+          write 0x0000  0a 00  valve_time
+          write 0x0002  58 02  valve_time revision 2 (for a rollback to 2.0)
+
+        """,
+    }
+
+    expect add_list("release 4.0\nmemory 8\nretire 2.0\nu16 valve_time = 10") == CommandResult {
+      stdout: """
+        Release 4.0 supports 1.0, 3.0.
+        Memory: 8 bytes, 2 used, 0 held for older releases, 6 free.
+
+        Map
+          offset  bytes  type  setting
+          0x0000      2  u16   valve_time
+          0x0002      6        (free)
+
+        Upgrade from 1.0
+          nothing to write
+
+        Upgrade from 3.0
+          nothing to write
+
+        Blank controller
+          write 0x0000  0a 00  valve_time
+
+        """,
+    }
+  })
+}
+
+test "a revision that another run is adding counts as soon as it's recorded" with scenarios {
+  with_tool(() => {
+    write_file("revised", "release 2\nmemory 6\nu8 a revision 2 = 1")
+    write_file("plain", "release 3\nmemory 6\nu8 a = 1")
+    check_concurrent("add h revised", "add h plain")
+  })
+}

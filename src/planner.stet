@@ -4,11 +4,12 @@ import ./allocator { NoRoom, fits }
 import ./fleet { Clash, Fleet, Layout, agree, can_coexist }
 import ./history { History, Piece, Placed, Release, is_supported }
 import ./memory { Cell, Memory, cells_of, is_element }
-import ./settings { Kind, Meaning, ReleaseName, Request, Setting }
+import ./settings { Kind, Listing, Meaning, ReleaseName, Request, Revision, Setting, SettingName }
 
 pub type Refusal =
   | name_taken(ReleaseName)
   | unknown_retired(ReleaseName)
+  | revision_left_off(name: SettingName, revision: Revision, release: ReleaseName)
   | type_changed(meaning: Meaning, old_kind: Kind, release: ReleaseName)
   | no_room(NoRoom)
 
@@ -18,6 +19,10 @@ pub Refusal is Shown {
       :name_taken(name) =>
         "release {name} is already recorded with a different list, so give this one a new name"
       :unknown_retired(name) => "can't retire {name}, which isn't an earlier release"
+      :revision_left_off(name, revision, release) => {
+        "{name} has revision {revision} in release {release}, but none in this list. "
+          + "Write revision {revision} to keep it, or revision 1 to go back"
+      }
       :type_changed(meaning, old_kind, release) => {
         "{meaning.label("")} has the type {old_kind.name} in release {release}, and its value can't be kept as {meaning.kind.name}. "
           + "To start again from its default, give it a new revision or a new name"
@@ -58,9 +63,56 @@ pub spec fn changes_a_type(settings: [Setting], releases: [Release]) -> Bool {
   }
 }
 
+pub spec fn has_setting(release: Release, name: Str) -> Bool {
+  any placed in release.settings { placed.meaning.value.name == name }
+}
+
+pub spec fn has_revision(release: Release, name: Str, revision: Int) -> Bool {
+  any placed in release.settings {
+    placed.meaning.value.name == name and placed.meaning.value.revision == revision
+  }
+}
+
+// Whether no release after the one at this position has a setting of that name.
+pub spec fn is_absent_after(position: Int, name: Str, releases: [Release]) -> Bool {
+  every at, later in releases { at <= position or not has_setting(later, name) }
+}
+
+// Whether a setting's line gives no revision, though it had one other than 1 when last recorded.
+pub spec fn is_left_off(name: SettingName, listing: Listing, releases: [Release]) -> Bool {
+  listing.without_revision.has(name) and any position, release in releases {
+    has_setting(release, name)
+      and not has_revision(release, name, 1)
+      and is_absent_after(position, name, releases)
+  }
+}
+
+pub spec fn leaves_off_a_revision(listing: Listing, releases: [Release]) -> Bool {
+  any setting in listing.request.settings { is_left_off(setting.meaning.name, listing, releases) }
+}
+
+// Whether a refusal names the first such setting, and its revision in the last release to have it.
+pub spec fn is_first_left_off(refusal: Refusal, listing: Listing, releases: [Release]) -> Bool {
+  :revision_left_off(name, revision, last_release) = refusal else return false
+  settings = listing.request.settings
+  is_left_off(name, listing, releases)
+    and (any first, setting in settings {
+      setting.meaning.name == name and every at in 0..first {
+        not is_left_off(settings[at].meaning.name, listing, releases)
+      }
+    })
+    and any position, release in releases {
+      release.name == last_release
+        and has_revision(release, name, revision)
+        and is_absent_after(position, name, releases)
+    }
+}
+
 // Returns the history with the request in it. If it's there already, nothing changes, so that a run
 // can be repeated.
-pub fn record(earlier: [Release], request: Request) -> History fails Refusal | Clash {
+pub fn record(earlier: [Release], listing: Listing) -> History fails Refusal | Clash {
+  spec asked = listing.request
+
   // No recorded release changes.
   claim if succeeds {
     earlier.size <= result.releases.size <= earlier.size + 1
@@ -69,7 +121,7 @@ pub fn record(earlier: [Release], request: Request) -> History fails Refusal | C
 
   // The history has just the settings and defaults that were asked for.
   claim if succeeds {
-    any release in result.releases { release.request() == request }
+    any release in result.releases { release.request() == asked }
   }
 
   // A new release agrees with every one that it supports.
@@ -90,42 +142,71 @@ pub fn record(earlier: [Release], request: Request) -> History fails Refusal | C
 
   // It's refused for lack of room, or for a clash, only if no layout at all would do.
   claim if (fails Refusal.no_room(_) or fails Clash)
-      and history.layouts_of(still_supported(earlier, request)) returns held {
-    every layout: Layout { not would_do(layout, request, held, last_layout(earlier)) }
+      and history.layouts_of(still_supported(earlier, asked)) returns held {
+    every layout: Layout { not would_do(layout, asked, held, last_layout(earlier)) }
   }
 
   // The layout that it records is one that would do, so `would_do` doesn't ask the impossible.
   claim if succeeds
       and result.releases.get(earlier.size) is some(added)
-      and history.layouts_of(still_supported(earlier, request)) returns held {
-    would_do(added.layout(), request, held, last_layout(earlier))
+      and history.layouts_of(still_supported(earlier, asked)) returns held {
+    would_do(added.layout(), asked, held, last_layout(earlier))
   }
 
   // Each other refusal is true, too.
   claim if fails Refusal.name_taken(_) {
-    any other in earlier { other.name == request.release and other.request() != request }
+    any other in earlier { other.name == asked.release and other.request() != asked }
   }
 
   claim if fails Refusal.unknown_retired(name) {
-    request.retires.has(name) and every other in earlier { other.name != name }
+    asked.retires.has(name) and every other in earlier { other.name != name }
   }
 
-  claim if still_supported(earlier, request) returns supported {
-    if fails Refusal.type_changed(_, _, _) { changes_a_type(request.settings, supported) }
+  claim if still_supported(earlier, asked) returns supported {
+    if fails Refusal.type_changed(_, _, _) { changes_a_type(asked.settings, supported) }
   }
 
   claim if succeeds
       and result.releases.size > earlier.size
-      and still_supported(earlier, request) returns supported {
-    not changes_a_type(request.settings, supported)
+      and still_supported(earlier, asked) returns supported {
+    not changes_a_type(asked.settings, supported)
   }
 
+  // A line with no revision never brings back an older meaning: its setting keeps the revision that
+  // it had last.
+  claim if succeeds and result.releases.get(earlier.size) is some(added) {
+    every placed in added.settings {
+      now = placed.meaning.value
+      every position, release in earlier {
+        if listing.without_revision.has(now.name)
+            and has_setting(release, now.name)
+            and is_absent_after(position, now.name, earlier) {
+          has_revision(release, now.name, now.revision)
+        }
+      }
+    }
+  }
+
+  // It's refused for that just when it's so, whatever its types and its size, unless its name is
+  // recorded or it retires a release that isn't.
+  claim (fails Refusal.revision_left_off(_, _, _))
+    == (leaves_off_a_revision(listing, earlier)
+      and (every other in earlier { other.name != asked.release })
+      and every name in asked.retires {
+        any other in earlier { other.name == name }
+      })
+
+  claim if fails Refusal.revision_left_off(name, revision, release) {
+    is_first_left_off(:revision_left_off(name, revision, release), listing, earlier)
+  }
+
+  request = listing.request
   if history.find(earlier, request.release) is some(position) {
     if earlier[position].request() != request { fail Refusal.name_taken(request.release) }
     return History { releases: earlier }
   }
 
-  with_checked(earlier, propose(earlier, request), request)
+  with_checked(earlier, propose(earlier, listing), request)
 }
 
 // Adds a release once it has passed the checks, so that nothing rests on how its bytes were chosen.
@@ -174,11 +255,13 @@ fn moves_any(before: Layout, after: Layout) -> Bool {
   before.slots.any((cell, slot) => after.slots.get(cell) is some(now) and now.offset != slot.offset)
 }
 
-fn propose(earlier: [Release], request: Request) -> Release {
+fn propose(earlier: [Release], listing: Listing) -> Release {
+  request = listing.request
   for name in request.retires {
     if history.find(earlier, name) is none { fail Refusal.unknown_retired(name) }
   }
 
+  refuse_revisions_left_off(earlier, listing)
   supported = still_supported(earlier, request)
   refuse_type_changes(supported, request.settings)
   memory = lay_out(request, history.layouts_of(supported), last_layout(earlier))
@@ -234,6 +317,37 @@ fn lay_out(request: Request, take held: List<Layout>, previous: Layout?) -> Memo
 
   allocator.allocate(edit memory, request.settings) catch no_room { fail Refusal.no_room(no_room) }
   memory
+}
+
+// Retired releases count too, since the firmware may still mean what they did.
+fn refuse_revisions_left_off(earlier: [Release], listing: Listing) fails Refusal {
+  claim fails == leaves_off_a_revision(listing, earlier)
+  claim if fails refusal { is_first_left_off(refusal, listing, earlier) }
+
+  last_uses = last_uses_in(earlier)
+  for setting in listing.request.settings {
+    name = setting.meaning.name
+    if listing.without_revision.has(name)
+        and last_uses.get(name) is some(last)
+        and last.revision != 1 {
+      fail Refusal.revision_left_off(name, last.revision, earlier[last.position].name)
+    }
+  }
+}
+
+// The newest release that has a setting of some name, and the setting's revision there.
+data LastUse { position: Size, revision: Revision }
+
+fn last_uses_in(releases: [Release]) -> Map<SettingName, LastUse> {
+  var last_uses = Map<SettingName, LastUse>()
+  for position, release in releases {
+    for placed in release.settings {
+      meaning = placed.meaning.value
+      last_uses[meaning.name] = LastUse { position, revision: meaning.revision }
+    }
+  }
+
+  last_uses
 }
 
 // A value isn't converted, so a change of type would quietly reset a setting that seems to survive.

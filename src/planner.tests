@@ -4,15 +4,15 @@ import ./list_file
 fn recorded(lists: [Str]) -> List<Release> {
   var releases = List<Release>()
   for position, lines in lists {
-    releases = record(releases, request("{position + 1}", lines)).releases
+    releases = record(releases, listing("{position + 1}", lines)).releases
   }
 
   releases
 }
 
-fn request(name: Str, lines: Str) -> Request {
+fn listing(name: Str, lines: Str) -> Listing {
   memory_line = if lines.contains("memory") { "" } else { "memory 8" }
-  list_file.parse("release {name};{memory_line};{lines}".replace(";", "\n")).request
+  list_file.parse("release {name};{memory_line};{lines}".replace(";", "\n"))
 }
 
 // Gives the last release's pieces, each as NAME@OFFSET.
@@ -53,6 +53,51 @@ test "a change of type needs a new revision, while a supported release has the o
   expect pieces(["u8 a = 1", "retire 1; u16 a = 1"]) == "a@0"
 }
 
+const revised: List<Text> = ["u8 a = 1; u8 b = 1", "u8 a revision 2 = 1; u8 b revision 3 = 1"]
+
+fn pieces_after_revising(lists: [Str]) -> Text { pieces(revised.map(lines => lines[..]) + lists) }
+
+test "a revision that's left off is refused, however long ago the setting was last used" {
+  expect pieces_after_revising(["u8 a = 1"]) fails Refusal.revision_left_off("a", 2, "2")
+  expect pieces_after_revising(["retire 1 2; u8 a = 1"]) fails Refusal.revision_left_off(
+    "a",
+    2,
+    "2",
+  )
+  expect pieces_after_revising(["retire 1 2", "", "i16 a[2] = 1"]) fails Refusal.revision_left_off(
+    "a",
+    2,
+    "2",
+  )
+}
+
+test "the refusal names the list's first such setting, and the newest release that has it" {
+  expect pieces_after_revising([
+    "u8 b revision 2 = 1",
+    "",
+    "u8 c = 1; u8 b = 1; u8 a = 1",
+  ]) fails Refusal.revision_left_off("b", 2, "3")
+}
+
+test "it comes after an unknown retirement, and before any refusal about types or room" {
+  expect pieces_after_revising(["retire 9; u8 a = 1"]) fails Refusal.unknown_retired("9")
+  lines = each("i8 b revision 3 = 1", "u32 c[2] = 1", "memory 1")
+  expect pieces_after_revising(["{lines}; u8 a = 1"]) fails Refusal.revision_left_off("a", 2, "2")
+}
+
+test "a revision that's written out may go down, and once it's 1 it may be left off" {
+  expect pieces_after_revising(["u8 a revision 1 = 1; u8 b revision 2 = 1"]) == "a@0 b@4"
+  expect pieces_after_revising(["u8 a revision 1 = 1", "u8 a = 1"]) == "a@0"
+}
+
+test "a recorded release can be repeated with or without its revision 1" {
+  releases =
+    recorded(["u8 a = 1", "u8 a revision 2 = 1", "u8 a revision 1 = 1", "u8 a revision 3 = 1"])
+  again = listing(each("1", "3"), each("u8 a = 1", "u8 a revision 1 = 1"))
+  expect record(releases, again).releases == releases
+  expect record(releases, listing("2", "u8 a = 1")) fails Refusal.name_taken("2")
+}
+
 test "a full memory has room again once a release is retired" {
   expect pieces(["u32 a[2] = 1", "u8 b = 1"]) fails Refusal.no_room(_)
   expect pieces(["u32 a[2] = 1", "retire 1; u8 b = 1"]) == "b@0"
@@ -76,9 +121,9 @@ test "only an earlier release can be retired, and saying so again is harmless" {
 
 test "a recorded release can be repeated, but not changed" {
   releases = recorded(["u8 a = 1", "u8 b = 1"])
-  expect record(releases, request("1", "u8 a = 1")).releases == releases
+  expect record(releases, listing("1", "u8 a = 1")).releases == releases
   expect record(
     releases,
-    request("2", each("u8 b = 2", "u8 b[2] = 1", "retire 1; u8 b = 1")),
+    listing("2", each("u8 b = 2", "u8 b[2] = 1", "retire 1; u8 b = 1")),
   ) fails Refusal.name_taken("2")
 }

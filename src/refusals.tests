@@ -5,11 +5,20 @@ import ./fleet { Clash }
 import ./history { Release }
 import ./planner { Refusal }
 import ./samples { can_fit, value_name, values_of, width_of }
-import ./settings { Kind, Meaning, Request, Setting }
+import ./settings { Kind, Listing, Meaning, Request, Setting }
 
-type Answer = accepted | type_changed | too_small | no_room
+type Answer = accepted | left_off | type_changed | too_small | no_room
 
-fn expected_answer(earlier: [Release], request: Request) -> Answer {
+fn expected_answer(earlier: [Release], listing: Listing) -> Answer {
+  ever_recorded = earlier.flat_map(release => release.request().settings)
+  for name in listing.without_revision {
+    if ever_recorded.last_where(had => had.meaning.name == name) is some(newest)
+        and newest.meaning.revision != 1 {
+      return :left_off
+    }
+  }
+
+  request = listing.request
   retired = earlier.flat_map(release => release.retires) + request.retires
   var wanted = Map<Text, Int>()  // each value's width
   for setting in request.settings {
@@ -61,17 +70,25 @@ fn random_request(edit rng: random.Rng, earlier: [Release]) -> Request {
   }
 }
 
+// Writes `revision 1` out on only some of its lines.
+fn leave_off_revisions(edit rng: random.Rng, request: Request) -> Listing {
+  left_off = request.settings.filter(setting => setting.meaning.revision == 1 and rng.below(2) == 0)
+  Listing { request, without_revision: Set.of(left_off.map(setting => setting.meaning.name)) }
+}
+
 // Returns the answers that a random history got.
 fn answers_from(seed: u32) -> List<Answer> {
   var rng = random.new(seed), releases = List<Release>(), answers = List<Answer>()
   for _ in 0..16 {
     request = random_request(edit rng, releases)
-    expected = expected_answer(releases, request)
+    listing = leave_off_revisions(edit rng, request)
+    expected = expected_answer(releases, listing)
     answer = {
-      releases = planner.record(releases, request).releases
+      releases = planner.record(releases, listing).releases
       Answer.accepted
     } catch e {
       match e {
+        Refusal(:revision_left_off(_, _, _)) => :left_off
         Refusal(:type_changed(_, _, _)) => :type_changed
         Clash(Clash { conflict: :out_of_range, .. }) => :too_small
         Refusal(:no_room(_)) => :no_room
