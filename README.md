@@ -75,6 +75,10 @@ last. Having `u8 last_release = 0` in every list will do for 254 releases:
 This resets every setting of a controller that last ran a retired release. So retire a release only
 once your controllers have left it, and not in the list that they're to upgrade to.
 
+A dry run's header for a release that isn't in the history stops the build with an `#error`, since the
+next release would take its number and its bytes. To try it on a bench, define
+`SETMAP_ALLOW_UNRECORDED`. To ship it, add the release and use the header that's printed then.
+
 A rollback needs no steps. An upgrade that lost power is simply run again. Let it finish before you
 roll back further than the release that it started from, or a setting that was dropped and came back
 may be half reset (NOTES.md says exactly when). The report warns of each upgrade with that risk, so

@@ -7,11 +7,12 @@ import ./upgrade { Step, steps_from }
 const bytes_per_line = 12
 
 // `releases` is the history up to the fleet's target. Firmware knows them by their numbers, from 1.
-pub fn text(releases: [Release], fleet: Fleet) -> Text {
+pub fn text(releases: [Release], fleet: Fleet, is_recorded: Bool) -> Text {
   release = releases[releases.size - 1]
+  guard = if is_recorded { "" } else { unrecorded_guard(release.name) }
   """
     // Written by setmap for release {release.name}. Don't edit it.
-    #ifndef SETMAP_H
+    {guard}#ifndef SETMAP_H
     #define SETMAP_H
 
     #include <stdbool.h>
@@ -41,6 +42,16 @@ pub fn text(releases: [Release], fleet: Fleet) -> Text {
       (void)store;
     {statements(fleet, steps_from(fleet, none), "  ")}}
 
+    #endif
+
+    """
+}
+
+// The next release would take an unrecorded one's number and bytes, so it's only for a bench build.
+fn unrecorded_guard(release: Str) -> Text {
+  """
+    #ifndef SETMAP_ALLOW_UNRECORDED
+    #error "release {release} is not recorded in the history"
     #endif
 
     """

@@ -66,16 +66,18 @@ fn run(command: Command) {
   claim if command is not :add(_, _, Add { dry_run: false, .. }) { io.update never called }
 
   // `add` prints the list's release, and `show` the one that was named, or else the newest.
-  claim before print_release(printed, name, _) {
+  claim before print_release(printed, name, _, is_recorded) {
     match command {
       :add(_, _, options) => last read_list returned listing
-        and last add(_, asked, given) returned recorded
+        and last add(_, asked, given) returned added
         and asked == listing
         and given == options
-        and printed == recorded
+        and printed == added.history
+        and is_recorded == added.is_recorded
         and name == listing.request.release
       :show(_, options) => last decode_history returned recorded
         and printed == recorded
+        and is_recorded
         and name == (options.release else recorded.releases[recorded.releases.size - 1].name)
     }
   }
@@ -83,11 +85,13 @@ fn run(command: Command) {
   match command {
     :add(file, list, options) => {
       listing = read_list(list.path())
-      print_release(add(file.path(), listing, options), listing.request.release, options.format)
+      added = add(file.path(), listing, options)
+      print_release(added.history, listing.request.release, options.format, added.is_recorded)
     }
     :show(file, options) => {
       recorded = decode_history(file.path(), io.read(file.path()))
-      print_release(recorded, options.release else recorded.newest().name, options.format)
+      name = options.release else recorded.newest().name
+      print_release(recorded, name, options.format, is_recorded: true)
     }
   }
 }
@@ -109,11 +113,24 @@ spec fn are_releases_in(saved: [u8]?, releases: [Release]) -> Bool {
   history.decode(bytes) returns recorded and recorded.releases == releases
 }
 
-fn add(path: Path, listing: Listing, options: Add) -> History {
+// A history with a list's release in it, and whether the file has that release too.
+data Added { history: History, is_recorded: Bool }
+
+fn add(path: Path, listing: Listing, options: Add) -> Added {
   claim if options.dry_run { io.update never called }
   claim if succeeds {
-    planner.record returned result and (options.dry_run or io.update returned _)
+    planner.record returned result.history and (options.dry_run or io.update returned _)
   }
+
+  // After a dry run, the release counts as recorded only if the file that was read has it.
+  claim if succeeds and options.dry_run {
+    result.is_recorded
+      == (last io.read returned saved
+        and history.decode(saved) returns found
+        and any release in found.releases { release.name == listing.request.release })
+  }
+
+  claim if succeeds and not options.dry_run { result.is_recorded }
 
   claim never uses files except [files.read, io.update]
 
@@ -124,7 +141,9 @@ fn add(path: Path, listing: Listing, options: Add) -> History {
 
   if options.dry_run {
     saved: List<u8>? = some(io.read(path)) catch io.Error { reason: :missing, .. } { none }
-    return planner.record(earlier_releases(path, saved, listing.request, options), listing)
+    earlier = earlier_releases(path, saved, listing.request, options)
+    is_recorded = history.find(earlier, listing.request.release) is not none
+    return Added { history: planner.record(earlier, listing), is_recorded }
   }
 
   var recorded: History? = none
@@ -149,7 +168,8 @@ fn add(path: Path, listing: Listing, options: Add) -> History {
     extended.encode().into_bytes()
   })
 
-  recorded else panic("an update that succeeds has called its function")
+  updated = recorded else panic("an update that succeeds has called its function")
+  Added { history: updated, is_recorded: true }
 }
 
 // A history is only started on request, since a mistyped path would otherwise move every setting.
@@ -180,21 +200,22 @@ spec fn is_fleet_of(shown: Fleet, recorded: History, name: Str) -> Bool {
     and identical(shown, supported)
 }
 
-fn print_release(recorded: History, name: Str, format: Format) {
+fn print_release(known: History, name: Str, format: Format, is_recorded: Bool) {
   // What's printed is for the release that was named, with all that it supports.
-  claim before report.text(shown) { is_fleet_of(shown, recorded, name) }
-  claim before c_header.text(releases, shown) {
-    is_fleet_of(shown, recorded, name)
+  claim before report.text(shown) { is_fleet_of(shown, known, name) }
+  claim before c_header.text(releases, shown, is_unmarked) {
+    is_fleet_of(shown, known, name)
+      and is_unmarked == is_recorded
       and releases.last()?.name == name
-      and releases.is_prefix_of(recorded.releases)
+      and releases.is_prefix_of(known.releases)
   }
 
-  position = history.find(recorded.releases, name)
+  position = history.find(known.releases, name)
     else fail Failure.refused("the history has no release {name}")
-  supported = recorded.fleet_at(position)
+  supported = known.fleet_at(position)
   output = match format {
     :text => report.text(supported)
-    :c => c_header.text(recorded.releases[..position + 1], supported)
+    :c => c_header.text(known.releases[..position + 1], supported, is_recorded)
   }
 
   io.write_stdout(output) catch e { fail Failure.output_lost("the output is incomplete: {e}") }

@@ -220,3 +220,121 @@ test "a revision that another run is adding counts as soon as it's recorded" wit
     check_concurrent("add h revised", "add h plain")
   })
 }
+
+fn header_guard(release: Str) -> Text {
+  "#ifndef SETMAP_ALLOW_UNRECORDED\n#error \"release {release} is not recorded in the history\"\n#endif\n"
+}
+
+// Release 1.0 has pump_delay, and 2.0 drops it. The list of 3.0, which brings it back, is in
+// `three`.
+fn with_pump_delay_dropped(scene: fn()) {
+  scenarios.run(main, autostart: false, files: [], () => {
+    expect add_list("release 1.0\nmemory 4\nu16 pump_delay = 300", "--first").exit_code == 0
+    expect add_list("release 2.0\nmemory 4\nu8 start_hour = 5").exit_code == 0
+    write_file("three", "release 3.0\nmemory 4\nu8 start_hour = 5\nu16 pump_delay = 300")
+    scene()
+  })
+}
+
+const header_of_three = """
+  // Written by setmap for release 3.0. Don't edit it.
+  #ifndef SETMAP_H
+  #define SETMAP_H
+
+  #include <stdbool.h>
+  #include <stddef.h>
+  #include <stdint.h>
+
+  #define SETMAP_RELEASE "3.0"
+  #define SETMAP_RELEASE_NUMBER 3
+  #define SETMAP_MEMORY_SIZE 4
+
+  // Values are little-endian and may be unaligned. An offset is -1 if there's no such element.
+
+  // u8 start_hour
+  #define SETMAP_WIDTH_START_HOUR 1
+  #define SETMAP_COUNT_START_HOUR 1
+  static inline int32_t setmap_offset_start_hour(uint32_t index) \{
+    if (index < 1) return (int32_t)(0x0002 + 1 * (index - 0));
+    return -1;
+  }
+
+  // u16 pump_delay
+  #define SETMAP_WIDTH_PUMP_DELAY 2
+  #define SETMAP_COUNT_PUMP_DELAY 1
+  static inline int32_t setmap_offset_pump_delay(uint32_t index) \{
+    if (index < 1) return (int32_t)(0x0000 + 2 * (index - 0));
+    return -1;
+  }
+
+  typedef void setmap_writer(uint16_t offset, const uint8_t *bytes, size_t size);
+
+  // Prepares a controller that last ran the release with this number. Returns false, and writes
+  // nothing, if that isn't this release or an older one that it supports.
+  static inline bool setmap_upgrade(uint32_t from, setmap_writer *store) \{
+    (void)store;
+    switch (from) \{
+    case 1:  // 1.0
+      \{  // start_hour
+        static const uint8_t bytes[] = \{0x05};
+        store(0x0002, bytes, sizeof bytes);
+      }
+      return true;
+    case 2:  // 2.0
+      \{  // pump_delay
+        static const uint8_t bytes[] = \{0x2c, 0x01};
+        store(0x0000, bytes, sizeof bytes);
+      }
+      return true;
+    case 3:  // 3.0
+      return true;
+    default:
+      return false;
+    }
+  }
+
+  // Prepares a blank controller.
+  static inline void setmap_initialize(setmap_writer *store) \{
+    (void)store;
+    \{  // pump_delay
+      static const uint8_t bytes[] = \{0x2c, 0x01};
+      store(0x0000, bytes, sizeof bytes);
+    }
+    \{  // start_hour
+      static const uint8_t bytes[] = \{0x05};
+      store(0x0002, bytes, sizeof bytes);
+    }
+  }
+
+  #endif
+
+  """
+
+test "a dry run's header is marked until its release is recorded" with scenarios {
+  with_pump_delay_dropped(() => {
+    marked = header_of_three.replace("Don't edit it.\n", "Don't edit it.\n{header_guard("3.0")}")
+    expect run_command("add h three --dry-run --format c").stdout == marked
+    for command in ["add h three", "add h three --dry-run", "show h"] {
+      expect run_command("{command} --format c").stdout == header_of_three
+    }
+  })
+}
+
+test "so is that of a history's first release" with scenarios {
+  with_tool(() => {
+    expect run_command("add new one --first --dry-run --format c").stdout.starts_with(
+      "// Written by setmap for release 1. Don't edit it.\n{header_guard("1")}#ifndef SETMAP_H\n"
+    )
+  })
+}
+
+test "a dry run of an older release prints what show prints, though its setting was revised since"
+    with scenarios {
+  with_revised_valve_time(() => {
+    shown = run_command("show h --release 1.0 --format c")
+    expect shown.stdout.starts_with(
+      "// Written by setmap for release 1.0. Don't edit it.\n#ifndef SETMAP_H\n"
+    )
+    expect add_list("release 1.0\nmemory 8\nu16 valve_time = 10", "--dry-run --format c") == shown
+  })
+}

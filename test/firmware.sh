@@ -115,6 +115,22 @@ a 1 2 pump=300
 d 1 2 3 4 5 6 7 8 999 flow=900
 END
 
+# A dry run's header only compiles in a bench build, which then works as the real one does.
+printf '%s\n' 'release bench' 'memory 26' 'u8 last_release = 0' 'u16 valve_minutes[2] = 7' 'i8 frost = -3' > list
+"$PROGRAM" add history list --dry-run --format c > setmap.h
+if cc -o bench firmware.c 2> errors; then
+  echo "an unrecorded release was built"
+  exit 1
+fi
+grep -q 'release bench is not recorded in the history' errors
+cc -std=c99 -pedantic -Wall -Wextra -Werror -DSETMAP_ALLOW_UNRECORDED -o bench firmware.c
+"$PROGRAM" add history list --format c > setmap.h
+cc -std=c99 -pedantic -Wall -Wextra -Werror -o real firmware.c
+for firmware in bench real; do
+  { erase; ./d 42; "./$firmware"; } > seen
+  printf '%s\n' 'd 42 2 3 4 5 6 7 8 999 flow=900' 'bench 42 2 frost=-3' | diff - seen
+done
+
 # A second history has the other types. Its pump comes back in g, and gets a new revision in h.
 rm history
 first=--first
