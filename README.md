@@ -88,6 +88,8 @@ may be half reset (NOTES.md says exactly when). The report warns of each upgrade
       write 0x0008  2c 01  pump_delay
       if it loses power, a rollback past 2.0 may find pump_delay half reset
 
+When `add` prints a header instead, it writes those warnings to standard error.
+
 ## How sure it is
 The proofs start from a list and a history that have been read, and stop at the layouts and the steps
 that are handed over to be printed. They cover runs that don't crash. That none does is only tested.

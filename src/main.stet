@@ -82,16 +82,28 @@ fn run(command: Command) {
     }
   }
 
+  // The warnings follow each header that `add` prints, and nothing else, and are for the same
+  // release.
+  claim if succeeds {
+    (print_warnings called) == (command is :add(_, _, Add { format: :c, .. }))
+  }
+
+  claim before print_warnings(warned) {
+    last print_release returned shown and identical(shown, warned)
+  }
+
   match command {
     :add(file, list, options) => {
       listing = read_list(list.path())
       added = add(file.path(), listing, options)
-      print_release(added.history, listing.request.release, options.format, added.is_recorded)
+      shown =
+        print_release(added.history, listing.request.release, options.format, added.is_recorded)
+      if options.format is :c { print_warnings(shown) }
     }
     :show(file, options) => {
       recorded = decode_history(file.path(), io.read(file.path()))
       name = options.release else recorded.newest().name
-      print_release(recorded, name, options.format, is_recorded: true)
+      _ = print_release(recorded, name, options.format, is_recorded: true)
     }
   }
 }
@@ -200,8 +212,10 @@ spec fn is_fleet_of(shown: Fleet, recorded: History, name: Str) -> Bool {
     and identical(shown, supported)
 }
 
-fn print_release(known: History, name: Str, format: Format, is_recorded: Bool) {
+// Returns the fleet that it printed.
+fn print_release(known: History, name: Str, format: Format, is_recorded: Bool) -> Fleet {
   // What's printed is for the release that was named, with all that it supports.
+  claim if succeeds { is_fleet_of(result, known, name) }
   claim before report.text(shown) { is_fleet_of(shown, known, name) }
   claim before c_header.text(releases, shown, is_unmarked) {
     is_fleet_of(shown, known, name)
@@ -219,4 +233,14 @@ fn print_release(known: History, name: Str, format: Format, is_recorded: Bool) {
   }
 
   io.write_stdout(output) catch e { fail Failure.output_lost("the output is incomplete: {e}") }
+  supported
+}
+
+// A header has no place for the report's warnings, so they go to standard error.
+fn print_warnings(shown: Fleet) {
+  for source, layout in shown.older() {
+    for warning in report.warnings(shown, source) {
+      io.print_error("setmap: warning: upgrade from {layout.release}: {warning}")
+    }
+  }
 }

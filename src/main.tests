@@ -338,3 +338,41 @@ test "a dry run of an older release prints what show prints, though its setting 
     expect add_list("release 1.0\nmemory 8\nu16 valve_time = 10", "--dry-run --format c") == shown
   })
 }
+
+fn warning(release: Str, name: Str) -> Text {
+  "setmap: warning: upgrade from {release}: if it loses power, a rollback past {release} may find {name} half reset\n"
+}
+
+test "only add warns on standard error, and only with a header" with scenarios {
+  with_pump_delay_dropped(() => {
+    // Both kinds of run are tried before the release is recorded, and again after.
+    for options in ["--dry-run", "", "--dry-run", ""] {
+      added = run_command("add h three --format c {options}")
+      expect (added.exit_code, added.stderr) == (0, warning("2.0", "pump_delay"))
+    }
+
+    for command in ["show h --format c", "show h", "add h three", "add h three --dry-run"] {
+      quiet = run_command(command)
+      expect (quiet.exit_code, quiet.stderr) == (0, "")
+    }
+  })
+}
+
+test "the warnings are those of the release's report, whole and in order" with scenarios {
+  long = "flow".repeat(300)
+  lists: List<Text> = [
+    "release 1\nmemory 13\nu16 minutes[2] = 10\nu8 hour = 5\ni32 {long} revision 2 = 0",
+    "release 2\nmemory 13\nu16 minutes[3] = 10",
+    "release 3\nmemory 13\nu16 minutes = 10",
+    "release 4\nmemory 13\nu16 minutes[4] = 10\nu8 hour = 5\ni32 {long} revision 2 = 0",
+  ]
+  scenarios.run(main, autostart: false, files: [], () => {
+    expect add_list(lists[0], "--first --format c").stderr == ""
+    for list in lists[1..3] { expect add_list(list, "--format c").stderr == "" }
+    expect add_list(lists[3], "--format c").stderr
+      == warning("2", "{long} revision 2")
+        + warning("3", "minutes[1-2]")
+        + warning("3", "{long} revision 2")
+    expect add_list(lists[2], "--format c").stderr == ""
+  })
+}

@@ -12,9 +12,8 @@ pub fn text(fleet: Fleet) -> Text {
   var sections: List<Text> = [summary(fleet), "Map\n" + map_table(fleet, pieces)]
   for source, layout in fleet.older() {
     steps = steps_table(fleet, steps_from(fleet, source))
-    sections.push(
-      "Upgrade from {layout.release}\n{steps}{dropped(fleet, layout)}{warnings(fleet, source)}"
-    )
+    risks = warnings(fleet, source).map(warning => "  {warning}\n").join("")
+    sections.push("Upgrade from {layout.release}\n{steps}{dropped(fleet, layout)}{risks}")
   }
 
   sections.push("Blank controller\n" + steps_table(fleet, pieces))
@@ -75,12 +74,12 @@ fn dropped(fleet: Fleet, source: Layout) -> Text {
 }
 
 // Names the values that come back and could be torn, so that a dry run shows the risk in time.
-fn warnings(fleet: Fleet, source: Size) -> Text {
+pub fn warnings(fleet: Fleet, source: Size) -> List<Text> {
   release = fleet.layouts[source].release
-  var lines = ""
+  var lines = List<Text>()
   for _, cells in at_risk(fleet, source).group_by(cell => cell.meaning) {
     name = name_of(fleet, cells[0], cells.size)
-    lines.add("  if it loses power, a rollback past {release} may find {name} half reset\n")
+    lines.push("if it loses power, a rollback past {release} may find {name} half reset")
   }
 
   lines
