@@ -26,3 +26,23 @@ grep -Eq '^  write 0xffff  02  c\[32767\]$' out
 "$PROGRAM" show history | cmp - out
 "$PROGRAM" show history --format c > out
 grep -Fq 'store(0xffff, bytes, sizeof bytes);' out
+
+# As many values of several bytes as there can be are dropped and come back, each with its warning.
+words() { awk -v revision="$1" 'BEGIN { for (i = 0; i < 32768; i++) print "u16 w" i " " revision " = 1" }'; }
+rm history
+{ heading 1; words 'revision 2'; } > list
+"$PROGRAM" add history list --first > out
+heading 2 > list
+"$PROGRAM" add history list > out
+{ heading 3; words 'revision 2'; } > list
+"$PROGRAM" add history list --dry-run --format c > out 2> errors
+grep -q '^#error "release 3 is not recorded in the history"$' out
+test "$(grep -c '^setmap: warning: upgrade from 2: ' errors)" = 32768
+
+# Only the last line leaves its revision off.
+{ heading 3; words 'revision 2' | sed '$s/revision 2//'; } > list
+status=0
+"$PROGRAM" add history list > out 2> errors || status=$?
+test "$status" = 1
+test ! -s out
+grep -q '^setmap: w32767 has revision 2 in release 1, ' errors
