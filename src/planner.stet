@@ -330,18 +330,51 @@ fn refuse_revisions_left_off(earlier: [Release], listing: Listing) fails Refusal
     if listing.without_revision.has(name)
         and last_uses.get(name) is some(last)
         and last.revision != 1 {
+      proof has_one_revision(earlier[last.position], name, last.revision, 1)
       fail Refusal.revision_left_off(name, last.revision, earlier[last.position].name)
     }
   }
 }
 
+proof fn has_one_revision(release: Release, name: Str, a: Int, b: Int) {
+  claim if has_revision(release, name, a) and has_revision(release, name, b) { a == b }
+
+  prove release.settings.all_distinct(placed => placed.meaning.value.name)
+}
+
 // The newest release that has a setting of some name, and the setting's revision there.
 data LastUse { position: Size, revision: Revision }
 
+spec fn are_last_uses_in(last_uses: Map<SettingName, LastUse>, releases: [Release]) -> Bool {
+  (every name, last in last_uses {
+    last.position < releases.size and has_revision(releases[last.position], name, last.revision)
+  })
+    and every position, release in releases {
+      every placed in release.settings {
+        last_uses.get(placed.meaning.value.name) is some(last) and position <= last.position
+      }
+    }
+}
+
 fn last_uses_in(releases: [Release]) -> Map<SettingName, LastUse> {
+  claim are_last_uses_in(result, releases)
+
   var last_uses = Map<SettingName, LastUse>()
   for position, release in releases {
-    for placed in release.settings {
+    invariant are_last_uses_in(last_uses, releases[..position])
+
+    spec before = last_uses
+    for done, placed in release.settings {
+      invariant every name, last in last_uses {
+        before.get(name) == last
+          or last.position == position and has_revision(release, name, last.revision)
+      }
+
+      invariant every name, _ in before { last_uses.has(name) }
+      invariant every other in release.settings[..done] {
+        last_uses.get(other.meaning.value.name)?.position == position
+      }
+
       meaning = placed.meaning.value
       last_uses[meaning.name] = LastUse { position, revision: meaning.revision }
     }
