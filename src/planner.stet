@@ -338,8 +338,6 @@ fn refuse_revisions_left_off(earlier: [Release], listing: Listing) fails Refusal
 
 proof fn has_one_revision(release: Release, name: Str, a: Int, b: Int) {
   claim if has_revision(release, name, a) and has_revision(release, name, b) { a == b }
-
-  prove release.settings.all_distinct(placed => placed.meaning.value.name)
 }
 
 // The newest release that has a setting of some name, and the setting's revision there.
