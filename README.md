@@ -72,8 +72,11 @@ last. Having `u8 last_release = 0` in every list will do for 254 releases:
     if (!is_rollback && !setmap_upgrade(last, store)) setmap_initialize(store);
     if (last != now) store(setmap_offset_last_release(0), &now, 1);
 
-This resets every setting of a controller that last ran a retired release. So retire a release only
-once your controllers have left it, and not in the list that they're to upgrade to.
+This relies on writing one byte being all or nothing. If a power cut could leave `last_release`
+erased, the controller would look blank, and every setting would be reset.
+
+It also resets every setting of a controller that last ran a retired release. So retire a release
+only once your controllers have left it, and not in the list that they're to upgrade to.
 
 A dry run's header for a release that isn't in the history stops the build with an `#error`, since the
 next release would take its number and its bytes. To try it on a bench, define
@@ -120,6 +123,12 @@ that are handed over to be printed. They cover runs that don't crash. That none 
   that could run in that memory along with the supported releases, and move nothing.
 - A release is refused for a name that's taken, an unknown retirement or a changed type only if that's
   so. A new release that changes a type is never accepted while a supported release has the old one.
+- A line with no revision never changes a setting's revision from the one in the newest release that
+  has the setting, retired or not. A list that would is refused, ahead of types and room, and the
+  refusal is for the first such setting, with that release and revision. No other list is refused for
+  this, and never one whose release is recorded. Seeing which lines give no revision is only tested.
+- A header is handed over to be marked just when it's from a dry run, and the history that was read
+  lacks its release.
 
 **Checked on every run that adds a release,** before anything is saved, by checks that are proved to
 miss nothing. That the allocator always passes them is only tested.
@@ -137,6 +146,8 @@ miss nothing. That the allocator always passes them is only tested.
 - The report and the C header. Headers of random histories, with every type, are compiled and run,
   and they and the reports have to give just the proved steps. Firmware that starts as shown above
   is upgraded and rolled back, and loses power at each byte of one upgrade and one first start.
+- That a marked header compiles only with `SETMAP_ALLOW_UNRECORDED` and then works as the real one,
+  and the warnings that `add` writes to standard error.
 - That a rollback finds each setting's last value or a default, whatever ran before it. The proofs are
   about one upgrade at a time. Random lifetimes add rollbacks, changes of memory size and upgrades
   that lose power at any byte, and allow only the exception that NOTES.md gives for rule 5.
