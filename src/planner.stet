@@ -206,7 +206,19 @@ pub fn record(earlier: [Release], listing: Listing) -> History fails Refusal | C
     return History { releases: earlier }
   }
 
-  with_checked(earlier, propose(earlier, listing), request)
+  release = propose(earlier, listing)
+  extended = with_checked(earlier, release, request)
+
+  // These spare the prover a long search.
+  prove extended.releases.get(earlier.size) is some(added) and identical(added, release)
+  prove every at, placed in release.settings {
+    now = placed.meaning.value
+    request.settings[at].meaning == now
+      and not is_left_off(now.name, listing, earlier)
+      and (now.revision == 1 or not listing.without_revision.has(now.name))
+  }
+
+  extended
 }
 
 // Adds a release once it has passed the checks, so that nothing rests on how its bytes were chosen.
