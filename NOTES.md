@@ -1,7 +1,8 @@
 # Notes
 
 ## Open questions
-None.
+- May the list that started a clause leave it off when it's added again? The ticket only speaks of
+  later lists. For now it may: the recorded release is printed, and still carries.
 
 ## What must always hold
 1. A setting that I didn't change never moves. Nor do the elements that an array already had.
@@ -9,6 +10,7 @@ None.
 3. After any supported upgrade, the settings that survive hold their old values, even if the power
    failed partway through it.
 4. After any supported upgrade, or on a blank controller, new settings hold exactly their defaults.
+   A carried value doesn't count as new.
 5. After a rollback to a supported release, each of its settings holds a value that was meant for it.
    The one exception is a setting that came back in an upgrade that lost power, as set out below.
 6. A release that I've recorded never changes, and nor do its report and its header. A refused one
@@ -17,6 +19,9 @@ None.
 8. Leaving a revision off a line never brings back a setting's older meaning.
 9. A header for a release that isn't in the history never compiles unless I define
    `SETMAP_ALLOW_UNRECORDED`.
+10. After any supported upgrade, a carried setting holds exactly the grower's old value times its
+    factors, even if the power failed and the upgrade was run again.
+11. An upgrade never changes the values that it carries from.
 
 ## Other rules
 - The memory is an EEPROM or the like: at most 65,536 bytes, with no alignment, and little-endian.
@@ -24,8 +29,28 @@ None.
 - The firmware remembers which release ran last. If that one is retired, `setmap_upgrade` returns
   false, and the controller starts again from the defaults.
 - A rollback runs no steps, so an upgrade also initializes the settings of the releases that it skips.
-- No value is ever converted. A change of type is refused while a supported release has the old type,
-  until the setting gets a new revision or a new name.
+- Only a clause converts a value, and never in place. A change of type is refused while a supported
+  release has the old type, clause or not, until the setting gets a new revision or a new name.
+- A line may end with `from NAME [revision N] [times K]`. A number that's left off is 1, and K is from
+  1 to 4294967295. Anything else is a bad list.
+- A clause starts on a setting that no recorded release has had, by name, revision and type. It stays
+  with that setting through any drop or retirement, and later lists may repeat it or leave it off.
+- A list is refused if a new clause's source isn't in the newest recorded release at that revision, if
+  some value of the source's type times K wouldn't fit, or if a line has a clause and its setting is
+  recorded with another or with none. The refusal names the list's first setting with any of these
+  faults. It comes after those about revisions and types, and before those about room or the memory's
+  size.
+- The history has a clause only in the release that starts it, and isn't valid if that one would have
+  been refused. A version of setmap from before clauses can't read a history that has one.
+- An upgrade from a release that lacks a setting carries it from the nearest of its sources which that
+  release has, element by element, times every K on the way. The elements that this source lacks get
+  their defaults, even if a further source has them. The lengths of the sources between don't matter.
+- That goes for a setting that comes back, and for one that's written for a rollback. Nothing is carried
+  into a setting that the release has, even into new elements, nor on a blank controller or a rollback.
+- A `carry` line covers elements that are adjacent in both places. Like a `write` row, it ends where
+  the last release to have them changes. Clauses change neither the map nor the half-reset warnings.
+- From the first release with a clause onwards, `setmap_upgrade` takes a reader, even once nothing is
+  left to carry.
 - A line that gives no revision means revision 1. The list is refused, on a dry run too, if the newest
   recorded release that has a setting of that name, retired or not, has another revision. The refusal
   names the first such setting in the list.
@@ -38,15 +63,16 @@ None.
 - A single value is an array of one, so it can grow into an array and keep its value as element 0.
 - The elements that an array loses are held, like a dropped setting, until their releases are retired.
 - A dropped setting or element that comes back returns to its old bytes, if a supported release still
-  has it. An upgrade from a release that has it keeps its value, and one from any other resets it.
-- After a rollback, a setting that the newer release lacks holds its last value or a default, which
-  may be a later release's default for it.
+  has it. An upgrade from a release that has it keeps its value, and one from any other resets it,
+  or carries it.
+- After a rollback, a setting that the newer release lacks holds its last value, one that an upgrade
+  carried into it, or a default, which may be a later release's default for it.
 - An upgrade that lost power may have half reset a value that came back: one of several bytes, which
   the release that it started from lacks, but an older and a newer supported release both have. The
   newer one may be one that the upgrade skips. It takes a rollback to such an older release to read
   it, but upgrades from there keep it like any other value. It's whole again once an upgrade that
-  resets it has finished. One that comes back with a new revision has its own bytes, and is never at
-  risk.
+  resets or carries it has finished. One that comes back with a new revision has its own bytes, and is
+  never at risk.
 - Whenever `add` prints a header, dry run or not, it then writes each of the report's warnings of that
   risk to standard error, in the report's order. They change neither the header nor the exit code.
   A run that can't write the whole header reports only that. `show` and the text format write none there.
@@ -59,7 +85,8 @@ None.
 - The memory's size may change, as long as no supported or surviving value is past its end.
 - Adding a recorded release again prints it and changes nothing. That takes the same settings, in
   the same order, and the same size and retirements. Otherwise it's refused. It's never refused for a
-  revision that's left off, and it makes no difference whether `revision 1` is written out.
+  revision that's left off, and it makes no difference whether `revision 1` is written out. A clause may
+  be left off, but one that its setting isn't recorded with makes it a different list.
 - A missing history is an error without `--first`, since a mistyped path would move every setting.
 - Retiring a release twice is harmless. Retiring one that isn't in the history is refused.
 - A setting's name is a lower-case letter, and then any of those, digits and `_`. A release's name is
