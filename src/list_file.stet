@@ -5,9 +5,10 @@
 //   retire 1.0 1.1
 //   u16 valve_minutes[4] = 10 10 15 20  # a comment
 //   u8 start_hour revision 2 = 5
+//   u16 pump_seconds = 600 from pump_minutes times 60
 import ./settings {
-  Kind, Listing, Meaning, MemorySize, ReleaseName, Request, Revision, Setting, SettingName,
-  max_memory_size,
+  Clause, Factor, Kind, Listing, Meaning, MemorySize, ReleaseName, Request, Revision, Setting,
+  SettingName, max_factor, max_memory_size,
 }
 
 // The line is none if the mistake is that a line is missing.
@@ -25,6 +26,8 @@ pub type Mistake =
   | bad_revision
   | bad_default(Text, Kind)
   | wrong_default_count(count: Int, given: Int)
+  | bad_clause
+  | bad_factor
   | too_large
 
 pub ListError is Shown {
@@ -56,6 +59,9 @@ fn Mistake.message(self) -> Text {
     :bad_default(word, kind) =>
       "the default `{word}` isn't a whole number from {kind.lowest} to {kind.highest}"
     :wrong_default_count(count, given) => "{given.with_noun("default", "defaults")} for {count.with_noun("value", "values")}: give one for all, or one for each"
+    :bad_clause =>
+      "expected `from NAME revision N times K`, where the revision and the factor are optional"
+    :bad_factor => "a factor is a whole number from 1 to {max_factor}"
     :too_large =>
       "the settings so far need more than {max_memory_size} bytes, which is the largest memory"
   }
@@ -68,6 +74,7 @@ type Draft {
   retires: List<ReleaseName> = [],
   settings: Map<Text, Setting> = Map(),
   without_revision: Set<SettingName> = Set(),
+  clauses: Map<SettingName, Clause> = Map(),
   bytes_needed: Int = 0,
 }
 
@@ -85,7 +92,7 @@ pub fn parse(text: Str) -> Listing {
     settings: draft.settings.values(),
   }
 
-  Listing { request, without_revision: draft.without_revision }
+  Listing { request, without_revision: draft.without_revision, clauses: draft.clauses }
 }
 
 fn missing_line(word: Str) -> ListError {
@@ -111,8 +118,9 @@ fn Draft.add_line(edit self, line: Str) {
     }
     else => {
       kind = Kind.from_name(words[0]) else fail Mistake.unknown_word(words[0])
-      (setting, has_revision) = parse_setting(line, kind)
+      (setting, has_revision, clause) = parse_setting(line, kind)
       if not has_revision { @without_revision.add(setting.meaning.name) }
+      if clause is some(given) { @clauses[setting.meaning.name] = given }
       @add_setting(setting)
     }
   }
@@ -132,9 +140,9 @@ fn parse_release_name(word: Str) -> ReleaseName {
   ReleaseName.of(word) else fail Mistake.bad_release_name
 }
 
-// Also returns whether the line gives a revision.
-fn parse_setting(line: Str, kind: Kind) -> (Setting, Bool) {
-  (declaration, some(values)) = line.cut('=') else fail Mistake.bad_setting
+// Also returns whether the line gives a revision, and its clause.
+fn parse_setting(line: Str, kind: Kind) -> (Setting, Bool, Clause?) {
+  (declaration, some(definition)) = line.cut('=') else fail Mistake.bad_setting
   (declarator, revision): (Str, Revision?) = match declaration.words().list() {
     [_, word] => (word, none)
     [_, word, "revision", number] => (word, parse_revision(number))
@@ -142,11 +150,38 @@ fn parse_setting(line: Str, kind: Kind) -> (Setting, Bool) {
   }
 
   (word, brackets) = declarator.cut('[')
-  name = SettingName.of(word) else fail Mistake.bad_setting_name
+  name = parse_setting_name(word)
   count = if brackets is some(rest) { parse_count(rest) else fail Mistake.bad_count } else { 1 }
   meaning = Meaning { name, kind, revision: revision else 1 }
-  (Setting { meaning, defaults: parse_defaults(values, kind, count) }, revision is not none)
+  words = definition.words().list()
+  clause_start = words.find("from")
+  defaults = parse_defaults(words[..clause_start else words.size], kind, count)
+  clause = clause_start.map(start => parse_clause(words[start + 1..]))
+  (Setting { meaning, defaults }, revision is not none, clause)
 }
+
+// Reads what follows `from`.
+fn parse_clause(words: [Str]) -> Clause {
+  (name, revision, factor): (Str, Str, Str) = match words {
+    [word] => (word, "1", "1")
+    [word, "revision", number] => (word, number, "1")
+    [word, "times", times] => (word, "1", times)
+    [word, "revision", number, "times", times] => (word, number, times)
+    else => fail Mistake.bad_clause
+  }
+
+  Clause {
+    name: parse_setting_name(name),
+    revision: parse_revision(revision),
+    factor: parse_factor(factor) else fail Mistake.bad_factor,
+  }
+}
+
+fn parse_setting_name(word: Str) -> SettingName {
+  SettingName.of(word) else fail Mistake.bad_setting_name
+}
+
+fn parse_factor(word: Str) -> Factor? { Factor.of(try parse_number(word)) }
 
 fn parse_revision(word: Str) -> Revision {
   number = word.parse_digits(10) else fail Mistake.bad_revision
@@ -158,9 +193,8 @@ fn parse_count(rest: Str) -> Int? { parse_size(try rest.strip_suffix("]")) }
 
 fn parse_size(word: Str) -> MemorySize? { MemorySize.of(try parse_number(word)) }
 
-fn parse_defaults(values: Str, kind: Kind, count: Int) -> List<Int> {
-  given =
-    values.words().map(word => parse_value(word, kind) else fail Mistake.bad_default(word, kind))
+fn parse_defaults(words: [Str], kind: Kind, count: Int) -> List<Int> {
+  given = words.map(word => parse_value(word, kind) else fail Mistake.bad_default(word, kind))
   if given.size == 1 { return List.filled(count, given[0]) }
   if given.size != count { fail Mistake.wrong_default_count(count, given.size) }
   given

@@ -60,6 +60,45 @@ test "refuses a malformed line" {
   expect mistake_in(with_heading("u8 a revision {each("0", "x")} = 1")) == :bad_revision
 }
 
+test "a line may end with a clause, whose numbers are 1 if they're left off" {
+  (ending, clause) = each(
+    ("from b", Clause { name: "b", revision: 1, factor: 1 }),
+    ("from b revision 2 # times 3", Clause { name: "b", revision: 2, factor: 1 }),
+    ("from b times 0x3c", Clause { name: "b", revision: 1, factor: 60 }),
+    ("from\tb revision 3 times 4294967295", Clause { name: "b", revision: 3, factor: 4294967295 }),
+    ("from from", Clause { name: "from" }),
+    ("from times times 2", Clause { name: "times", factor: 2 }),
+    ("from revision revision 2", Clause { name: "revision", revision: 2 }),
+  )
+  listing = parse(with_heading("u8 from[2] = 1 2 {ending}\nu8 c = 3 # from b"))
+  expect listing.clauses == Map.of_pairs([("from", clause)])
+  expect listing.request.settings.map(setting => setting.defaults) == [[1, 2], [3]]
+  expect listing.without_revision.keys() == ["from", "c"]
+}
+
+test "refuses a malformed clause" {
+  (values, mistake) = each(
+    ("1 from", Mistake.bad_clause),
+    ("1 from b 2", Mistake.bad_clause),
+    ("1 from b times", Mistake.bad_clause),
+    ("1 from b revision", Mistake.bad_clause),
+    ("1 from b times 2 revision 2", Mistake.bad_clause),
+    ("1 from b times 2 times 2", Mistake.bad_clause),
+    ("1 from b from c", Mistake.bad_clause),
+    ("1 from b[0]", Mistake.bad_setting_name),
+    ("1 from b revision 0", Mistake.bad_revision),
+    ("1 from b revision 0x2", Mistake.bad_revision),
+    ("1 from b times 0", Mistake.bad_factor),
+    ("1 from b times -1", Mistake.bad_factor),
+    ("1 from b times 1.5", Mistake.bad_factor),
+    ("1 from b times 4294967296", Mistake.bad_factor),
+    ("1 from b times 99999999999999999999", Mistake.bad_factor),
+    ("1 times 2", Mistake.bad_default("times", :u8)),
+    ("from b", Mistake.wrong_default_count(1, 0)),
+  )
+  expect mistake_in(with_heading("u8 a = {values}")) == mistake
+}
+
 test "refuses a malformed heading" {
   expect mistake_in(each("release", "release a b", "release */", "retire")) == :bad_release_name
   expect mistake_in(each("memory", "memory 0", "memory 65537")) == :bad_memory_size

@@ -7,6 +7,10 @@ pub const max_memory_size = 65_536
 pub type MemorySize = Int where 1 <= it <= max_memory_size
 pub type Revision = Int where it >= 1
 
+pub const max_factor = 4_294_967_295
+
+pub type Factor = Int where 1 <= it <= max_factor
+
 // A setting's name is part of identifiers in C, and a release's name goes in strings and comments.
 pub type SettingName = Text where is_setting_name(it), "isn't a setting's name"
 pub type ReleaseName = Text where is_release_name(it), "isn't a release's name"
@@ -66,6 +70,9 @@ pub fn Meaning.label(self, brackets: Str) -> Text {
   if @revision == 1 { "{@name}{brackets}" } else { "{@name}{brackets} revision {@revision}" }
 }
 
+// How a line ends if its value comes from another setting: `from NAME revision N times K`.
+pub data Clause { name: SettingName, revision: Revision = 1, factor: Factor = 1 }
+
 // An array has a default for each element, and a single value is an array of one.
 pub data Setting { meaning: Meaning, defaults: List<Int> }
 
@@ -77,8 +84,12 @@ pub data Request {
 } where Set.of(settings.map(setting => setting.meaning.name)).size == settings.size
 
 // A list as it was written. A line that gives no revision asks for revision 1, but maybe by
-// mistake.
-pub data Listing { request: Request, without_revision: Set<SettingName> = Set() }
+// mistake. One that gives no clause keeps any that its setting is recorded with.
+pub data Listing {
+  request: Request,
+  without_revision: Set<SettingName> = Set(),
+  clauses: Map<SettingName, Clause> = Map(),
+}
   where request.settings.all(
     setting => setting.meaning.revision == 1 or not without_revision.has(setting.meaning.name)
   )
