@@ -3,17 +3,22 @@ import format { Flat }
 import json { Json }
 import ./fleet { Fleet, Layout, Slot, can_coexist }
 import ./memory { Cell, Offset }
-import ./settings { Meaning, MemorySize, ReleaseName, Request, Setting }
+import ./settings { Meaning, MemorySize, ReleaseName, Request, Setting, Source }
 
 // Consecutive elements in consecutive bytes. There's a default for each element.
 pub data Piece { offset: Offset, defaults: List<Int> }
   where not defaults.is_empty(), "has no defaults"
 
-// A setting's pieces are in the order of its elements.
-pub data Placed { meaning: Flat<Meaning>, pieces: List<Piece> }
+// A setting's pieces are in the order of its elements. Only the first release to have a setting
+// gives its source, which then holds for all the later ones.
+pub data Placed { meaning: Flat<Meaning>, source: Source? = none, pieces: List<Piece> }
   where not pieces.is_empty(), "has no pieces",
     pieces.all(piece => piece.defaults.all(value => meaning.value.kind.holds(value))),
-    "has a default that doesn't fit its type"
+    "has a default that doesn't fit its type",
+    source is not some(given) or given.fits(meaning.value.kind),
+    "has a source whose values may not fit its type"
+
+pub Placed is Json { source as "from" }
 
 pub data Release {
   name: ReleaseName,
@@ -30,7 +35,9 @@ pub data History { releases: List<Release> }
   where not releases.is_empty(), "has no releases",
     Set.of(releases.map(release => release.name)).size == releases.size,
     "has two releases with one name",
-    retires_only_earlier(releases), "has a release that retires one that isn't before it"
+    retires_only_earlier(releases), "has a release that retires one that isn't before it",
+    starts_clauses_in_order(releases),
+    "has a clause on a setting that isn't new, or whose source isn't in the release before"
 
 pub History is Json { is_saved = true }
 
@@ -64,6 +71,23 @@ pub spec fn retires_among(release: Release, others: [Release]) -> Bool {
   every name in release.retires {
     any other in others { other.name == name }
   }
+}
+
+// So a setting has at most one source, and following sources never leads in a circle.
+fn starts_clauses_in_order(releases: [Release]) -> Bool {
+  var last_uses = Map<Meaning, Size>()
+  for position, release in releases {
+    for placed in release.settings {
+      source = placed.source else continue
+      if last_uses.has(placed.meaning.value) or last_uses.get(source.meaning) != position - 1 {
+        return false
+      }
+    }
+
+    for placed in release.settings { last_uses[placed.meaning.value] = position }
+  }
+
+  true
 }
 
 pub fn decode(saved: [u8]) -> History { json.decode_saved<History>(saved) }

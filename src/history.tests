@@ -59,3 +59,43 @@ test "a history that makes no sense is refused" {
 test "a history that's cut short is refused" {
   for size in 0..sample.size { expect decode(sample.bytes[..size]) fails json.Error { .. } }
 }
+
+// Release 3 carries `a` into `c`.
+fn sample_with_clause() -> Text {
+  sample.replace(
+    `"type":"bool","revision":2,`,
+    `"type":"u32","from":{"setting":{"name":"a","type":"u16"},"times":65537},`,
+  )
+}
+
+test "a clause reads back, and a history without one is saved as it always was" {
+  history = decode(sample_with_clause())
+  expect history.releases[2].settings[0].source
+    == Source { meaning: Meaning { name: "a", kind: :u16 }, factor: 65537 }
+  expect decode(history.encode()) == history
+  expect not decode(sample).encode().contains("from")
+}
+
+test "a history with a clause that would have been refused is refused too" {
+  (before, after, message) = each(
+    (`65537`, `65538`, "may not fit"),
+    (`65537`, `0`, "times"),
+    (`"name":"a","type":"u16"}`, `"name":"a","type":"u8"}`, "isn't in the release before"),
+    (`"name":"a","type":"u16"}`, `"name":"a","type":"u16","revision":2}`, "isn't in the release"),
+    (`"a","type":"u16"},"times":65537`, `"c","type":"u32"},"times":1`, "isn't in the release"),
+    (
+      `"name":"b","type":"i8","pieces":[{"offset":4,"defaults":[-3]}]`,
+      `"name":"c","type":"u32","pieces":[{"offset":4,"defaults":[3]}]`,
+      "isn't new",
+    ),
+  )
+  error = "{decode(sample_with_clause().replace(before, after)).releases.size}" catch e { "{e}" }
+  expect error.contains(message)
+}
+
+test "so is one whose source was dropped before the release that precedes the clause" {
+  dropped = sample_with_clause()
+    .replace(`{"name":"3",`, `{"name":"x","memory_size":8,"settings":[]},{"name":"3",`)
+  error = "{decode(dropped).releases.size}" catch e { "{e}" }
+  expect error.contains("isn't in the release before")
+}

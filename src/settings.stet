@@ -73,6 +73,21 @@ pub fn Meaning.label(self, brackets: Str) -> Text {
 // How a line ends if its value comes from another setting: `from NAME revision N times K`.
 pub data Clause { name: SettingName, revision: Revision = 1, factor: Factor = 1 }
 
+// What a clause comes to once it's recorded, when the type of the setting that it names is known.
+pub data Source { meaning: Meaning, factor: Factor }
+
+pub Source is Json {
+  meaning as "setting"
+  factor as "times"
+}
+
+// Whether every value that the source can have still fits a type once it's multiplied.
+pub fn Source.fits(self, kind: Kind) -> Bool {
+  // The largest product is too large for an Int.
+  factor = i128(@factor)
+  kind.lowest <= @meaning.kind.lowest * factor and @meaning.kind.highest * factor <= kind.highest
+}
+
 // An array has a default for each element, and a single value is an array of one.
 pub data Setting { meaning: Meaning, defaults: List<Int> }
 
