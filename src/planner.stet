@@ -1,16 +1,20 @@
 // Lays out a new release, given the ones before it.
 import format { Flat }
 import ./allocator { NoRoom, fits }
+import ./clauses { BadClause }
 import ./fleet { Clash, Fleet, Layout, agree, can_coexist }
 import ./history { History, Piece, Placed, Release, is_supported }
 import ./memory { Cell, Memory, cells_of, is_element }
-import ./settings { Kind, Listing, Meaning, ReleaseName, Request, Revision, Setting, SettingName }
+import ./settings {
+  Kind, Listing, Meaning, ReleaseName, Request, Revision, Setting, SettingName, Source,
+}
 
 pub type Refusal =
   | name_taken(ReleaseName)
   | unknown_retired(ReleaseName)
   | revision_left_off(name: SettingName, revision: Revision, release: ReleaseName)
   | type_changed(meaning: Meaning, old_kind: Kind, release: ReleaseName)
+  | bad_clause(BadClause)
   | no_room(NoRoom)
 
 pub Refusal is Shown {
@@ -27,6 +31,7 @@ pub Refusal is Shown {
         "{meaning.label("")} has the type {old_kind.name} in release {release}, and its value can't be kept as {meaning.kind.name}. "
           + "To start again from its default, give it a new revision or a new name"
       }
+      :bad_clause(bad) => "{bad}"
       :no_room(NoRoom { bytes_needed, bytes_free }) => {
         gaps = if bytes_free >= bytes_needed { ", but in gaps that are too narrow" } else { "" }
         "no room: the new settings need {bytes_needed.with_noun("byte", "bytes")}, and the memory has {bytes_free} free{gaps}"
@@ -155,7 +160,9 @@ pub fn record(earlier: [Release], listing: Listing) -> History fails Refusal | C
 
   // Each other refusal is true, too.
   claim if fails Refusal.name_taken(_) {
-    any other in earlier { other.name == asked.release and other.request() != asked }
+    any other in earlier {
+      other.name == asked.release and (other.request() != asked or not listing.clauses.is_empty())
+    }
   }
 
   claim if fails Refusal.unknown_retired(name) {
@@ -203,6 +210,9 @@ pub fn record(earlier: [Release], listing: Listing) -> History fails Refusal | C
   request = listing.request
   if history.find(earlier, request.release) is some(position) {
     if earlier[position].request() != request { fail Refusal.name_taken(request.release) }
+
+    // Its settings are all recorded, so a clause that isn't a repeat makes this a different list.
+    _ = clauses.new_sources(earlier, listing) catch _ { fail Refusal.name_taken(request.release) }
     return History { releases: earlier }
   }
 
@@ -276,12 +286,15 @@ fn propose(earlier: [Release], listing: Listing) -> Release {
   refuse_revisions_left_off(earlier, listing)
   supported = still_supported(earlier, request)
   refuse_type_changes(supported, request.settings)
+  sources = clauses.new_sources(earlier, listing) catch bad { fail Refusal.bad_clause(bad) }
   memory = lay_out(request, history.layouts_of(supported), last_layout(earlier))
   Release {
     name: request.release,
     memory_size: request.memory_size,
     retires: request.retires,
-    settings: request.settings.map(setting => in_pieces(setting, memory)),
+    settings: request.settings.map(
+      setting => in_pieces(setting, sources.get(setting.meaning.name), memory)
+    ),
   }
 }
 
@@ -393,7 +406,8 @@ fn last_uses_in(releases: [Release]) -> Map<SettingName, LastUse> {
   last_uses
 }
 
-// A value isn't converted, so a change of type would quietly reset a setting that seems to survive.
+// No value is converted in place, so a change of type would quietly reset a setting that seems to
+// survive.
 fn refuse_type_changes(supported: [Release], settings: [Setting]) {
   proved require settings.all_distinct(setting => setting.meaning.name)
   claim fails == changes_a_type(settings, supported)
@@ -443,7 +457,7 @@ fn pin_survivors(edit memory: Memory, previous: Layout, settings: [Setting]) {
   }
 }
 
-fn in_pieces(setting: Setting, memory: Memory) -> Placed {
+fn in_pieces(setting: Setting, source: Source?, memory: Memory) -> Placed {
   width = setting.meaning.kind.width
   var pieces = List<Piece>()
   for index, default in setting.defaults {
@@ -455,5 +469,5 @@ fn in_pieces(setting: Setting, memory: Memory) -> Placed {
     }
   }
 
-  Placed { meaning: Flat(setting.meaning), pieces }
+  Placed { meaning: Flat(setting.meaning), source, pieces }
 }

@@ -127,3 +127,90 @@ test "a recorded release can be repeated, but not changed" {
     listing("2", each("u8 b = 2", "u8 b[2] = 1", "retire 1; u8 b = 1")),
   ) fails Refusal.name_taken("2")
 }
+
+const carried: List<Text> = ["u8 a = 1; u8 z = 1", "u16 b = 1 from a times 60; u8 z = 1"]
+
+fn after_carrying(lists: [Str]) -> List<Release> {
+  recorded(carried.map(lines => lines[..]) + lists)
+}
+
+// Gives the message that the last list is refused with.
+fn refusal_after_carrying(lists: [Str]) -> Text {
+  _ = after_carrying(lists) catch Refusal(refusal) { return "{refusal}" }
+  "accepted"
+}
+
+test "a clause moves nothing, and its source may be dropped, kept or used twice" {
+  expect pieces(["u8 a = 1", "u16 b = 1 from a"]) == "b@1"
+  expect pieces(["u8 a = 1", "u8 a = 1; u8 b = 1 from a; u16 c = 1 from a"]) == "a@0 b@3 c@1"
+  expect pieces(["u8 a = 1", "u16 a revision 2 = 1 from a"]) == "a@1"
+}
+
+test "the same name with another type is another setting, once the old type is retired" {
+  expect pieces(["u8 a = 1", "u16 a = 1 from a"]) fails Refusal.type_changed(_, :u8, "1")
+  expect recorded(["u8 a = 1", "retire 1; u16 a = 1 from a times 2"])[1].settings[0].source
+    == Source { meaning: Meaning { name: "a", kind: :u8 }, factor: 2 }
+}
+
+test "a clause may be repeated or left off, even after its setting was dropped and retired" {
+  between = each("u16 b = 1", "retire 1 2")
+  repeated = "u16 b = 1 from a {each("", "revision 1")} times 60"
+  expect after_carrying([between, repeated]) == after_carrying([between, "u16 b = 1"])
+}
+
+test "a new clause's source has to be in the newest release, at that revision" {
+  (clause, source) = each(
+    ("a", "a revision 1"),
+    ("c", "c revision 1"),
+    ("d", "d revision 1"),
+    ("b revision 2", "b revision 2"),
+  )
+  expect refusal_after_carrying(["u16 c = 1 from {clause}; u8 d = 1"])
+    == "c can't come from {source}, which isn't in the newest recorded release"
+}
+
+expect pieces(["u8 a = 1; u8 b = 1 from a"]) fails Refusal.bad_clause(BadClause {
+  fault: :no_source(_),
+  ..,
+})
+
+test "every value of its source has to fit" {
+  expect refusal_after_carrying(["u32 c = 1 from b times 65537"]) == "accepted"
+  expect refusal_after_carrying(["u32 b revision 2 = 1 from b times 65538"])
+    == "b revision 2 can't come from b times 65538, since not every u16 would then fit the type u32"
+}
+
+test "a recorded setting can't get another clause, or a first one" {
+  between = each("u16 b = 1; u8 z = 1", "retire 1 2; u8 a = 1")
+  clause = each("a", "a times 61", "a revision 2 times 60", "z times 60")
+  expect refusal_after_carrying([between, "u16 b = 1 from {clause}"])
+    == "b is already recorded as coming from a times 60. Repeat that clause, or leave it off"
+  expect refusal_after_carrying([between, "u8 z = 1 from {clause}"])
+    == "z is already recorded with no clause. To carry a value into it, give it a new revision or a new name"
+}
+
+test "the refusal is for the first setting at fault, whatever its fault" {
+  faults = ["u8 c = 1 from x", "u8 d = 1 from b", "u16 b = 1 from z"]
+  first = each(0..3)
+  lines = "u8 e = 1 from z; {(faults[first..] + faults[..first]).join(";")}"
+  expect refusal_after_carrying([lines]).starts_with(["c ", "d ", "b "][first])
+}
+
+test "it comes after those about revisions and types, and before those about room" {
+  bad = "u8 c = 1 from x"
+  expect pieces_after_revising(["{bad}; u8 a = 1"]) fails Refusal.revision_left_off("a", 2, "2")
+  expect after_carrying(["{bad}; i8 z = 1"]) fails Refusal.type_changed(_, :u8, "1")
+  expect after_carrying(["{each("u32 d[2] = 1", "memory 1")}; {bad}"]) fails Refusal.bad_clause(_)
+}
+
+test "a recorded release can be repeated with or without its clauses, but not with others" {
+  releases = after_carrying(["u16 b = 1; u8 z = 1", ""])
+  name = each("2", "3")
+  for lines in ["u16 b = 1 from a times 60; u8 z = 1", "u16 b = 1; u8 z = 1"] {
+    expect record(releases, listing(name, lines)).releases == releases
+  }
+
+  for lines in ["u16 b = 1 from a; u8 z = 1", "u16 b = 1; u8 z = 1 from a"] {
+    expect record(releases, listing(name, lines)) fails Refusal.name_taken(_)
+  }
+}

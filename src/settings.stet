@@ -81,6 +81,15 @@ pub Source is Json {
   factor as "times"
 }
 
+pub fn Source.clause(self) -> Clause {
+  Clause { name: @meaning.name, revision: @meaning.revision, factor: @factor }
+}
+
+// Names the source as a clause does.
+pub fn Source.label(self, brackets: Str) -> Text {
+  if @factor == 1 { @meaning.label(brackets) } else { "{@meaning.label(brackets)} times {@factor}" }
+}
+
 // Whether every value that the source can have still fits a type once it's multiplied.
 pub fn Source.fits(self, kind: Kind) -> Bool {
   // The largest product is too large for an Int.
