@@ -5,11 +5,34 @@ import ./fleet { Clash }
 import ./history { Release }
 import ./planner { Refusal }
 import ./samples { can_fit, value_name, values_of, width_of }
-import ./settings { Kind, Listing, Meaning, Request, Setting }
+import ./settings { Clause, Kind, Listing, Meaning, Request, Setting }
 
-type Answer = accepted | left_off | type_changed | too_small | no_room
+type Answer =
+  | accepted
+  | left_off
+  | type_changed
+  | no_source
+  | may_not_fit
+  | other_clause
+  | too_small
+  | no_room
 
-fn expected_answer(earlier: [Release], listing: Listing) -> Answer {
+// The model finds a setting's clause in the first list that had the setting, not in the history.
+fn clause_fault(accepted: [Listing], meaning: Meaning, clause: Clause) -> Answer? {
+  first = accepted.first_where(list => list.request.settings.any(had => had.meaning == meaning))
+  if first is some(list) {
+    return if list.clauses.get(meaning.name) == clause { none } else { :other_clause }
+  }
+
+  newest = accepted.last() else return :no_source
+  source = newest.request.settings.first_where(
+    had => (had.meaning.name, had.meaning.revision) == (clause.name, clause.revision)
+  ) else return :no_source
+  extremes = [source.meaning.kind.lowest, source.meaning.kind.highest]
+  if extremes.all(value => meaning.kind.holds(value * clause.factor)) { none } else { :may_not_fit }
+}
+
+fn expected_answer(earlier: [Release], accepted: [Listing], listing: Listing) -> Answer {
   ever_recorded = earlier.flat_map(release => release.request().settings)
   for name in listing.without_revision {
     if ever_recorded.last_where(had => had.meaning.name == name) is some(newest)
@@ -35,6 +58,11 @@ fn expected_answer(earlier: [Release], listing: Listing) -> Answer {
         return :type_changed
       }
     }
+  }
+
+  for setting in request.settings {
+    clause = listing.clauses.get(setting.meaning.name) else continue
+    if clause_fault(accepted, setting.meaning, clause) is some(fault) { return fault }
   }
 
   var held = supported.flat_map(release => values_of(release))
@@ -76,20 +104,44 @@ fn leave_off_revisions(edit rng: random.Rng, request: Request) -> Listing {
   Listing { request, without_revision: Set.of(left_off.map(setting => setting.meaning.name)) }
 }
 
+// Most of the clauses name a setting of the last list, or repeat one that it had.
+fn add_clauses(edit rng: random.Rng, edit listing: Listing, last: Listing) {
+  for meaning in listing.request.settings.map(setting => setting.meaning) {
+    if last.clauses.get(meaning.name) is some(clause) {
+      listing.clauses[meaning.name] = clause
+    } else if rng.below(3) == 0 and rng.choice(last.request.settings) is some(source) {
+      revision = if rng.below(4) == 0 { 2 } else { source.meaning.revision }
+      listing.clauses[meaning.name] = Clause {
+        name: source.meaning.name,
+        revision,
+        factor: [1, 1, 128, 257][rng.below(4)],
+      }
+    }
+  }
+}
+
 // Returns the answers that a random history got.
-fn answers_from(seed: u32) -> List<Answer> {
+fn answers_from(seed: u32, has_clauses: Bool) -> List<Answer> {
   var rng = random.new(seed), releases = List<Release>(), answers = List<Answer>()
+  var accepted = List<Listing>()
   for _ in 0..16 {
     request = random_request(edit rng, releases)
-    listing = leave_off_revisions(edit rng, request)
-    expected = expected_answer(releases, listing)
+    var listing = leave_off_revisions(edit rng, request)
+    if has_clauses and accepted.last() is some(last) { add_clauses(edit rng, edit listing, last) }
+    expected = expected_answer(releases, accepted, listing)
     answer = {
       releases = planner.record(releases, listing).releases
+      accepted.push(listing)
       Answer.accepted
     } catch e {
       match e {
         Refusal(:revision_left_off(_, _, _)) => :left_off
         Refusal(:type_changed(_, _, _)) => :type_changed
+        Refusal(:bad_clause(bad)) => match bad.fault {
+          :no_source(_) => :no_source
+          :may_not_fit(_) => :may_not_fit
+          :recorded_with(_) => :other_clause
+        }
         Clash(Clash { conflict: :out_of_range, .. }) => :too_small
         Refusal(:no_room(_)) => :no_room
         else => panic("the names are all in order")
@@ -105,12 +157,15 @@ fn answers_from(seed: u32) -> List<Answer> {
 
 test "a release is refused just when the model finds no way to lay it out" (seed: u32) {
   set_time_limit(120s)
-  _ = answers_from(seed)
+  for has_clauses in [false, true] { _ = answers_from(seed, has_clauses) }
 }
 
 test "the random histories often get each answer" {
   set_time_limit(120s)
   var answers = List<Answer>()
-  for seed in 0..50 { answers.append(answers_from(u32(seed))) }
+  for seed in 0..100 {
+    answers.append(answers_from(u32(seed), has_clauses: seed >= 50))
+  }
+
   for answer in Answer.all { expect answers.count(each => each == answer) >= 30 }
 }
