@@ -1,12 +1,15 @@
 // The layouts of the releases that may be running at one time, which all have to agree.
 import ./memory { Cell, Conflict, Memory, Offset, are_apart, is_element }
-import ./settings { MemorySize, ReleaseName, Setting }
+import ./settings { Meaning, MemorySize, ReleaseName, Setting, Source }
 
 pub data Slot { offset: Offset, default: Int }
 
 // Where one release looks for each of its values.
 pub data Layout { release: ReleaseName, slots: Map<Cell, Slot> }
   where every cell, slot in slots { cell.meaning.kind.holds(slot.default) }
+
+// Every setting has an element 0.
+pub fn Layout.has_setting(self, meaning: Meaning) -> Bool { @slots.has(Cell { meaning, index: 0 }) }
 
 // Whether it has each element of these settings with its default, and nothing else.
 pub spec fn Layout.has_just(self, settings: [Setting]) -> Bool {
@@ -49,8 +52,12 @@ pub spec fn holds_only(memory: Memory, layouts: [Layout]) -> Bool {
   }
 }
 
+// A setting that was recorded with a clause.
+pub data Link { setting: Meaning, source: Source } where source.fits(setting.kind)
+
 pub type Fleet {
   pub readonly layouts: List<Layout>,  // oldest first
+  pub readonly links: List<Link>,      // oldest first, and those of retired releases too
   pub readonly memory: Memory,
   pub readonly oldest: Map<Cell, Size>,  // the position of the first layout that has each cell
   pub readonly newest: Map<Cell, Size>,  // and of the last
@@ -118,7 +125,11 @@ pub Clash is Shown {
   }
 }
 
-pub fn Fleet.of(memory_size: MemorySize, take layouts: List<Layout>) -> Fleet fails Clash {
+pub fn Fleet.of(
+  memory_size: MemorySize,
+  take layouts: List<Layout>,
+  take links: List<Link> = [],
+) -> Fleet fails Clash {
   claim succeeds == can_coexist(old layouts, memory_size)
   claim if succeeds { identical(result.layouts, old layouts) }
   claim if succeeds { result.memory.size() == memory_size }
@@ -135,7 +146,7 @@ pub fn Fleet.of(memory_size: MemorySize, take layouts: List<Layout>) -> Fleet fa
   }
 
   (oldest, newest) = (index_oldest(layouts), index_newest(layouts))
-  Fleet { layouts, memory, oldest, newest }
+  Fleet { layouts, links, memory, oldest, newest }
 }
 
 fn pin_layout(edit memory: Memory, layout: Layout) {

@@ -1,7 +1,7 @@
 // The record of every release's layout, which is saved as JSON.
 import format { Flat }
 import json { Json }
-import ./fleet { Fleet, Layout, Slot, can_coexist }
+import ./fleet { Fleet, Layout, Link, Slot, can_coexist }
 import ./memory { Cell, Offset }
 import ./settings { Meaning, MemorySize, ReleaseName, Request, Setting, Source }
 
@@ -257,7 +257,21 @@ pub fn History.fleet_at(self, position: Size) -> Fleet {
   }
 
   proof newest_is_supported(self, position)
-  Fleet.of(@releases[position].memory_size, layouts_of(supported(@releases[..position + 1])))
+  known = @releases[..position + 1]
+  Fleet.of(@releases[position].memory_size, layouts_of(supported(known)), links_in(known))
+}
+
+fn links_in(releases: [Release]) -> List<Link> {
+  var links = List<Link>()
+  for release in releases {
+    for placed in release.settings {
+      if placed.source is some(source) {
+        links.push(Link { setting: placed.meaning.value, source })
+      }
+    }
+  }
+
+  links
 }
 
 pub proof fn newest_is_supported(history: History, position: Int) {

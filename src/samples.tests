@@ -1,7 +1,9 @@
 // Short ways to write the values that tests need, and their own ways to read and search a layout.
-import ./fleet { Layout, Slot }
-import ./history { Release }
+import ./fleet { Fleet, Layout, Slot }
+import ./history { History, Release }
+import ./list_file
 import ./memory { Cell }
+import ./planner
 import ./settings { Kind, Meaning }
 
 pub fn cell(name: Str, kind: Kind, index: Size = 0) -> Cell {
@@ -11,6 +13,17 @@ pub fn cell(name: Str, kind: Kind, index: Size = 0) -> Cell {
 // Each row has a cell, its offset and its default.
 pub fn layout(release: Str, rows: [(Cell, Int, Int)]) -> Layout {
   Layout { release, slots: Map.of(rows, row => (row.0, Slot { offset: row.1, default: row.2 })) }
+}
+
+// Records releases named 1, 2 and so on. Semicolons separate the lines of each list.
+pub fn fleet_of(lists: [Str]) -> Fleet {
+  var releases = List<Release>()
+  for position, lines in lists {
+    list = "release {position + 1};memory 64;{lines}".replace(";", "\n")
+    releases = planner.record(releases, list_file.parse(list)).releases
+  }
+
+  History { releases }.fleet_at(lists.size - 1)
 }
 
 // One element as a firmware sees it. Its name has the setting's name, revision, type and index.

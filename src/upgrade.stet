@@ -2,7 +2,10 @@
 //
 // Old firmware knows nothing of what came after it, so a rollback runs no steps. An upgrade
 // therefore also initializes the values of any supported release that it skips.
+//
+// The steps here write defaults, and leave out the values that carry.stet carries.
 import ./fleet { Fleet }
+import ./lineage
 import ./memory { Cell, Offset, are_apart, covers }
 import ./settings { Kind }
 
@@ -54,6 +57,12 @@ pub spec fn is_new(cell: Cell, fleet: Fleet, source: Size?) -> Bool {
     or not layout.slots.has(cell)
 }
 
+pub spec fn is_carried(cell: Cell, fleet: Fleet, source: Size?) -> Bool {
+  source is some(position)
+    and fleet.layouts.get(position) is some(layout)
+    and lineage.is_carried(cell, fleet.links, layout)
+}
+
 // Whether the release at `source` lacks a cell that a later one has.
 pub spec fn comes_back(cell: Cell, fleet: Fleet, source: Size) -> Bool {
   is_new(cell, fleet, source)
@@ -69,10 +78,12 @@ pub fn steps_from(fleet: Fleet, source: Size?) -> List<Step> {
     every cell, slot in fleet.layouts[position].slots { leaves_alone(result, cell, slot.offset) }
   }
 
-  // Each new value holds exactly its default.
+  // Each new value holds exactly its default, unless it's carried.
   claim if fleet.layouts.last() is some(target) {
     every cell, slot in target.slots {
-      if is_new(cell, fleet, source) { value_written(result, cell, slot.offset) == slot.default }
+      if is_new(cell, fleet, source) and not is_carried(cell, fleet, source) {
+        value_written(result, cell, slot.offset) == slot.default
+      }
     }
   }
 
@@ -80,11 +91,16 @@ pub fn steps_from(fleet: Fleet, source: Size?) -> List<Step> {
   // default is the newest one's.
   claim every position in (source else -1) + 1..fleet.layouts.size {
     every cell, slot in fleet.layouts[position].slots {
-      if is_new(cell, fleet, source) {
+      if is_new(cell, fleet, source) and not is_carried(cell, fleet, source) {
         value_written(result, cell, slot.offset)
           == fleet.layouts[fleet.newest[cell]].slots[cell].default
       }
     }
+  }
+
+  // No step touches a value that's carried.
+  claim every cell, offset in fleet.memory.homes {
+    if is_carried(cell, fleet, source) { leaves_alone(result, cell, offset) }
   }
 
   // A rollback to an older release finds the values that only it had just as they were.
@@ -92,12 +108,13 @@ pub fn steps_from(fleet: Fleet, source: Size?) -> List<Step> {
     if newest <= (source else -1) { leaves_alone(result, cell, fleet.memory.homes[cell]) }
   }
 
-  // Of an older release's values, the steps touch just those that came back. So those are the only
-  // ones that a rollback could find half written, if the power failed partway.
+  // Of an older release's values, the steps touch just those that came back and aren't carried. So
+  // only ones that came back can be found half written by a rollback, if the power failed partway.
   claim if source is some(position) {
     every older in fleet.layouts[..position] {
       every cell, slot in older.slots {
-        leaves_alone(result, cell, slot.offset) == not comes_back(cell, fleet, position)
+        leaves_alone(result, cell, slot.offset)
+          == (not comes_back(cell, fleet, position) or is_carried(cell, fleet, source))
       }
     }
   }
@@ -127,7 +144,7 @@ pub fn at_risk(fleet: Fleet, source: Size) -> List<Cell> {
   for cell, newest in fleet.newest {
     if cell.width() > 1
         and fleet.oldest[cell] < source
-        and needs_default(fleet, source, cell, newest) {
+        and needs_value(fleet, source, cell, newest) {
       cells.push(cell)
     }
   }
@@ -151,16 +168,25 @@ fn defaults_due(fleet: Fleet, source: Size?) -> List<Default> {
   claim every each in result {
     fleet.newest.has(each.cell)
       and each == newest_default(fleet, each.cell)
-      and needs_default(fleet, source, each.cell, each.release)
+      and needs_value(fleet, source, each.cell, each.release)
+      and not is_carried(each.cell, fleet, source)
   }
 
   claim every cell, release in fleet.newest {
-    if needs_default(fleet, source, cell, release) { result.has(newest_default(fleet, cell)) }
+    if needs_value(fleet, source, cell, release) and not is_carried(cell, fleet, source) {
+      result.has(newest_default(fleet, cell))
+    }
   }
 
   var due = List<Default>()
   for cell, release in fleet.newest {
-    if needs_default(fleet, source, cell, release) { due.push(newest_default(fleet, cell)) }
+    if needs_value(fleet, source, cell, release) { due.push(newest_default(fleet, cell)) }
+  }
+
+  if source is some(position) {
+    layout = fleet.layouts[position]
+    nearest = lineage.nearest_sources(fleet.links, layout)
+    due.retain(each => lineage.source_offset(each.cell, nearest, layout) is none)
   }
 
   due.sort_by(each => each.offset)
@@ -168,7 +194,7 @@ fn defaults_due(fleet: Fleet, source: Size?) -> List<Default> {
 }
 
 // A value that only older releases have is left alone, since a rollback will want it as it was.
-fn needs_default(fleet: Fleet, source: Size?, cell: Cell, newest: Size) -> Bool {
+pub fn needs_value(fleet: Fleet, source: Size?, cell: Cell, newest: Size) -> Bool {
   position = source else return true
   newest > position and not fleet.layouts[position].slots.has(cell)
 }
