@@ -1,11 +1,13 @@
 // Follows a controller through random releases, upgrades and rollbacks. The checks come from
 // SPEC.md's words: they read the recorded pieces and the controller's bytes for themselves.
 import random
-import ./fleet { Clash }
+import ./carry
+import ./fleet { Clash, Fleet }
 import ./history { History, Release }
 import ./list_file
 import ./planner { Refusal }
-import ./samples { Value, value_name, values_of }
+import ./samples { Value, value_name, values_of, width_of }
+import ./settings { Kind, Meaning }
 import ./upgrade
 
 // Each release uses some of the controller's bytes, and may use more or fewer than the last.
@@ -14,15 +16,18 @@ const eeprom_size = 48
 // A setting's type follows from its position and its revision, so a new revision changes the type.
 const types: List<Text> = ["u8", "i16", "u32", "bool", "i8", "u16", "i32"]
 
-fn Value.load(self, eeprom: [u8]) -> Int {
+fn Value.load(self, eeprom: [u8]) -> Int { load(eeprom, @offset, @meaning.kind) }
+
+fn load(eeprom: [u8], offset: Int, kind: Kind) -> Int {
   var number = 0
-  for byte in reverse eeprom[@offset..@end()] { number = number * 256 + byte }
-  range = 256.pow(@width)
-  if @type_name.starts_with("i") and number >= range / 2 { number - range } else { number }
+  for byte in reverse eeprom[offset..offset + width_of(kind)] { number = number * 256 + byte }
+  range = 256.pow(width_of(kind))
+  if kind.name.starts_with("i") and number >= range / 2 { number - range } else { number }
 }
 
 type Life {
   rng: random.Rng,
+  has_clauses: Bool = false,
   releases: List<Release> = [],
   retired: Set<Text> = Set(),
   eeprom: List<u8> = List.filled(eeprom_size, u8(0xff)),
@@ -32,13 +37,30 @@ type Life {
   defaults: Set<(Text, Int)> = Set(),
   last_set: Map<Text, Int> = Map(),
 
+  // Each setting's source and factor, as its first list had them, and what was last carried into
+  // each value.
+  sources: Map<Meaning, (Meaning, Int)> = Map(),
+  last_carried: Map<Text, Int> = Map(),
+
   // The values that a lost upgrade may have half reset, which are rule 5's only exception.
   maybe_torn: Set<Text> = Set(),
   seen: Set<Event> = Set(),
 }
 
 // What the random lives have to run into, or they'd pass without showing much.
-type Event = no_room | too_small | shrunk | grown | recycled | rollback | power_lost | torn
+type Event =
+  | no_room
+  | too_small
+  | shrunk
+  | grown
+  | recycled
+  | rollback
+  | power_lost
+  | torn
+  | carried
+  | carried_far
+  | carried_for_rollback
+  | carry_cut
 
 fn Life.random_default(edit self, type_name: Str) -> Text {
   bits = type_name[1..].to_int() else return "{@rng.below(2) == 0}"
@@ -47,10 +69,54 @@ fn Life.random_default(edit self, type_name: Str) -> Text {
 }
 
 fn Life.random_setting(edit self, position: Int) -> Text {
-  revision = if @rng.below(6) == 0 { 2 } else { 1 }
+  var revision = if @rng.below(6) == 0 { 2 } else { 1 }
+  if @has_clauses and @rng.below(3) == 0 { revision += @rng.below(6) }
   type_name = types[(position + revision) % types.size]
   defaults = List.filled_by(1 + @rng.below(3), _ => @random_default(type_name))
-  "{type_name} s{position}[{defaults.size}] revision {revision} = {defaults.join(" ")}"
+  kind = Kind.from_name(type_name) else panic("it's a type")
+  clause = if @has_clauses {
+    @random_clause(Meaning { name: "s{position}", kind, revision })
+  } else {
+    ""
+  }
+
+  "{type_name} s{position}[{defaults.size}] revision {revision} = {defaults.join(" ")} {clause}"
+}
+
+// Starts a clause wherever one is allowed, often with the largest factor that is.
+fn Life.random_clause(edit self, meaning: Meaning) -> Text {
+  if @releases.any(release => values_of(release).any(had => had.meaning == meaning)) { return "" }
+  _ = @sources.swap_remove(meaning)  // An earlier list may have had it, and been refused.
+  kind = meaning.kind
+  narrower = values_of(@releases.last() else return "")
+    .map(had => had.meaning)
+    .filter(had => kind.holds(had.kind.lowest) and kind.holds(had.kind.highest))
+  source = @rng.choice(narrower) else return ""
+  largest = if source.kind.lowest < 0 {
+    kind.lowest / source.kind.lowest
+  } else {
+    kind.highest / source.kind.highest
+  }
+
+  factor = min(if @rng.below(2) == 0 { largest } else { 1 + @rng.below(3) }, largest)
+  @sources[meaning] = (source, factor)
+  "from {source.name} revision {source.revision} times {factor}"
+}
+
+// What an upgrade from the running release should carry into a value, if anything.
+fn Life.carried_into(edit self, value: Value, before: Map<Text, Int>) -> Int? {
+  var meaning = value.meaning, product = 1, distance = 0
+  while not before.has(value_name(meaning, 0)) {
+    (source, factor) = try @sources.get(meaning)
+    meaning = source
+    product *= factor
+    distance += 1
+  }
+
+  if distance == 0 { return none }
+  old_value = try before.get(value_name(meaning, value.index))
+  @seen.add(if distance == 1 { :carried } else { :carried_far })
+  old_value * product
 }
 
 fn Life.make_release(edit self) {
@@ -118,9 +184,11 @@ fn Life.install(edit self, target: Int, power: Int? = none) {
     if before.get(value.name) is some(kept) {
       expect found == kept
     } else if not is_rollback {
-      expect found == value.default
+      expect found == (@carried_into(value, before) else value.default)
     } else if @last_set.get(value.name) == found or @defaults.has((value.name, found)) {
       @seen.add(:rollback)
+    } else if @last_carried.get(value.name) == found {
+      @seen.add(:carried_for_rollback)
     } else {
       expect @maybe_torn.has(value.name)
       @seen.add(:torn)
@@ -147,24 +215,52 @@ fn Life.run_steps(edit self, target: Int, before: Map<Text, Int>, power: Int?) -
     expect Set.of(warned) == Set.of(returning)
   }
 
+  defaults = upgrade.steps_from(fleet, source).map(step => (Int(step.offset), step.bytes))
+  later = @releases[(@running else target) + 1..target + 1]
+    .filter(release => fleet.layouts.any(layout => layout.release == release.name))
+    .flat_map(release => values_of(release))
   var bytes_written = 0
-  for step in upgrade.steps_from(fleet, source) {
-    expect step.offset + step.bytes.size <= @releases[target].memory_size
-    for place, byte in step.bytes {
+  for at, (offset, bytes) in defaults + @carries(fleet, source) {
+    expect offset + bytes.size <= @releases[target].memory_size
+    for place, byte in bytes {
       if power == bytes_written {
         @maybe_torn.extend(returning)
-        @seen.add(:power_lost)
+        @seen.add(if at < defaults.size { :power_lost } else { :carry_cut })
         return false
       }
 
-      @eeprom[step.offset + place] = byte
+      @eeprom[offset + place] = byte
       bytes_written += 1
       expect in_use.all(value => value.load(@eeprom) == before[value.name])
     }
+
+    for value in later.filter(value => value.offset == offset) {
+      if @carried_into(value, before) is some(carried) { @last_carried[value.name] = carried }
+    }
+  }
+
+  // Those that only a skipped release has are carried too.
+  for value in later {
+    if @carried_into(value, before) is some(carried) { expect value.load(@eeprom) == carried }
   }
 
   @maybe_torn.retain(name => not returning.has(name))
   true
+}
+
+// The offset and the bytes of each element that the runs carry, as a firmware would work them out.
+fn Life.carries(self, fleet: Fleet, source: Size?) -> List<(Int, List<u8>)> {
+  var writes = List<(Int, List<u8>)>()
+  for run in carry.runs_from(fleet, source else return []) {
+    first = run.first
+    (kind, width) = (first.source.meaning.kind, first.cell.width())
+    for place in 0..run.count {
+      number = load(@eeprom, first.source_offset + place * kind.width, kind) * first.source.factor
+      writes.push((first.offset + place * width, copy u32.wrap(number).le_bytes()[..width]))
+    }
+  }
+
+  writes
 }
 
 // Names the values of several bytes that the running release lacks, but that one before it and one
@@ -194,8 +290,8 @@ fn Life.change_settings(edit self) {
   }
 }
 
-fn random_life(seed: u32) -> Life {
-  var life = Life { rng: random.new(seed) }
+fn random_life(seed: u32, has_clauses: Bool) -> Life {
+  var life = Life { rng: random.new(seed), has_clauses }
   for _ in 0..8 {
     life.make_release()
     for _ in 0..min(life.releases.size, 3) {
@@ -210,13 +306,21 @@ fn random_life(seed: u32) -> Life {
 
 test "no release misreads a value, whatever ran before it" (seed: u32) {
   set_time_limit(120s)
-  expect not random_life(seed).releases.is_empty()
+  expect not random_life(seed, has_clauses: false).releases.is_empty()
+}
+
+test "a carried value is the old one times its factors, whatever ran before it" (seed: u32) {
+  set_time_limit(120s)
+  _ = random_life(seed, has_clauses: true)
 }
 
 test "the random lives meet every kind of event" {
   set_time_limit(120s)
   var seen = Set<Event>()
-  for seed in 0..100 { seen.add_all(random_life(u32(seed)).seen) }
+  for seed in 0..150 {
+    seen.add_all(random_life(u32(seed), has_clauses: seed >= 100).seen)
+  }
+
   expect Event.all.filter(event => not seen.has(event)) == []
 }
 
@@ -281,4 +385,22 @@ test "it can't be torn if it came back with a new revision" {
   life.add_release("memory 8\nu16 minutes revision 2 = 0x012c")
   life.install(2, power: each(0..=2))
   expect life.minutes_after_rollback() == 1000
+}
+
+test "a setting that comes back by its clause can be torn too, and is whole once it's carried" {
+  (power, seconds) = each((0, 1000), (1, 0x0358), (2, 600))
+  var life = Life { rng: random.new(0) }
+  life.sources[Meaning { name: "seconds", kind: :u16 }] =
+    (Meaning { name: "minutes", kind: :u8 }, 60)
+  life.add_release("memory 8\nu8 minutes = 10")
+  life.add_release("memory 8\nu16 seconds = 0 from minutes times 60\nu8 minutes = 10")
+  life.add_release("memory 8\nu8 minutes = 10")
+  life.add_release("memory 8\nu16 seconds = 0")
+  life.install(1)
+  life.eeprom[1..3].copy_from([0xe8, 0x03])
+  life.last_set[life.values_in_use()[0].name] = 1000
+  life.install(2)
+  life.install(3, power)
+  life.install(1)
+  expect life.values_in_use()[0].load(life.eeprom) == seconds
 }

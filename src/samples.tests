@@ -27,7 +27,15 @@ pub fn fleet_of(lists: [Str]) -> Fleet {
 }
 
 // One element as a firmware sees it. Its name has the setting's name, revision, type and index.
-pub data Value { name: Text, type_name: Text, offset: Int, width: Int, default: Int }
+pub data Value {
+  name: Text,
+  meaning: Meaning,
+  index: Int,
+  type_name: Text,
+  offset: Int,
+  width: Int,
+  default: Int,
+}
 
 pub fn Value.end(self) -> Int { @offset + @width }
 
@@ -48,6 +56,8 @@ pub fn values_of(release: Release) -> List<Value> {
       for position, default in piece.defaults {
         values.push(Value {
           name: value_name(meaning, index),
+          meaning,
+          index,
           type_name: meaning.kind.name,
           offset: piece.offset + position * width,
           width,
