@@ -6,7 +6,7 @@ fn upgrade_from(from: Size, lists: [Str]) -> Text {
   defaults =
     upgrade.steps_from(fleet, from).map(step => "{elements(step.first, step.count())} reset")
   carries = runs_from(fleet, from)
-    .map(run => "{elements(run.first.cell, run.count)} = {run.first.source.label("")}")
+    .map(run => "{elements(run.first.cell, run.count)} = {run.first.source.label()}")
   (defaults + carries).join("; ")
 }
 

@@ -11,8 +11,8 @@ pub BadClause is Shown {
     name = @setting.label("")
     match @fault {
       :no_source(clause) => "{name} can't come from {clause.name} revision {clause.revision}, which isn't in the newest recorded release"
-      :may_not_fit(source) => "{name} can't come from {source.label("")}, since not every {source.meaning.kind.name} would then fit the type {@setting.kind.name}"
-      :recorded_with(some(source)) => "{name} is already recorded as coming from {source.label("")}. Repeat that clause, or leave it off"
+      :may_not_fit(source) => "{name} can't come from {source.label()}, since not every {source.meaning.kind.name} would then fit the type {@setting.kind.name}"
+      :recorded_with(some(source)) => "{name} is already recorded as coming from {source.label()}. Repeat that clause, or leave it off"
       :recorded_with(none) => "{name} is already recorded with no clause. To carry a value into it, give it a new revision or a new name"
     }
   }

@@ -376,3 +376,204 @@ test "the warnings are those of the release's report, whole and in order" with s
     expect add_list(lists[2], "--format c").stderr == ""
   })
 }
+
+fn report_of(lines: Str) -> Text {
+  added = add_list(lines)
+  expect (added.exit_code, added.stderr) == (0, "")
+  added.stdout
+}
+
+// As it was saved before there were clauses.
+const history_in_minutes = `
+  {"releases":[{"name":"1.0","memory_size":48,"retires":[],"settings":[
+    {"name":"valve_minutes","type":"u8","revision":1,"pieces":[{"offset":0,"defaults":[10,10]}]},
+    {"name":"frost","type":"i8","revision":1,"pieces":[{"offset":2,"defaults":[-2]}]}]}]}
+  `
+
+test "values are carried from minutes to seconds to milliseconds" with scenarios {
+  scenarios.run(main, autostart: false, files: [], () => {
+    write_file("h", history_in_minutes)
+    expect report_of(
+      "release 2.0\nmemory 48\nu16 valve_seconds[3] = 600 from valve_minutes times 60\ni16 frost revision 2 = -20 from frost times 10"
+    ) == """
+      Release 2.0 supports 1.0.
+      Memory: 48 bytes, 8 used, 3 held for older releases, 37 free.
+
+      Map
+        offset  bytes  type  setting
+        0x0000      2  u8    valve_minutes[0-1] (held, last used by 1.0)
+        0x0002      1  i8    frost (held, last used by 1.0)
+        0x0003      6  u16   valve_seconds[0-2]
+        0x0009      2  i16   frost revision 2
+        0x000b     37        (free)
+
+      Upgrade from 1.0
+        write 0x0007  58 02  valve_seconds[2]
+        carry 0x0003 from 0x0000  valve_seconds[0-1] = valve_minutes[0-1] times 60
+        carry 0x0009 from 0x0002  frost revision 2 = frost times 10
+        no longer reads valve_minutes[0-1]
+        no longer reads frost
+
+      Blank controller
+        write 0x0000  0a 0a              valve_minutes[0-1] (for a rollback to 1.0)
+        write 0x0002  fe                 frost (for a rollback to 1.0)
+        write 0x0003  58 02 58 02 58 02  valve_seconds[0-2]
+        write 0x0009  ec ff              frost revision 2
+
+      """
+
+    expect add_list(
+      "release 3.0\nmemory 48\nu16 valve_seconds[3] = 600\ni32 frost revision 3 = -200 from frost times 10"
+    )
+      == failed(
+        1,
+        "frost revision 3 can't come from frost revision 1, which isn't in the newest recorded release",
+      )
+
+    expect report_of(
+      "release 3.0\nmemory 48\nu32 valve_ms[3] = 600000 from valve_seconds times 1000\ni16 frost revision 2 = -20 from frost times 10"
+    ) == """
+      Release 3.0 supports 1.0, 2.0.
+      Memory: 48 bytes, 14 used, 9 held for older releases, 25 free.
+
+      Map
+        offset  bytes  type  setting
+        0x0000      2  u8    valve_minutes[0-1] (held, last used by 1.0)
+        0x0002      1  i8    frost (held, last used by 1.0)
+        0x0003      6  u16   valve_seconds[0-2] (held, last used by 2.0)
+        0x0009      2  i16   frost revision 2
+        0x000b     12  u32   valve_ms[0-2]
+        0x0017     25        (free)
+
+      Upgrade from 1.0
+        write 0x0007  58 02        valve_seconds[2] (for a rollback to 2.0)
+        write 0x0013  c0 27 09 00  valve_ms[2]
+        carry 0x0003 from 0x0000  valve_seconds[0-1] = valve_minutes[0-1] times 60 (for a rollback to 2.0)
+        carry 0x0009 from 0x0002  frost revision 2 = frost times 10
+        carry 0x000b from 0x0000  valve_ms[0-1] = valve_minutes[0-1] times 60000
+        no longer reads valve_minutes[0-1]
+        no longer reads frost
+
+      Upgrade from 2.0
+        carry 0x000b from 0x0003  valve_ms[0-2] = valve_seconds[0-2] times 1000
+        no longer reads valve_seconds[0-2]
+
+      Blank controller
+        write 0x0000  0a 0a                                valve_minutes[0-1] (for a rollback to 1.0)
+        write 0x0002  fe                                   frost (for a rollback to 1.0)
+        write 0x0003  58 02 58 02 58 02                    valve_seconds[0-2] (for a rollback to 2.0)
+        write 0x0009  ec ff                                frost revision 2
+        write 0x000b  c0 27 09 00 c0 27 09 00 c0 27 09 00  valve_ms[0-2]
+
+      """
+
+    expect add_list(
+      "release 4.0\nmemory 48\nu32 valve_ms[3] = 600000 from valve_seconds times 100\ni16 frost revision 2 = -20"
+    )
+      == failed(
+        1,
+        "valve_ms is already recorded as coming from valve_seconds times 1000. Repeat that clause, or leave it off",
+      )
+
+    expect report_of(
+      "release 4.0\nmemory 48\nretire 2.0\nu32 valve_ms[4] = 600000\ni16 frost revision 2 = -20"
+    ) == """
+      Release 4.0 supports 1.0, 3.0.
+      Memory: 48 bytes, 18 used, 3 held for older releases, 27 free.
+
+      Map
+        offset  bytes  type  setting
+        0x0000      2  u8    valve_minutes[0-1] (held, last used by 1.0)
+        0x0002      1  i8    frost (held, last used by 1.0)
+        0x0003      4  u32   valve_ms[3]
+        0x0007      2        (free)
+        0x0009      2  i16   frost revision 2
+        0x000b     12  u32   valve_ms[0-2]
+        0x0017     25        (free)
+
+      Upgrade from 1.0
+        write 0x0003  c0 27 09 00  valve_ms[3]
+        write 0x0013  c0 27 09 00  valve_ms[2]
+        carry 0x0009 from 0x0002  frost revision 2 = frost times 10
+        carry 0x000b from 0x0000  valve_ms[0-1] = valve_minutes[0-1] times 60000
+        no longer reads valve_minutes[0-1]
+        no longer reads frost
+
+      Upgrade from 3.0
+        write 0x0003  c0 27 09 00  valve_ms[3]
+
+      Blank controller
+        write 0x0000  0a 0a                                valve_minutes[0-1] (for a rollback to 1.0)
+        write 0x0002  fe                                   frost (for a rollback to 1.0)
+        write 0x0003  c0 27 09 00                          valve_ms[3]
+        write 0x0009  ec ff                                frost revision 2
+        write 0x000b  c0 27 09 00 c0 27 09 00 c0 27 09 00  valve_ms[0-2]
+
+      """
+  })
+}
+
+test "a source that's kept is carried from each of its pieces, by a factor that fits"
+    with scenarios {
+  scenarios.run(main, autostart: false, files: [], () => {
+    expect add_list("release 1.0\nmemory 20\nu8 flow[2] = 5\nbool rain = true", "--first").exit_code
+      == 0
+    expect add_list("release 1.1\nmemory 20\nu8 flow[3] = 5\nbool rain = true").exit_code == 0
+    before = read_file("h")
+    expect add_list(
+      "release 2.0\nmemory 20\nu8 flow[3] = 5\nu16 drip_flow[3] = 1 from flow times 258\nu8 rain_mode = 2 from rain"
+    )
+      == failed(
+        1,
+        "drip_flow can't come from flow times 258, since not every u8 would then fit the type u16",
+      )
+    expect add_list(
+      "release 2.0\nmemory 20\nu8 flow[3] = 5\nu16 drip_flow[3] = 1 from flow times 0\nu8 rain_mode = 2 from rain"
+    ) == failed(2, "list: line 4: a factor is a whole number from 1 to 4294967295")
+    expect read_file("h") == before
+    expect report_of(
+      "release 2.0\nmemory 20\nu8 flow[3] = 5\nu16 drip_flow[3] = 1 from flow times 257\nu8 rain_mode = 2 from rain"
+    ) == """
+      Release 2.0 supports 1.0, 1.1.
+      Memory: 20 bytes, 10 used, 1 held for older releases, 9 free.
+
+      Map
+        offset  bytes  type  setting
+        0x0000      2  u8    flow[0-1]
+        0x0002      1  bool  rain (held, last used by 1.1)
+        0x0003      1  u8    flow[2]
+        0x0004      6  u16   drip_flow[0-2]
+        0x000a      1  u8    rain_mode
+        0x000b      9        (free)
+
+      Upgrade from 1.0
+        write 0x0003  05     flow[2]
+        write 0x0008  01 00  drip_flow[2]
+        carry 0x0004 from 0x0000  drip_flow[0-1] = flow[0-1] times 257
+        carry 0x000a from 0x0002  rain_mode = rain
+        no longer reads rain
+
+      Upgrade from 1.1
+        carry 0x0004 from 0x0000  drip_flow[0-1] = flow[0-1] times 257
+        carry 0x0008 from 0x0003  drip_flow[2] = flow[2] times 257
+        carry 0x000a from 0x0002  rain_mode = rain
+        no longer reads rain
+
+      Blank controller
+        write 0x0000  05 05              flow[0-1]
+        write 0x0002  01                 rain (for a rollback to 1.1)
+        write 0x0003  05                 flow[2]
+        write 0x0004  01 00 01 00 01 00  drip_flow[0-2]
+        write 0x000a  02                 rain_mode
+
+      """
+  })
+}
+
+test "two runs at once can't give one setting two clauses" with scenarios {
+  with_tool(() => {
+    write_file("double", "release 2\nmemory 6\nu8 a = 1\nu16 c = 0 from a times 2")
+    write_file("triple", "release 3\nmemory 6\nu8 a = 1\nu16 c = 0 from a times 3")
+    check_concurrent("add h double", "add h triple")
+  })
+}

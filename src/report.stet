@@ -1,5 +1,6 @@
 // Describes a fleet's newest release for a person: its map, and the steps of each upgrade.
 import unicode
+import ./carry { Carry, Run, runs_from }
 import ./fleet { Fleet, Layout }
 import ./memory { Cell }
 import ./upgrade { Step, at_risk, steps_from }
@@ -11,12 +12,12 @@ pub fn text(fleet: Fleet) -> Text {
   pieces = steps_from(fleet, none)
   var sections: List<Text> = [summary(fleet), "Map\n" + map_table(fleet, pieces)]
   for source, layout in fleet.older() {
-    steps = steps_table(fleet, steps_from(fleet, source))
+    steps = steps_table(fleet, steps_from(fleet, source), runs_from(fleet, source))
     risks = warnings(fleet, source).map(warning => "  {warning}\n").join("")
     sections.push("Upgrade from {layout.release}\n{steps}{dropped(fleet, layout)}{risks}")
   }
 
-  sections.push("Blank controller\n" + steps_table(fleet, pieces))
+  sections.push("Blank controller\n" + steps_table(fleet, pieces, []))
   sections.join("\n")
 }
 
@@ -49,8 +50,8 @@ fn map_table(fleet: Fleet, pieces: [Step]) -> Text {
   unicode.format_table([heading] + rows.map(row => row.1), [:left, :left, :right])
 }
 
-fn steps_table(fleet: Fleet, steps: [Step]) -> Text {
-  if steps.is_empty() { return "  nothing to write\n" }
+fn steps_table(fleet: Fleet, steps: [Step], runs: [Run]) -> Text {
+  if steps.is_empty() and runs.is_empty() { return "  nothing to write\n" }
 
   var rows = List<List<Text>>()
   for step in steps {
@@ -61,7 +62,12 @@ fn steps_table(fleet: Fleet, steps: [Step]) -> Text {
     }
   }
 
-  unicode.format_table(rows, [])
+  unicode.format_table(rows, []) + runs.map(run => carry_line(fleet, run)).join("")
+}
+
+fn carry_line(fleet: Fleet, run: Run) -> Text {
+  (to, from) = (hex_offset(run.first.offset), hex_offset(run.first.source_offset))
+  "  carry {to} from {from}  {run_label(fleet, run)}\n"
 }
 
 // Lists what an upgrade leaves behind, which shows up a name that was changed by mistake.
@@ -86,11 +92,21 @@ pub fn warnings(fleet: Fleet, source: Size) -> List<Text> {
 }
 
 pub fn step_label(fleet: Fleet, step: Step, if_older: Str) -> Text {
-  name = name_of(fleet, step.first, step.count())
-  if fleet.older().get(step.release) is some(layout) {
-    "{name} ({if_older} {layout.release})"
+  with_release(fleet, name_of(fleet, step.first, step.count()), step.release, if_older)
+}
+
+pub fn run_label(fleet: Fleet, run: Run) -> Text {
+  Carry { cell, source, release, .. } = run.first
+  source_name = name_of(fleet, Cell { ..cell, meaning: source.meaning }, run.count)
+  label = "{name_of(fleet, cell, run.count)} = {source_name}{source.times()}"
+  with_release(fleet, label, release, "for a rollback to")
+}
+
+fn with_release(fleet: Fleet, label: Str, release: Size, if_older: Str) -> Text {
+  if fleet.older().get(release) is some(layout) {
+    "{label} ({if_older} {layout.release})"
   } else {
-    name
+    label
   }
 }
 

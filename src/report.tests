@@ -1,4 +1,4 @@
-import ./samples { cell, layout }
+import ./samples { cell, fleet_of, layout }
 import ./settings { Meaning }
 
 test "shows each piece, each held or free byte, and each upgrade" {
@@ -77,4 +77,22 @@ test "a release may have no settings" {
   shown = text(Fleet.of(1, [layout("1", [])]))
   expect shown.starts_with("Release 1 supports no older release.\nMemory: 1 byte, 0 used")
   expect shown.ends_with("Blank controller\n  nothing to write\n")
+}
+
+test "a carry names each side as a write would, and is enough for there to be something to write" {
+  shown = text(fleet_of(["u8 a[2] revision 2 = 1", "u8 b = 1 from a revision 2"]))
+  expect shown.contains(
+    "Upgrade from 1\n  carry 0x0002 from 0x0000  b = a[0] revision 2\n  no longer reads a[0-1] revision 2\n\n"
+  )
+}
+
+test "a clause changes nothing but the upgrades' writes and carries" {
+  lists = ["u8 a = 1", "u8 a = 1; u16 b[2] = 1 from a", "u8 a = 1", "u16 b[2] = 1"]
+  plain = lists.map(list => list.replace(" from a", ""))
+  (with_clause, without) = (text(fleet_of(lists)), text(fleet_of(plain.map(list => list[..]))))
+  expect with_clause.contains("may find b[0-1] half reset")
+  expect with_clause == without.replace(
+    "  write 0x0001  01 00 01 00  b[0-1]\n  no longer",
+    "  write 0x0003  01 00  b[1]\n  carry 0x0001 from 0x0000  b[0] = a\n  no longer",
+  )
 }

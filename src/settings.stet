@@ -86,8 +86,10 @@ pub fn Source.clause(self) -> Clause {
 }
 
 // Names the source as a clause does.
-pub fn Source.label(self, brackets: Str) -> Text {
-  if @factor == 1 { @meaning.label(brackets) } else { "{@meaning.label(brackets)} times {@factor}" }
+pub fn Source.label(self) -> Text { @meaning.label("") + @times() }
+
+pub fn Source.times(self) -> Text {
+  if @factor == 1 { "" } else { " times {@factor}" }
 }
 
 // Whether every value that the source can have still fits a type once it's multiplied.
