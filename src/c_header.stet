@@ -1,15 +1,44 @@
 // Writes a release's map and steps as a C99 header for its firmware.
+import ./carry { Run, runs_from }
 import ./fleet { Fleet }
 import ./history { Placed, Release }
-import ./report { hex_offset, step_label }
+import ./report { hex_offset, run_label, step_label }
 import ./upgrade { Step, steps_from }
 
 const bytes_per_line = 12
+
+// Values are multiplied as uint32_t, since an int may have only 16 bits.
+const carrying_code = `
+  typedef void setmap_reader(uint16_t offset, uint8_t *bytes, size_t size);
+
+  // Used by setmap_upgrade. Every product fits its type, so its low bytes are exact.
+  static inline void setmap_carry(setmap_writer *store, setmap_reader *load, uint16_t count,
+                                  uint16_t to, size_t to_width, uint16_t from, size_t from_width,
+                                  bool is_signed, uint32_t factor) {
+    for (uint16_t index = 0; index < count; index++) {
+      uint8_t bytes[4] = {0};
+      load((uint16_t)(from + index * from_width), bytes, from_width);
+      uint32_t value = is_signed && bytes[from_width - 1] >= 0x80 ? UINT32_MAX : 0;
+      for (size_t at = from_width; at > 0; at--) value = (value << 8) | bytes[at - 1];
+      value *= factor;
+      for (size_t at = 0; at < to_width; at++) bytes[at] = (uint8_t)(value >> (8 * at));
+      store((uint16_t)(to + index * to_width), bytes, to_width);
+    }
+  }
+  `
 
 // `releases` is the history up to the fleet's target. Firmware knows them by their numbers, from 1.
 pub fn text(releases: [Release], fleet: Fleet, is_recorded: Bool) -> Text {
   release = releases[releases.size - 1]
   guard = if is_recorded { "" } else { unrecorded_guard(release.name) }
+
+  // Once there has been a clause, the firmware's call stays the same, even with nothing to carry.
+  (carrying, load, use_load): (Text, Str, Str) = if fleet.links.is_empty() {
+    ("", "", "")
+  } else {
+    ("{carrying_code}\n", ", setmap_reader *load", "\n  (void)load;")
+  }
+
   """
     // Written by setmap for release {release.name}. Don't edit it.
     {guard}#ifndef SETMAP_H
@@ -26,11 +55,11 @@ pub fn text(releases: [Release], fleet: Fleet, is_recorded: Bool) -> Text {
     // Values are little-endian and may be unaligned. An offset is -1 if there's no such element.
     {release.settings.map(placed => accessor(placed)).join("")}
     typedef void setmap_writer(uint16_t offset, const uint8_t *bytes, size_t size);
-
+    {carrying}
     // Prepares a controller that last ran the release with this number. Returns false, and writes
     // nothing, if that isn't this release or an older one that it supports.
-    static inline bool setmap_upgrade(uint32_t from, setmap_writer *store) \{
-      (void)store;
+    static inline bool setmap_upgrade(uint32_t from, setmap_writer *store{load}) \{
+      (void)store;{use_load}
       switch (from) \{
     {upgrade_cases(releases, fleet)}  default:
         return false;
@@ -84,10 +113,20 @@ fn upgrade_cases(releases: [Release], fleet: Fleet) -> Text {
     position = history.find(releases, layout.release) else panic("the fleet is from this history")
     cases.add("  case {position + 1}:  // {layout.release}\n")
     cases.add(statements(fleet, steps_from(fleet, source), "    "))
+    for run in runs_from(fleet, source) { cases.add(carry_statement(fleet, run)) }
     cases.add("    return true;\n")
   }
 
   cases
+}
+
+fn carry_statement(fleet: Fleet, run: Run) -> Text {
+  first = run.first
+  kind = first.source.meaning.kind
+  to = "{hex_offset(first.offset)}, {first.cell.width()}"
+  from = "{hex_offset(first.source_offset)}, {kind.width}, {kind.lowest < 0}"
+  "    // {run_label(fleet, run)}\n"
+    + "    setmap_carry(store, load, {run.count}, {to}, {from}, {first.source.factor}u);\n"
 }
 
 fn statements(fleet: Fleet, steps: [Step], indent: Str) -> Text {

@@ -34,13 +34,24 @@ static void store(uint16_t offset, const uint8_t *bytes, size_t size) {
   }
 }
 
+#ifdef HAS_CLAUSE
+static void load(uint16_t offset, uint8_t *bytes, size_t size) {
+  if (offset + size > sizeof eeprom) abort();
+  for (size_t i = 0; i < size; i++) bytes[i] = eeprom[offset + i];
+}
+#endif
+
 static void start(void) {
 #if SETMAP_RELEASE_NUMBER > 254
 #error "last_release is too narrow for this release"
 #endif
   uint8_t last = eeprom[setmap_offset_last_release(0)], now = SETMAP_RELEASE_NUMBER;
   bool is_rollback = last > now && last != 0xff;
+#ifdef HAS_CLAUSE
+  if (!is_rollback && !setmap_upgrade(last, store, load)) setmap_initialize(store);
+#else
   if (!is_rollback && !setmap_upgrade(last, store)) setmap_initialize(store);
+#endif
   if (last != now) store(setmap_offset_last_release(0), &now, 1);
 }
 
@@ -67,6 +78,14 @@ int main(int argc, char **argv) {
 #ifdef SETMAP_COUNT_FLOW
   printf(" flow=%u", load16(setmap_offset_flow(0)));
 #endif
+#ifdef SETMAP_COUNT_VALVE_TIME
+  for (uint32_t i = 0; i < SETMAP_COUNT_VALVE_TIME; i++) {
+    printf(" time=%lu", (unsigned long)LOAD32(setmap_offset_valve_time(i)));
+  }
+#endif
+#ifdef SETMAP_COUNT_CHILL
+  printf(" chill=%d", (int16_t)load16(setmap_offset_chill(0)));
+#endif
 #ifdef SETMAP_COUNT_RAIN
   printf(" rain=%d", eeprom[setmap_offset_rain(0)]);
   printf(" tilt=%d", (int16_t)load16(setmap_offset_tilt(0)));
@@ -80,13 +99,14 @@ int main(int argc, char **argv) {
 END
 
 first=--first
+defines=
 release() {
   name=$1
   shift
   printf '%s\n' "release $name" 'memory 26' 'u8 last_release = 0' "$@" > list
   "$PROGRAM" add history list $first --format c > setmap.h
   first=
-  cc -std=c99 -pedantic -Wall -Wextra -Werror -o "$name" firmware.c
+  cc -std=c99 -pedantic -Wall -Wextra -Werror $defines -o "$name" firmware.c
 }
 
 release a 'u16 valve_minutes[2] = 10' 'u16 pump = 300'
@@ -174,6 +194,44 @@ done
 for power in $(seq 0 16); do
   { erase; POWER=$power ./g; ./g; ./e; } > seen
   printf '%s\n' 'power lost' "g 10 pump=300 $rest" 'e 10 pump=300' | diff - seen
+done
+
+# In a third, j carries frost into chill and minutes into seconds, which k renames to valve_time.
+rm history
+first=--first
+release i 'u16 valve_minutes = 10' 'i8 frost = -2'
+cp setmap.h before.h
+defines=-DHAS_CLAUSE
+release j 'u16 valve_minutes = 10' 'i16 chill = 5 from frost times 10' \
+  'u32 seconds = 1 from valve_minutes times 60'
+release k 'u16 valve_minutes = 10' 'i16 chill = 5' 'u32 valve_time[2] = 7 from seconds'
+release l 'u16 valve_minutes = 10' 'retire i j k'  # It carries nothing, but still takes a reader.
+defines=
+"$PROGRAM" show history --release i --format c | diff before.h -
+
+{
+  erase; ./i 42; ./k 43; ./j; ./k  # A rollback to j finds what was carried for it.
+  ./i 44; ./k
+  erase; ./k; ./l
+} > seen
+
+diff - seen <<'END'
+i 42 frost=-2
+k 43 time=2520 time=7 chill=-20
+j 43 chill=-20
+k 43 time=2520 time=7 chill=-20
+i 44 frost=-2
+k 44 time=2640 time=7 chill=-20
+k 10 time=7 time=7 chill=5
+l 10
+END
+
+# The upgrade from i to k writes 14 bytes and the release's number. Wherever the power fails, it can
+# be run again, and carries what the grower has set in the meantime.
+for power in $(seq 0 14); do
+  { erase; ./i 42; POWER=$power ./k; ./i; ./i 200; POWER=$power ./k; ./k; } > seen
+  printf '%s\n' 'i 42 frost=-2' 'power lost' 'i 42 frost=-2' 'i 200 frost=-2' 'power lost' \
+    'k 200 time=12000 time=7 chill=-20' | diff - seen
 done
 
 # One byte numbers 254 releases. The next would take an erased byte for its own number, and so skip
