@@ -1,17 +1,18 @@
 // Compiles and runs the C header of each release in some random histories. It has to give just the
-// offsets and the writes that are proved right, and the report has to list the same writes.
+// offsets, writes and carries that are proved right, and the report has to list the same ones.
 import error
 import exec
 import io
 import random
 import system
+import /src/carry
 import /src/fleet { Fleet }
-import /src/history { History }
+import /src/history { History, Release }
 import /src/memory { Cell }
-import /src/settings { Kind }
+import /src/settings { Kind, Meaning }
 import /src/upgrade
 
-const history_count = 8
+const history_count = 8  // with no clauses, and as many again with them
 const releases_per_history = 7
 
 fn random_default(edit rng: random.Rng, kind: Kind) -> Text {
@@ -22,30 +23,72 @@ fn random_default(edit rng: random.Rng, kind: Kind) -> Text {
 
 // There's a setting for each type. They come and go, shrink and grow, and change type with their
 // revision. The filler pushes some of them past offset 255.
-fn random_list(edit rng: random.Rng, number: Int) -> Text {
+fn random_list(edit rng: random.Rng, number: Int, earlier: [Release], has_clauses: Bool) -> Text {
   var list = "release v{number}.0-rc+1\nmemory {900 + number}\nu32 filler[60] = {number}\n"
   if number > 1 and rng.below(2) == 0 { list.add("retire v{1 + rng.below(number - 1)}.0-rc+1\n") }
   for position in 0..Kind.all.size {
     if rng.below(3) == 0 { continue }
-    revision = if rng.below(5) == 0 { 2 } else { 1 }
+    revision = if has_clauses {
+      1 + rng.below(Kind.all.size)
+    } else if rng.below(5) == 0 {
+      2
+    } else {
+      1
+    }
+
     kind = Kind.all[(position + revision) % Kind.all.size]
     defaults = List.filled_by(1 + rng.below(5), _ => random_default(edit rng, kind))
+    meaning = Meaning { name: "s_{position}", kind, revision }
+    clause = if has_clauses { random_clause(edit rng, meaning, earlier) } else { "" }
     list.add(
-      "{kind.name} s_{position}[{defaults.size}] revision {revision} = {defaults.join(" ")}\n"
+      "{kind.name} s_{position}[{defaults.size}] revision {revision} = {defaults.join(" ")} {clause}\n"
     )
   }
 
   list
 }
 
+// Starts a clause wherever one is allowed, often with the largest factor that is.
+fn random_clause(edit rng: random.Rng, meaning: Meaning, earlier: [Release]) -> Text {
+  if earlier.any(release => release.settings.any(had => had.meaning.value == meaning)) { return "" }
+  kind = meaning.kind
+  narrower = (earlier.last() else return "").settings
+    .map(had => had.meaning.value)
+    .filter(had => kind.holds(had.kind.lowest) and kind.holds(had.kind.highest))
+  source = rng.choice(narrower) else return ""
+  largest = if source.kind.lowest < 0 {
+    kind.lowest / source.kind.lowest
+  } else {
+    kind.highest / source.kind.highest
+  }
+
+  factor = if rng.below(2) == 0 { largest } else { 1 + rng.below(largest) }
+  "from {source.name} revision {source.revision} times {factor}"
+}
+
+// The probe's memory has these bytes over and over, so its values include every type's extremes.
+const pattern: List<u8> = [0, 0, 0, 0, 0x80, 0xff, 0xff, 0xff, 0xff, 0x7f, 0xc3]
+
+fn value_at(offset: Int, kind: Kind) -> Int {
+  var bits = 0
+  for address in reverse offset..offset + kind.width {
+    bits = 256 * bits + pattern[address % pattern.size]
+  }
+
+  if kind.lowest < 0 and bits > kind.highest { bits - 256.pow(kind.width) } else { bits }
+}
+
 // A C program that prints all that the header has to say.
 fn probe(recorded: History) -> Text {
+  has_clause = recorded.releases.any(release => release.settings.any(it => it.source is not none))
+  defines = "#define PATTERN {pattern.map(byte => "{byte}").join(", ")}\n"
+    + "#define CALLBACKS {if has_clause { "store, load" } else { "store" }}\n"
   settings = recorded.newest().settings.map(placed => {
     name = placed.meaning.value.name
     "  SHOW({name}, {name.upper_ascii()})\n"
   })
 
-  `
+  opening = `
     #include <stdio.h>
     #include "setmap.h"
 
@@ -58,17 +101,22 @@ fn probe(recorded: History) -> Text {
       for (size_t i = 0; i < size; i++) printf(" %zu=%d", offset + i, bytes[i]);
     }
 
+    void load(uint16_t offset, uint8_t *bytes, size_t size) {
+      static const uint8_t pattern[] = {PATTERN};
+      for (size_t i = 0; i < size; i++) bytes[i] = pattern[(offset + i) % sizeof pattern];
+    }
+
     int main(void) {
       printf("%s %d %d\n", SETMAP_RELEASE, SETMAP_RELEASE_NUMBER, SETMAP_MEMORY_SIZE);
       for (unsigned from = 0; from <= SETMAP_RELEASE_NUMBER + 1; from++) {
         printf("from %u:", from);
-        puts(setmap_upgrade(from, store) ? "" : " unsupported");
+        puts(setmap_upgrade(from, CALLBACKS) ? "" : " unsupported");
       }
       printf("blank:");
       setmap_initialize(store);
       puts("");
     `
-    + "\n{settings.join("")}}\n"
+  "{defines}{opening}\n{settings.join("")}}\n"
 }
 
 fn expected_of_probe(recorded: History, fleet: Fleet) -> Text {
@@ -76,7 +124,8 @@ fn expected_of_probe(recorded: History, fleet: Fleet) -> Text {
   var lines = "{release.name} {recorded.releases.size} {release.memory_size}\n"
   for from in 0..=recorded.releases.size + 1 {
     source = fleet.layouts.find_where(layout => layout.release == "v{from}.0-rc+1")
-    lines.add("from {from}:{if source is none { " unsupported" } else { writes(fleet, source) }}\n")
+    done = source.map(at => writes(fleet, at) + carried_bytes(fleet, at)) else " unsupported"
+    lines.add("from {from}:{done}\n")
   }
 
   lines.add("blank:{writes(fleet, none)}\n")
@@ -102,11 +151,32 @@ fn writes(fleet: Fleet, source: Size?) -> Text {
   text
 }
 
-// Reads the report's rows of writes, as someone who didn't use the header would.
+fn carried_bytes(fleet: Fleet, source: Size) -> Text {
+  var text = ""
+  for run in carry.runs_from(fleet, source) {
+    first = run.first
+    (kind, width) = (first.source.meaning.kind, first.cell.width())
+    for index in 0..run.count {
+      value = value_at(first.source_offset + index * kind.width, kind) * first.source.factor
+      for place in 0..width {
+        text.add(" {first.offset + index * width + place}={u8.wrap(value >> (8 * place))}")
+      }
+    }
+  }
+
+  text
+}
+
+// Reads the report's rows of writes and carries, as someone who didn't use the header would.
 fn writes_in_report(report: Str) -> Text {
   var text = ""
   for line in report.lines() {
     if line.starts_with("Upgrade from ") or line == "Blank controller" { text.add("\n{line}:") }
+    if line.words().list() is ["carry", to, "from", from, ..] {
+      (_, factor) = line.cut_text(" times ")
+      text.add(" {to}<{from}*{(factor else "1").cut(' ').0}")
+    }
+
     row = line.strip_prefix("  write 0x") else continue
     columns = row.split_text("  ").list()
     offset = columns[0].parse_digits(16) else panic("an offset is hexadecimal")
@@ -122,6 +192,9 @@ fn expected_of_report(fleet: Fleet) -> Text {
   var text = ""
   for source, layout in fleet.older() {
     text.add("\nUpgrade from {layout.release}:{writes(fleet, source)}")
+    for first in carry.runs_from(fleet, source).map(run => run.first) {
+      text.add(" 0x{first.offset.hex(4)}<0x{first.source_offset.hex(4)}*{first.source.factor}")
+    }
   }
 
   text + "\nBlank controller:{writes(fleet, none)}"
@@ -140,11 +213,12 @@ fn main() {
   }
 
   program = Env.get("PROGRAM") else fail error.other("PROGRAM isn't set")
-  for seed in 0..history_count {
-    var rng = random.new(u32(seed))
+  var carried_kinds = Set<Kind>()
+  for seed in 0..2 * history_count {
+    var rng = random.new(u32(seed)), earlier = List<Release>()
     io.remove("history")
     for number in 1..=releases_per_history {
-      io.save("list", random_list(edit rng, number))
+      io.save("list", random_list(edit rng, number, earlier, has_clauses: seed >= history_count))
       report = if number == 1 {
         exec.output("{program} add history list --first", timeout: 1m)
       } else {
@@ -159,8 +233,17 @@ fn main() {
       io.save("probe.c", probe(recorded))
       _ = exec.output("cc -std=c99 -pedantic -Wall -Wextra -Werror -o probe probe.c", timeout: 1m)
       compare(exec.output("./probe", timeout: 1m), expected_of_probe(recorded, fleet))
+      for source in 0..fleet.layouts.size {
+        for run in carry.runs_from(fleet, source) {
+          carried_kinds.add(run.first.source.meaning.kind)
+        }
+      }
+
+      earlier = recorded.releases
     }
   }
+
+  if not carried_kinds.has_all(Set.of(Kind.all)) { fail error.other("some type was never carried") }
 }
 
 fn has_compiler() -> Bool {

@@ -46,3 +46,18 @@ status=0
 test "$status" = 1
 test ! -s out
 grep -q '^setmap: w32767 has revision 2 in release 1, ' errors
+
+# As many settings as there can be each come from another, which in turn came from a third.
+carried() { awk -v to="$1" -v from="$2" -v step="$3" 'BEGIN { for (i = 0; i < 32768; i++) print "u8 " to i " = 1 from " from i * step }'; }
+rm history
+{ heading 1; bytes a 2; } > list
+"$PROGRAM" add history list --first > out
+{ heading 2; carried b a 2; } > list
+"$PROGRAM" add history list > out
+test "$(grep -c '^  carry ' out)" = 32768
+grep -qx '  carry 0xffff from 0x7fff  b32767 = a65534' out
+"$PROGRAM" add history list | cmp - out
+{ heading 3; echo 'retire 2'; carried c b 1; } > list
+"$PROGRAM" add history list --format c > out
+test "$(grep -c '^    setmap_carry(' out)" = 32768
+grep -qx '    // c32767 = a65534' out
