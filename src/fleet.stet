@@ -55,6 +55,15 @@ pub spec fn holds_only(memory: Memory, layouts: [Layout]) -> Bool {
 // A setting that was recorded with a clause.
 pub data Link { setting: Meaning, source: Source } where source.fits(setting.kind)
 
+// Whether each setting has one link, which comes before any that has it as a source.
+pub spec fn are_in_order(links: [Link]) -> Bool {
+  every i, link in links {
+    every j, other in links {
+      (i == j or other.setting != link.setting) and (j < i or other.setting != link.source.meaning)
+    }
+  }
+}
+
 pub type Fleet {
   pub readonly layouts: List<Layout>,  // oldest first
   pub readonly links: List<Link>,      // oldest first, and those of retired releases too
@@ -74,6 +83,7 @@ pub type Fleet {
   }
   claim is_oldest_of(@oldest, @layouts)
   claim is_index_of(@newest, @layouts)
+  claim are_in_order(@links)
 
 pub spec fn is_oldest_of(oldest: Map<Cell, Size>, layouts: [Layout]) -> Bool {
   (every cell, first in oldest { first < layouts.size and layouts[first].slots.has(cell) })
@@ -130,8 +140,12 @@ pub fn Fleet.of(
   take layouts: List<Layout>,
   take links: List<Link> = [],
 ) -> Fleet fails Clash {
+  proved require are_in_order(links)
   claim succeeds == can_coexist(old layouts, memory_size)
-  claim if succeeds { identical(result.layouts, old layouts) }
+  claim if succeeds {
+    identical(result.layouts, old layouts) and result.links == old links
+  }
+
   claim if succeeds { result.memory.size() == memory_size }
 
   var memory = Memory(memory_size)
@@ -141,12 +155,17 @@ pub fn Fleet.of(
     pin_layout(edit memory, layout)
   }
 
-  prove every a in layouts {
-    every b in layouts { agree(a, b) }
-  }
-
+  proof coexist_in(memory, layouts)
   (oldest, newest) = (index_oldest(layouts), index_newest(layouts))
   Fleet { layouts, links, memory, oldest, newest }
+}
+
+proof fn coexist_in(memory: Memory, layouts: [Layout]) {
+  require every layout in layouts {
+    every cell, slot in layout.slots { memory.homes.get(cell) == slot.offset }
+  }
+
+  claim can_coexist(layouts, memory.size())
 }
 
 fn pin_layout(edit memory: Memory, layout: Layout) {

@@ -1,7 +1,7 @@
 // The record of every release's layout, which is saved as JSON.
 import format { Flat }
 import json { Json }
-import ./fleet { Fleet, Layout, Link, Slot, can_coexist }
+import ./fleet { Fleet, Layout, Link, Slot, are_in_order, can_coexist }
 import ./memory { Cell, Offset }
 import ./settings { Meaning, MemorySize, ReleaseName, Request, Setting, Source }
 
@@ -75,8 +75,22 @@ pub spec fn retires_among(release: Release, others: [Release]) -> Bool {
 
 // So a setting has at most one source, and following sources never leads in a circle.
 fn starts_clauses_in_order(releases: [Release]) -> Bool {
+  claim result
+    == every position, release in releases { starts_clauses_after(release, releases[..position]) }
+
   var last_uses = Map<Meaning, Size>()
   for position, release in releases {
+    invariant every at in 0..position { starts_clauses_after(releases[at], releases[..at]) }
+    invariant every meaning, last in last_uses {
+      last < position and has_meaning(releases[last], meaning)
+    }
+
+    invariant every at in 0..position {
+      every placed in releases[at].settings {
+        last_uses.get(placed.meaning.value) is some(last) and at <= last
+      }
+    }
+
     for placed in release.settings {
       source = placed.source else continue
       if last_uses.has(placed.meaning.value) or last_uses.get(source.meaning) != position - 1 {
@@ -84,10 +98,42 @@ fn starts_clauses_in_order(releases: [Release]) -> Bool {
       }
     }
 
-    for placed in release.settings { last_uses[placed.meaning.value] = position }
+    spec before = last_uses
+    for done, placed in release.settings {
+      invariant every meaning: Meaning {
+        last_uses.get(meaning)
+          == if any other in release.settings[..done] { other.meaning.value == meaning } {
+            some(position)
+          } else {
+            before.get(meaning)
+          }
+      }
+
+      last_uses[placed.meaning.value] = position
+    }
   }
 
   true
+}
+
+pub spec fn has_meaning(release: Release, meaning: Meaning) -> Bool {
+  any placed in release.settings { placed.meaning.value == meaning }
+}
+
+pub spec fn was_recorded(meaning: Meaning, releases: [Release]) -> Bool {
+  any release in releases { has_meaning(release, meaning) }
+}
+
+// Whether each of a release's clauses is on a new setting, and has its source in the release
+// before.
+spec fn starts_clauses_after(release: Release, earlier: [Release]) -> Bool {
+  every placed in release.settings {
+    if placed.source is some(source) {
+      not was_recorded(placed.meaning.value, earlier)
+        and earlier.last() is some(previous)
+        and has_meaning(previous, source.meaning)
+    }
+  }
 }
 
 pub fn decode(saved: [u8]) -> History { json.decode_saved<History>(saved) }
@@ -251,6 +297,9 @@ pub fn History.fleet_at(self, position: Size) -> Fleet {
       and result.memory.size() == @releases[position].memory_size
   }
 
+  // It has every clause up to that release, retired or not, and none from after it.
+  claim if succeeds { are_links_in(result.links, @releases[..position + 1]) }
+
   // It fails only if those releases can't all run in that memory.
   claim if layouts_of(supported(@releases[..position + 1])) returns layouts {
     succeeds == can_coexist(layouts, @releases[position].memory_size)
@@ -261,10 +310,40 @@ pub fn History.fleet_at(self, position: Size) -> Fleet {
   Fleet.of(@releases[position].memory_size, layouts_of(supported(known)), links_in(known))
 }
 
+pub spec fn has_link(settings: [Placed], link: Link) -> Bool {
+  any placed in settings {
+    placed.meaning.value == link.setting and placed.source == link.source
+  }
+}
+
+pub spec fn are_links_in(links: [Link], releases: [Release]) -> Bool {
+  every link: Link {
+    links.has(link) == any release in releases { has_link(release.settings, link) }
+  }
+}
+
 fn links_in(releases: [Release]) -> List<Link> {
+  proved require every position, release in releases {
+    starts_clauses_after(release, releases[..position])
+  }
+
+  claim are_links_in(result, releases) and are_in_order(result)
+
   var links = List<Link>()
-  for release in releases {
-    for placed in release.settings {
+  for position, release in releases {
+    invariant are_links_in(links, releases[..position]) and are_in_order(links)
+    invariant every link in links {
+      was_recorded(link.setting, releases[..position])
+        and was_recorded(link.source.meaning, releases[..position])
+    }
+
+    spec before = links
+    for done, placed in release.settings {
+      invariant are_in_order(links)
+      invariant every link: Link {
+        links.has(link) == (before.has(link) or has_link(release.settings[..done], link))
+      }
+
       if placed.source is some(source) {
         links.push(Link { setting: placed.meaning.value, source })
       }

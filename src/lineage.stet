@@ -1,7 +1,7 @@
 // Follows the settings' sources back to the ones that some release has.
-import ./fleet { Layout, Link }
+import ./fleet { Layout, Link, are_in_order }
 import ./memory { Cell, Offset }
-import ./settings { Meaning, Source }
+import ./settings { Kind, Meaning, Source }
 
 pub spec data Origin { meaning: Meaning, factor: Int }
 
@@ -16,6 +16,26 @@ pub spec fn origin(meaning: Meaning, links: [Link], layout: Layout) -> Origin? {
   Origin { meaning: further.meaning, factor: further.factor * last.source.factor }
 }
 
+// So passing over the later links loses none: `origin` follows each link, and stops where there's
+// none.
+pub proof fn follows_every_link(meaning: Meaning, links: [Link], layout: Layout) {
+  require are_in_order(links), not layout.has_setting(meaning)
+  claim every link in links {
+    if link.setting == meaning {
+      if origin(link.source.meaning, links, layout) is some(further) {
+        origin(meaning, links, layout)
+          == Origin { ..further, factor: further.factor * link.source.factor }
+      } else {
+        origin(meaning, links, layout) is none
+      }
+    }
+  }
+
+  claim origin(meaning, links, layout) is none or any link in links { link.setting == meaning }
+
+  if not links.is_empty() { follows_every_link(meaning, links[..links.size - 1], layout) }
+}
+
 // Whether a layout lacks a cell's setting, but has the same element of that setting's origin.
 pub spec fn is_carried(cell: Cell, links: [Link], layout: Layout) -> Bool {
   not layout.has_setting(cell.meaning)
@@ -23,19 +43,55 @@ pub spec fn is_carried(cell: Cell, links: [Link], layout: Layout) -> Bool {
     and layout.slots.has(Cell { meaning: found.meaning, index: cell.index })
 }
 
+pub spec fn is_origin(source: Source, meaning: Meaning, links: [Link], layout: Layout) -> Bool {
+  origin(meaning, links, layout) is some(found)
+    and found.meaning == source.meaning
+    and found.factor == source.factor
+}
+
+spec fn are_nearest(nearest: Map<Meaning, Source>, links: [Link], layout: Layout) -> Bool {
+  every meaning: Meaning {
+    if nearest.get(meaning) is some(source) {
+      not layout.has_setting(meaning) and is_origin(source, meaning, links, layout)
+    } else {
+      layout.has_setting(meaning) or origin(meaning, links, layout) is none
+    }
+  }
+}
+
 // Has each setting that the layout lacks but has a source for, with the nearest such source.
 pub fn nearest_sources(links: [Link], layout: Layout) -> Map<Meaning, Source> {
+  proved require are_in_order(links)
+  claim are_nearest(result, links, layout)
+
+  // However many factors there are on the way, no value overflows.
+  claim every meaning, source in result { source.fits(meaning.kind) }
+
   var nearest = Map<Meaning, Source>()
-  for link in links {
+  for at, link in links {
+    invariant are_nearest(nearest, links[..at], layout)
+    invariant every meaning, source in nearest {
+      source.fits(meaning.kind) and any earlier in links[..at] { earlier.setting == meaning }
+    }
+
     if layout.has_setting(link.setting) { continue }
     if layout.has_setting(link.source.meaning) {
       nearest[link.setting] = link.source
     } else if nearest.get(link.source.meaning) is some(further) {
+      proof fits_in_two_steps(further, link.source, link.setting.kind)
       nearest[link.setting] = Source { ..further, factor: further.factor * link.source.factor }
     }
   }
 
   nearest
+}
+
+proof fn fits_in_two_steps(further: Source, nearer: Source, kind: Kind) {
+  require further.fits(nearer.meaning.kind), nearer.fits(kind)
+
+  spec factor = further.factor * nearer.factor
+  claim kind.lowest <= further.meaning.kind.lowest * factor
+    and further.meaning.kind.highest * factor <= kind.highest
 }
 
 // Where the layout keeps the element that a cell is carried from, if there is one.

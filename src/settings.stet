@@ -94,6 +94,10 @@ pub fn Source.times(self) -> Text {
 
 // Whether every value that the source can have still fits a type once it's multiplied.
 pub fn Source.fits(self, kind: Kind) -> Bool {
+  claim result == every value in @meaning.kind.lowest..@meaning.kind.highest + 1 {
+    kind.lowest <= value * @factor <= kind.highest
+  }
+
   // The largest product is too large for an Int.
   factor = i128(@factor)
   kind.lowest <= @meaning.kind.lowest * factor and @meaning.kind.highest * factor <= kind.highest
