@@ -1,5 +1,5 @@
 // Checks a list's clauses against the releases that are recorded.
-import ./history { Release }
+import ./history { Release, has_meaning, was_recorded }
 import ./settings { Clause, Listing, Meaning, SettingName, Source }
 
 pub data BadClause { setting: Meaning, fault: Fault }
@@ -18,17 +18,99 @@ pub BadClause is Shown {
   }
 }
 
+// Whether the first release to have a setting gave it this source.
+pub spec fn started_with(meaning: Meaning, source: Source?, releases: [Release]) -> Bool {
+  any position, release in releases {
+    not was_recorded(meaning, releases[..position]) and any placed in release.settings {
+      placed.meaning.value == meaning and placed.source == source
+    }
+  }
+}
+
+pub spec fn names(clause: Clause, meaning: Meaning) -> Bool {
+  meaning.name == clause.name and meaning.revision == clause.revision
+}
+
+pub spec fn says(clause: Clause, source: Source) -> Bool {
+  names(clause, source.meaning) and source.factor == clause.factor
+}
+
+// Whether a clause repeats its setting's, or starts on a new setting from one that fits it.
+pub spec fn is_allowed(clause: Clause, setting: Meaning, releases: [Release]) -> Bool {
+  if was_recorded(setting, releases) {
+    any source: Source {
+      says(clause, source) and started_with(setting, source, releases)
+    }
+  } else {
+    releases.last() is some(newest) and any placed in newest.settings {
+      names(clause, placed.meaning.value)
+        and (Source { meaning: placed.meaning.value, factor: clause.factor }).fits(setting.kind)
+    }
+  }
+}
+
+pub spec fn is_at_fault(setting: Meaning, listing: Listing, releases: [Release]) -> Bool {
+  listing.clauses.get(setting.name) is some(clause) and not is_allowed(clause, setting, releases)
+}
+
+pub spec fn has_fault(listing: Listing, releases: [Release]) -> Bool {
+  any setting in listing.request.settings { is_at_fault(setting.meaning, listing, releases) }
+}
+
+pub spec fn is_first_at_fault(meaning: Meaning, listing: Listing, releases: [Release]) -> Bool {
+  settings = listing.request.settings
+  is_at_fault(meaning, listing, releases) and any first, setting in settings {
+    setting.meaning == meaning
+      and every at in 0..first { not is_at_fault(settings[at].meaning, listing, releases) }
+  }
+}
+
+// Whether this is what a new release records for a setting: its line's clause if the setting is
+// new, and otherwise nothing.
+pub spec fn is_source_for(
+  source: Source?,
+  setting: Meaning,
+  listing: Listing,
+  releases: [Release],
+) -> Bool {
+  if listing.clauses.get(setting.name) is some(clause) and not was_recorded(setting, releases) {
+    source is some(given)
+      and says(clause, given)
+      and releases.last() is some(newest)
+      and has_meaning(newest, given.meaning)
+  } else {
+    source is none
+  }
+}
+
 // Returns the source of each setting whose clause starts with this list.
 pub fn new_sources(earlier: [Release], listing: Listing) -> Map<SettingName, Source>
     fails BadClause {
+  spec settings = listing.request.settings
+  claim fails == has_fault(listing, earlier)
+  claim if fails bad { is_first_at_fault(bad.setting, listing, earlier) }
+  claim if succeeds {
+    every setting in settings {
+      is_source_for(result.get(setting.meaning.name), setting.meaning, listing, earlier)
+    }
+  }
+
   var sources = Map<SettingName, Source>()
   if listing.clauses.is_empty() { return sources }
 
   (recorded, newest) = (recorded_sources(earlier), newest_meanings(earlier))
-  for setting in listing.request.settings {
+  for at, setting in listing.request.settings {
+    invariant every done in settings[..at] { not is_at_fault(done.meaning, listing, earlier) }
+    invariant every done in settings[..at] {
+      is_source_for(sources.get(done.meaning.name), done.meaning, listing, earlier)
+    }
+
+    invariant every later in settings[at..] { not sources.has(later.meaning.name) }
+
     meaning = setting.meaning
     clause = listing.clauses.get(meaning.name) else continue
     if recorded.get(meaning) is some(had) {
+      proof repeats_only_its_own(clause, meaning, had, earlier)
       if had?.clause() != clause {
         fail BadClause { setting: meaning, fault: :recorded_with(had) }
       }
@@ -38,6 +120,12 @@ pub fn new_sources(earlier: [Release], listing: Listing) -> Map<SettingName, Sou
   }
 
   sources
+}
+
+proof fn repeats_only_its_own(clause: Clause, setting: Meaning, had: Source?, releases: [Release]) {
+  require started_with(setting, had, releases)
+  claim was_recorded(setting, releases)
+  claim is_allowed(clause, setting, releases) == (had is some(source) and says(clause, source))
 }
 
 fn resolve(clause: Clause, setting: Meaning, newest: Map<SettingName, Meaning>) -> Source {
@@ -50,11 +138,31 @@ fn resolve(clause: Clause, setting: Meaning, newest: Map<SettingName, Meaning>) 
   fail BadClause { setting, fault: :no_source(clause) }
 }
 
+spec fn are_sources_in(recorded: Map<Meaning, Source?>, releases: [Release]) -> Bool {
+  (every meaning, source in recorded { started_with(meaning, source, releases) })
+    and every release in releases {
+      every placed in release.settings { recorded.has(placed.meaning.value) }
+    }
+}
+
 // Has every setting that was ever recorded, retired or not, with the source that it started with.
 fn recorded_sources(releases: [Release]) -> Map<Meaning, Source?> {
+  claim are_sources_in(result, releases)
+
   var recorded = Map<Meaning, Source?>()
-  for release in releases {
-    for placed in release.settings {
+  for position, release in releases {
+    invariant are_sources_in(recorded, releases[..position])
+
+    spec before = recorded
+    for done, placed in release.settings {
+      invariant every meaning, source in before { recorded.get(meaning) == some(source) }
+      invariant every other in release.settings[..done] { recorded.has(other.meaning.value) }
+      invariant every meaning, source in recorded {
+        before.has(meaning) or any other in release.settings {
+          other.meaning.value == meaning and other.source == source
+        }
+      }
+
       if not recorded.has(placed.meaning.value) { recorded[placed.meaning.value] = placed.source }
     }
   }

@@ -1,7 +1,7 @@
 // Lays out a new release, given the ones before it.
 import format { Flat }
 import ./allocator { NoRoom, fits }
-import ./clauses { BadClause }
+import ./clauses { BadClause, has_fault, is_first_at_fault, is_source_for }
 import ./fleet { Clash, Fleet, Layout, agree, can_coexist }
 import ./history { History, Piece, Placed, Release, is_supported }
 import ./memory { Cell, Memory, cells_of, is_element }
@@ -161,7 +161,7 @@ pub fn record(earlier: [Release], listing: Listing) -> History fails Refusal | C
   // Each other refusal is true, too.
   claim if fails Refusal.name_taken(_) {
     any other in earlier {
-      other.name == asked.release and (other.request() != asked or not listing.clauses.is_empty())
+      other.name == asked.release and (other.request() != asked or has_fault(listing, earlier))
     }
   }
 
@@ -205,6 +205,24 @@ pub fn record(earlier: [Release], listing: Listing) -> History fails Refusal | C
 
   claim if fails Refusal.revision_left_off(name, revision, release) {
     is_first_left_off(:revision_left_off(name, revision, release), listing, earlier)
+  }
+
+  // A list with a clause at fault is never accepted, nor told that there's no room.
+  claim if succeeds or fails Refusal.no_room(_) or fails Clash(_) {
+    not has_fault(listing, earlier)
+  }
+
+  // The refusal is for the first such setting, and comes after the one about types.
+  claim if fails Refusal.bad_clause(bad) { is_first_at_fault(bad.setting, listing, earlier) }
+  claim if still_supported(earlier, asked) returns supported {
+    if fails Refusal.bad_clause(_) { not changes_a_type(asked.settings, supported) }
+  }
+
+  // A new release has just the clauses that start with its list, as they were written.
+  claim if succeeds and result.releases.get(earlier.size) is some(added) {
+    every placed in added.settings {
+      is_source_for(placed.source, placed.meaning.value, listing, earlier)
+    }
   }
 
   request = listing.request
