@@ -50,7 +50,8 @@ or a file that can't be read, understood or saved, and 3 if output was lost.
 - The types are bool, u8, i8, u16, i16, u32 and i32. Values are little-endian and aren't aligned.
 - Every release is supported until a list retires it, which can't be undone.
 - If a setting's type or meaning changes, as from minutes to seconds, give it a new revision. It's
-  then a new setting, with its own bytes, and starts at its default. So is one that's renamed.
+  then a new setting, with its own bytes, and starts at its default unless you carry its value, as
+  shown below. So is one that's renamed.
 - Keep the revision on its line from then on. A list that leaves it off is refused, even if the last
   release to have the setting is retired:
 
@@ -59,6 +60,33 @@ or a file that can't be read, understood or saved, and 3 if output was lost.
 - A revision that's written out is taken as meant, even a lower one, so that you can undo a bad
   release. Nothing catches a wrong one: `revision 1` brings back the old meaning, and a controller that
   upgrades from a release with that meaning keeps its old value.
+
+## Carrying the grower's values
+When a setting is renamed, widened or given new units, end its line with
+`from NAME [revision N] [times K]`. A number that's left off is 1, and K is from 1 to 4294967295:
+
+    u16 valve_seconds[6] = 600 from valve_minutes times 60
+    i16 frost revision 3 = -20 from frost revision 2
+
+- The setting has to be one that no recorded release has had, and its source one that the newest
+  recorded release has. The source may be dropped or kept, and may feed several settings.
+- Every value of the source's type, times K, has to fit. Above, `valve_minutes` may be a u8, but not a
+  u16.
+- The clause stays with the setting for good. Later lists may repeat it or leave it off, but can't
+  change it or add one that was forgotten. So read the `--dry-run` report first.
+
+An upgrade from a release that lacks the setting follows its sources back to the nearest one which
+that release has, so skipping releases loses nothing. Each element gets the same element of that
+source, times every K on the way. Those that the source lacks get their defaults:
+
+    Upgrade from 1.0
+      write 0x000e  58 02 58 02  valve_seconds[4-5]
+      carry 0x0006 from 0x0001  valve_seconds[0-3] = valve_minutes[0-3] times 60
+      no longer reads valve_minutes[0-3]
+
+**A rollback doesn't carry anything back.** If the grower changes `valve_seconds` after the upgrade and
+you roll back to 1.0, `valve_minutes` is as it was before. Upgrading again carries from it again, and
+overwrites that change.
 
 ## In the firmware
 The C header has each setting's offsets and the steps. The firmware has to remember which release ran
@@ -72,8 +100,21 @@ last. Having `u8 last_release = 0` in every list will do for 254 releases:
     if (!is_rollback && !setmap_upgrade(last, store)) setmap_initialize(store);
     if (last != now) store(setmap_offset_last_release(0), &now, 1);
 
-This relies on writing one byte being all or nothing. If a power cut could leave `last_release`
-erased, the controller would look blank, and every setting would be reset.
+From the first release with a clause onwards, every header's `setmap_upgrade` also takes a reader, and
+does the carrying itself:
+
+    typedef void setmap_reader(uint16_t offset, uint8_t *bytes, size_t size);
+
+    static void load(uint16_t offset, uint8_t *bytes, size_t size) {
+      for (size_t i = 0; i < size; i++) bytes[i] = eeprom[offset + i];
+    }
+    ...
+    if (!is_rollback && !setmap_upgrade(last, store, load)) setmap_initialize(store);
+
+A clause can't rename or widen `last_release` itself, which is read before anything is carried.
+
+All this relies on writing one byte being all or nothing. If a power cut could leave
+`last_release` erased, the controller would look blank, and every setting would be reset.
 
 It also resets every setting of a controller that last ran a retired release. So retire a release
 only once your controllers have left it, and not in the list that they're to upgrade to.
@@ -102,12 +143,18 @@ that are handed over to be printed. They cover runs that don't crash. That none 
   has the width and range that its name says.
 - A release's steps are worked out from just the releases that it supports, oldest first, with itself
   last. No other release holds a byte. It's the release that was asked for that's printed.
+- They go by every clause recorded up to that release, retired or not, and by none from after it.
 
-**Proved,** of the steps:
+**Proved,** of the steps, which are the writes of defaults and the carries:
 - An upgrade writes no byte of the release that it starts from, so surviving settings hold their old
-  values, however few of its bytes were written.
-- After it, or on a blank controller, each new setting reads as exactly its default.
-- It also gives defaults to the settings that only skipped releases have.
+  values, however few of its bytes were written. So do the values that it carries from, which are all
+  that release's.
+- After it, or on a blank controller, each new value that isn't carried reads as exactly its default.
+- A value is carried just when that release lacks its setting, but has the same element of the nearest
+  source that it has. The carry goes from that element's bytes to the value's own, by the product of
+  the factors on the way, and any result fits. No default, and no other value's carry, is written
+  there. The C code that loads, multiplies and stores is only tested.
+- The settings that only skipped releases have get defaults, or are carried, in the same way.
 - Of an older release's values, it touches just those that came back. So only those can be half
   written when the power fails, and the ones of several bytes are just those that are listed for the
   report's warnings.
@@ -127,6 +174,11 @@ that are handed over to be printed. They cover runs that don't crash. That none 
   has the setting, retired or not. A list that would is refused, ahead of types and room, and the
   refusal is for the first such setting, with that release and revision. No other list is refused for
   this, and never one whose release is recorded. Seeing which lines give no revision is only tested.
+- A list is never accepted if a new clause's source isn't in the newest release or may not fit, or if a
+  clause differs from what its setting is recorded with. No other list is refused for its clauses. The
+  refusal is for the first such setting, after types and ahead of room. Which reason it gives is only
+  tested.
+- A new release records just the clauses that start with its list, as they were read.
 - A header is handed over to be marked just when it's from a dry run, and the history that was read
   lacks its release.
 
@@ -145,9 +197,13 @@ miss nothing. That the allocator always passes them is only tested.
   refusal is also compared with a full search, through random histories in tiny memories.
 - The report and the C header. Headers of random histories, with every type, are compiled and run,
   and they and the reports have to give just the proved steps. Firmware that starts as shown above
-  is upgraded and rolled back, and loses power at each byte of one upgrade and one first start.
+  is upgraded and rolled back, and loses power at each byte of a first start and of two upgrades, one
+  of which carries values.
+- The order of the `carry` lines, where each ends and which rollback it names, and which headers take
+  a reader.
 - That a marked header compiles only with `SETMAP_ALLOW_UNRECORDED` and then works as the real one,
   and the warnings that `add` writes to standard error.
-- That a rollback finds each setting's last value or a default, whatever ran before it. The proofs are
-  about one upgrade at a time. Random lifetimes add rollbacks, changes of memory size and upgrades
-  that lose power at any byte, and allow only the exception that NOTES.md gives for rule 5.
+- That a rollback finds each setting's last value, a carried one or a default, whatever ran before it.
+  The proofs are about one upgrade at a time. Random lifetimes add rollbacks, changes of memory size
+  and upgrades that lose power at any byte. They check every carried value, and allow only the
+  exception that NOTES.md gives for rule 5.
