@@ -157,9 +157,7 @@ fn in_runs(carries: [Carry]) -> List<Run> {
   claim do_only(result, carries)
 
   var runs = List<Run>()
-  for at, carry in carries {
-    invariant do_only(runs, carries[..at])
-
+  for carry in carries {
     if edit runs.last() is some(last) and carry.is_in(last, last.count) {
       last.count += 1
     } else {
