@@ -208,6 +208,13 @@ pub proof fn layout_is_as_requested(release: Release) {
   }
 }
 
+// The carries and their claims both ask a layout which settings it has, so this checks its answer.
+pub proof fn layout_has_its_settings(release: Release, meaning: Meaning) {
+  claim if release.layout() returns layout {
+    layout.has_setting(meaning) == has_meaning(release, meaning)
+  }
+}
+
 // Whether the only change is that a setting's first `count` elements have their slots.
 spec fn adds_slots(
   before: Map<Cell, Slot>,
