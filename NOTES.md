@@ -1,12 +1,14 @@
 # Notes
 
 ## Open questions
-- May the list that started a clause leave it off when it's added again? The ticket only speaks of
-  later lists. For now it may: the recorded release is printed, and still carries.
+- May the memory shrink past a range that only an older supported release reserves? For now it may,
+  since no setting is there and no step writes there. If the chip itself is smaller, that release's
+  other code would write past its end after a rollback.
 
 ## What must always hold
 1. A setting that I didn't change never moves. Nor do the elements that an array already had.
-2. No byte is reused while a supported release gives it another meaning.
+2. No byte is reused while a supported release gives it another meaning. Reserving a byte for other
+   code gives it one.
 3. After any supported upgrade, the settings that survive hold their old values, even if the power
    failed partway through it.
 4. After any supported upgrade, or on a blank controller, new settings hold exactly their defaults.
@@ -22,6 +24,7 @@
 10. After any supported upgrade, a carried setting holds exactly the grower's old value times its
     factors, even if the power failed and the upgrade was run again.
 11. An upgrade never changes the values that it carries from.
+12. None of a release's settings lies in a byte that it reserves, and none of its steps writes one.
 
 ## Other rules
 - The memory is an EEPROM or the like: at most 65,536 bytes, with no alignment, and little-endian.
@@ -79,14 +82,30 @@
 - A dry run's header for a release that isn't in the history has an `#error` after its first line,
   unless `SETMAP_ALLOW_UNRECORDED` is defined, and is otherwise the real one. A dry run of a recorded
   release prints what `show` prints. The text report is never marked.
+- A list may have any number of lines `reserve OFFSET COUNT`, in any order. Any other form, a count
+  below 1, a range that runs past the memory's end or two that overlap make it a bad list. Two that
+  only touch stay two ranges.
+- A range can't be had where one of the list's values already is, nor where a release that's still
+  supported has one. The refusal names the value at the lowest such byte, and the newest release that
+  holds it there. It comes after those about clauses, and before those about room or the memory's size.
+- A range that a list leaves off is held, like a dropped setting, until every release that reserves
+  it is retired. No value goes there, but a later range may, whether it's the same or just overlaps.
+- Neither reserved nor held bytes count as free in "no room".
+- Each of a release's own ranges has a map row marked `(reserved)`, and if it has any, the summary
+  counts them. What's left of an older release's range is marked `(held, last reserved by 1.0)`, and
+  counts as held. The header says nothing of either.
+- The history has `reserved` only in a release with ranges, and isn't valid unless they're in order,
+  apart and inside its memory. A version of setmap from before ranges can't read one that has any.
 - Bytes can be recycled by the same release that retires their last user.
 - New values are placed widest first, and then in the list's order. Each setting's go in the smallest
   gap that holds them all, or else they fill the largest gaps. One value is never split.
-- The memory's size may change, as long as no supported or surviving value is past its end.
+- The memory's size may change, as long as no supported or surviving value is past its end. An
+  older release's range may be, and is held again if the memory grows back while it's supported.
 - Adding a recorded release again prints it and changes nothing. That takes the same settings, in
-  the same order, and the same size and retirements. Otherwise it's refused. It's never refused for a
-  revision that's left off, and it makes no difference whether `revision 1` is written out. A clause may
-  be left off, but one that its setting isn't recorded with makes it a different list.
+  the same order, the same size and retirements, and the same ranges, in any order. Otherwise it's
+  refused. It's never refused for a revision that's left off, and it makes no difference whether
+  `revision 1` is written out. A clause may be left off, even by the list that started it, but one that
+  its setting isn't recorded with makes it a different list.
 - A missing history is an error without `--first`, since a mistyped path would move every setting.
 - Retiring a release twice is harmless. Retiring one that isn't in the history is refused.
 - A setting's name is a lower-case letter, and then any of those, digits and `_`. A release's name is
