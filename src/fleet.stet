@@ -1,11 +1,12 @@
 // The layouts of the releases that may be running at one time, which all have to agree.
 import ./memory { Cell, Conflict, Memory, Offset, are_apart, is_element }
+import ./ranges { Range, is_clear }
 import ./settings { Meaning, MemorySize, ReleaseName, Setting, Source }
 
 pub data Slot { offset: Offset, default: Int }
 
-// Where one release looks for each of its values.
-pub data Layout { release: ReleaseName, slots: Map<Cell, Slot> }
+// Where one release looks for each of its values, and which bytes it leaves to other code.
+pub data Layout { release: ReleaseName, slots: Map<Cell, Slot>, reserved: List<Range> = [] }
   where every cell, slot in slots { cell.meaning.kind.holds(slot.default) }
 
 // Every setting has an element 0.
@@ -25,9 +26,14 @@ pub spec fn Layout.has_just(self, settings: [Setting]) -> Bool {
     }
 }
 
-// Whether two releases keep each value that they share in the same place, and share no other byte.
+pub spec fn Layout.keeps_out_of(self, reserved: [Range]) -> Bool {
+  every cell, slot in @slots { is_clear(slot.offset, cell.width(), reserved) }
+}
+
+// Whether two releases keep each value that they share in the same place, and share no other byte
+// unless both reserve it.
 pub spec fn agree(a: Layout, b: Layout) -> Bool {
-  every a_cell, a_slot in a.slots {
+  a.keeps_out_of(b.reserved) and b.keeps_out_of(a.reserved) and every a_cell, a_slot in a.slots {
     every b_cell, b_slot in b.slots {
       if a_cell == b_cell {
         a_slot.offset == b_slot.offset
@@ -49,6 +55,12 @@ pub spec fn can_coexist(layouts: [Layout], memory_size: Int) -> Bool {
 pub spec fn holds_only(memory: Memory, layouts: [Layout]) -> Bool {
   every cell, home in memory.homes {
     any layout in layouts { layout.slots.get(cell) is some(slot) and slot.offset == home }
+  }
+}
+
+pub spec fn reserves_just(memory: Memory, layouts: [Layout]) -> Bool {
+  every range: Range {
+    memory.reserved.has(range) == any layout in layouts { layout.reserved.has(range) }
   }
 }
 
@@ -76,7 +88,7 @@ pub type Fleet {
   }
 
   // So the bytes of a release that's left out are free.
-  claim holds_only(@memory, @layouts)
+  claim holds_only(@memory, @layouts) and reserves_just(@memory, @layouts)
 
   claim every a in @layouts {
     every b in @layouts { agree(a, b) }
@@ -131,6 +143,7 @@ pub Clash is Shown {
       :out_of_range => "the memory is too small: {subject} past its end"
       :moved => "the history contradicts itself: {subject} where an earlier release doesn't"
       :overlaps => "the history contradicts itself: {subject} in another value's bytes"
+      :reserved => "the history contradicts itself: {subject} in reserved bytes"
     }
   }
 }
@@ -148,7 +161,7 @@ pub fn Fleet.of(
 
   claim if succeeds { result.memory.size() == memory_size }
 
-  var memory = Memory(memory_size)
+  var memory = Memory(memory_size, layouts.flat_map(layout => layout.reserved))
   for layout in layouts {
     invariant holds_only(memory, layouts)
 
@@ -161,9 +174,10 @@ pub fn Fleet.of(
 }
 
 proof fn coexist_in(memory: Memory, layouts: [Layout]) {
-  require every layout in layouts {
-    every cell, slot in layout.slots { memory.homes.get(cell) == slot.offset }
-  }
+  require reserves_just(memory, layouts),
+    every layout in layouts {
+      every cell, slot in layout.slots { memory.homes.get(cell) == slot.offset }
+    }
 
   claim can_coexist(layouts, memory.size())
 }
@@ -183,7 +197,7 @@ fn pin_layout(edit memory: Memory, layout: Layout) {
     every cell, _ in memory.homes { (old memory.homes).has(cell) or layout.slots.has(cell) }
   }
 
-  claim memory.size() == old memory.size()
+  claim memory.size() == old memory.size() and memory.reserved == old memory.reserved
 
   for cell, slot in layout.slots {
     invariant every other, home in memory.homes {

@@ -1,4 +1,4 @@
-import ./samples { cell, layout }
+import ./samples { cell, layout, range }
 
 test "releases may share a value, and each may have its own" {
   (shared, dropped, added) = (cell("a", :u16), cell("b", :u8), cell("c", :u8))
@@ -25,4 +25,15 @@ test "a release may not move a value, take another's byte or pass the end" {
 expect Fleet.of(4, [layout("1", [(cell("a", :u16), 0, 0), (cell("b", :u8), 1, 0)])]) fails Clash {
   conflict: :overlaps,
   ..,
+}
+
+test "releases may reserve the same bytes" {
+  fleet = Fleet.of(5, [layout("1", [], [range(0, 2)]), layout("2", [], [range(1, 2)])])
+  expect fleet.memory.free_bytes() == 2
+}
+
+test "no value may be in a range, whether its own release or an older or a newer one reserves it" {
+  var layouts = [layout("1", []), layout("2", [(cell("a", :u16), 0, 0)]), layout("3", [])]
+  layouts[each(0..3)].reserved = [range(1, 2)]
+  expect Fleet.of(4, layouts) fails Clash { release: "2", conflict: :reserved, .. }
 }

@@ -1,4 +1,5 @@
 // Keeps track of which value each byte of the settings memory is set aside for.
+import ./ranges { Range, is_clear, is_reserved, reserved_bytes }
 import ./settings { Meaning, MemorySize, Setting, max_memory_size }
 
 pub type Offset = Int where 0 <= it < max_memory_size
@@ -21,18 +22,24 @@ pub spec fn are_apart(a: Cell, a_offset: Int, b: Cell, b_offset: Int) -> Bool {
 // A run of free bytes.
 pub data Gap { offset: Int, size: Int }
 
-pub type Conflict = moved | overlaps | out_of_range
+pub type Conflict = moved | overlaps | reserved | out_of_range
 
 // A Map gives each cell just one home, and `pin` is the only way to add to it.
-pub type Memory { pub readonly homes: Map<Cell, Offset>, pub readonly is_taken: List<Bool> }
+pub type Memory {
+  pub readonly homes: Map<Cell, Offset>,
+  pub readonly reserved: List<Range>,
+  pub readonly is_taken: List<Bool>,
+}
   claim every cell, offset in @homes {
     offset + cell.width() <= @is_taken.size
       and every address in offset..offset + cell.width() { @is_taken[address] }
   }
 
-  // No byte is taken for nothing.
+  // No byte is taken for nothing, and no reserved one is free.
   claim every address, is_taken in @is_taken {
-    not is_taken or any cell, offset in @homes { covers(cell, offset, address) }
+    is_taken
+      == (is_reserved(address, @reserved)
+        or any cell, offset in @homes { covers(cell, offset, address) })
   }
 
   // No byte has two meanings.
@@ -40,19 +47,24 @@ pub type Memory { pub readonly homes: Map<Cell, Offset>, pub readonly is_taken: 
     every b, b_offset in @homes { a == b or are_apart(a, a_offset, b, b_offset) }
   }
 
-pub fn Memory.new(size: MemorySize) -> Memory {
-  claim result.homes.is_empty() and result.size() == size
+  claim every cell, offset in @homes { is_clear(offset, cell.width(), @reserved) }
 
-  Memory { homes: Map(), is_taken: List.filled(size, false) }
+pub fn Memory.new(size: MemorySize, reserved: [Range] = []) -> Memory {
+  claim result.homes.is_empty() and result.size() == size and result.reserved == reserved
+
+  Memory { homes: Map(), reserved, is_taken: reserved_bytes(size, reserved) }
 }
 
 pub fn Memory.size(self) -> Int { @is_taken.size }
 
-// Whether a cell could start at this offset, without moving or overlapping any that has a home.
+// Whether a cell could start at this offset, without taking a reserved byte, or moving or
+// overlapping any cell that has a home.
 pub spec fn Memory.allows(self, cell: Cell, offset: Int) -> Bool {
-  offset + cell.width() <= @size() and every other, home in @homes {
-    if other == cell { home == offset } else { are_apart(other, home, cell, offset) }
-  }
+  offset + cell.width() <= @size()
+    and is_clear(offset, cell.width(), @reserved)
+    and every other, home in @homes {
+      if other == cell { home == offset } else { are_apart(other, home, cell, offset) }
+    }
 }
 
 // Sets bytes aside for a cell, unless it has them already.
@@ -61,7 +73,7 @@ pub fn Memory.pin(edit self, cell: Cell, offset: Offset) fails Conflict {
   claim if succeeds { @homes.get(cell) == offset }
   claim every other, home in old @homes { @homes.get(other) == home }
   claim every other, _ in @homes { other == cell or (old @homes).has(other) }
-  claim @size() == old @size()
+  claim @size() == old @size() and @reserved == old @reserved
 
   if @homes.get(cell) is some(home) {
     if home != offset { fail Conflict.moved }
@@ -70,7 +82,14 @@ pub fn Memory.pin(edit self, cell: Cell, offset: Offset) fails Conflict {
 
   end = offset + cell.width()
   if end > @size() { fail Conflict.out_of_range }
-  if @is_taken[offset..end].has(true) { fail Conflict.overlaps }
+  if @is_taken[offset..end].has(true) {
+    if @reserved.any(range => range.offset < end and offset < range.end()) {
+      fail Conflict.reserved
+    }
+
+    fail Conflict.overlaps
+  }
+
   @is_taken[offset..end].fill(true)
   @homes[cell] = offset
 }

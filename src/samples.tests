@@ -4,15 +4,22 @@ import ./history { History, Release }
 import ./list_file
 import ./memory { Cell }
 import ./planner
+import ./ranges { Range }
 import ./settings { Kind, Meaning }
 
 pub fn cell(name: Str, kind: Kind, index: Size = 0) -> Cell {
   Cell { meaning: Meaning { name, kind }, index }
 }
 
+pub fn range(offset: Int, size: Int) -> Range { Range { offset, size } }
+
 // Each row has a cell, its offset and its default.
-pub fn layout(release: Str, rows: [(Cell, Int, Int)]) -> Layout {
-  Layout { release, slots: Map.of(rows, row => (row.0, Slot { offset: row.1, default: row.2 })) }
+pub fn layout(release: Str, rows: [(Cell, Int, Int)], reserved: [Range] = []) -> Layout {
+  Layout {
+    release,
+    slots: Map.of(rows, row => (row.0, Slot { offset: row.1, default: row.2 })),
+    reserved,
+  }
 }
 
 // Records releases named 1, 2 and so on. Semicolons separate the lines of each list.
