@@ -3,6 +3,7 @@ import format { Flat }
 import json { Json }
 import ./fleet { Fleet, Layout, Link, Slot, are_in_order, can_coexist }
 import ./memory { Cell, Offset }
+import ./ranges { Ranges }
 import ./settings { Meaning, MemorySize, ReleaseName, Request, Setting, Source }
 
 // Consecutive elements in consecutive bytes. There's a default for each element.
@@ -24,11 +25,14 @@ pub data Release {
   name: ReleaseName,
   memory_size: MemorySize,
   retires: List<ReleaseName> = [],
+  reserved: Ranges? = none,  // none if there aren't any, so that the file leaves it out
   settings: List<Placed>,
 }
   where Set.of(settings.map(placed => placed.meaning.value.name)).size == settings.size,
     "has two settings with one name",
-    settings.all(placed => placed.fits(memory_size)), "has a setting past the end of its memory"
+    settings.all(placed => placed.fits(memory_size)), "has a setting past the end of its memory",
+    reserved is not some(given) or given.all(range => range.end() <= memory_size),
+    "has a range past the end of its memory"
 
 // The releases are in the order that they were made.
 pub data History { releases: List<Release> }
@@ -142,11 +146,14 @@ pub fn History.encode(self) -> Text { json.pretty(json.encode(self)) + "\n" }
 
 pub fn History.newest(self) -> read Release { @releases[@releases.size - 1] }
 
+pub fn Release.ranges(self) -> Ranges { @reserved else [] }
+
 // What the release was asked to be, with no offsets.
 pub fn Release.request(self) -> Request {
   claim result.release == @name
     and result.memory_size == @memory_size
     and result.retires == @retires
+    and result.reserved == (@reserved else [])
   claim result.settings.size == @settings.size and every at, placed in @settings {
     result.settings[at].meaning == placed.meaning.value
       and result.settings[at].defaults == defaults_in(placed.pieces)
@@ -157,7 +164,13 @@ pub fn Release.request(self) -> Request {
     defaults: placed.pieces.flat_map(piece => piece.defaults),
   })
 
-  Request { release: @name, memory_size: @memory_size, retires: @retires, settings }
+  Request {
+    release: @name,
+    memory_size: @memory_size,
+    retires: @retires,
+    reserved: @ranges(),
+    settings,
+  }
 }
 
 pub spec fn defaults_in(pieces: [Piece]) -> [Int] { pieces.flat_map(piece => piece.defaults) }
@@ -189,6 +202,7 @@ pub spec fn are_slots_of(slots: Map<Cell, Slot>, settings: [Placed]) -> Bool {
 
 pub fn Release.layout(self) -> Layout {
   claim result.release == @name and are_slots_of(result.slots, @settings)
+  claim result.reserved == (@reserved else [])
 
   var slots = Map<Cell, Slot>()
   for done, placed in @settings {
@@ -198,7 +212,7 @@ pub fn Release.layout(self) -> Layout {
     add_slots(edit slots, placed)
   }
 
-  Layout { release: @name, slots }
+  Layout { release: @name, slots, reserved: @ranges() }
 }
 
 // The steps are worked out from the same elements and defaults that the release was asked to have.

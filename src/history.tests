@@ -1,5 +1,5 @@
 import ./fleet { Clash }
-import ./samples { cell, layout }
+import ./samples { cell, layout, range }
 
 const sample = `
   {"releases":[
@@ -98,4 +98,37 @@ test "so is one whose source was dropped before the release that precedes the cl
     .replace(`{"name":"3",`, `{"name":"x","memory_size":8,"settings":[]},{"name":"3",`)
   error = "{decode(dropped).releases.size}" catch e { "{e}" }
   expect error.contains("isn't in the release before")
+}
+
+// Release 3 reserves the two bytes after those that release 2 has.
+fn sample_with_ranges() -> Text {
+  sample.replace(
+    `"memory_size":8,"retires":["1"],`,
+    `"memory_size":9,"retires":["1"],"reserved":[{"offset":7,"size":1},{"offset":8,"size":1}],`,
+  )
+}
+
+test "ranges read back, and a history without any is saved as it always was" {
+  history = decode(sample_with_ranges())
+  expect history.fleet_at(2).target().reserved == [range(7, 1), range(8, 1)]
+  expect history.releases[2].request().reserved == [range(7, 1), range(8, 1)]
+  expect decode(history.encode()) == history
+  expect not decode(sample).encode().contains("reserved")
+}
+
+test "a history with ranges that no list could give is refused" {
+  (before, after, message) = each(
+    (`7,"size":1`, `7,"size":0`, "size"),
+    (`7,"size":1`, `-1,"size":1`, "offset"),
+    (`7,"size":1`, `7,"size":2`, "overlap"),
+    (`8,"size":1`, `6,"size":1`, "out of order"),
+    (`8,"size":1`, `8,"size":2`, "has a range past the end"),
+  )
+  error = "{decode(sample_with_ranges().replace(before, after)).releases.size}" catch e { "{e}" }
+  expect error.contains(message)
+}
+
+test "one with a supported value in a range has no fleet" {
+  history = decode(sample_with_ranges().replace(`7,"size":1`, `6,"size":1`))
+  expect history.fleet_at(2) fails Clash { release: "2", conflict: :reserved, .. }
 }

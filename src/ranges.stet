@@ -6,6 +6,19 @@ pub data Range { offset: Offset, size: MemorySize }
 
 pub fn Range.end(self) -> Int { @offset + @size }
 
+// One release's ranges. They have just one order, so two lists that give the same ones are equal.
+pub type Ranges = List<Range>
+  where find_overlap(it) is none, "has ranges that overlap or are out of order"
+
+// Returns the position of the first range that starts before the one ahead of it has ended.
+pub fn find_overlap(ranges: [Range]) -> Size? {
+  for at in 1..ranges.size {
+    if ranges[at].offset < ranges[at - 1].end() { return at }
+  }
+
+  none
+}
+
 pub spec fn is_reserved(address: Int, ranges: [Range]) -> Bool {
   any range in ranges { range.offset <= address < range.offset + range.size }
 }

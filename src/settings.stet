@@ -1,5 +1,6 @@
 // What a developer asks of a release: its settings, and the memory that they have to fit in.
 import json { Json }
+import ./ranges { Ranges }
 
 // Offsets have 16 bits.
 pub const max_memory_size = 65_536
@@ -110,6 +111,7 @@ pub data Request {
   release: ReleaseName,
   memory_size: MemorySize,
   retires: List<ReleaseName> = [],
+  reserved: Ranges = [],
   settings: List<Setting> = [],
 } where Set.of(settings.map(setting => setting.meaning.name)).size == settings.size
 
