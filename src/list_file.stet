@@ -3,9 +3,12 @@
 //   release 2.0
 //   memory 64
 //   retire 1.0 1.1
+//   reserve 0x0010 4
 //   u16 valve_minutes[4] = 10 10 15 20  # a comment
 //   u8 start_hour revision 2 = 5
 //   u16 pump_seconds = 600 from pump_minutes times 60
+import ./memory { Offset }
+import ./ranges { Range, Ranges, find_overlap }
 import ./settings {
   Clause, Factor, Kind, Listing, Meaning, MemorySize, ReleaseName, Request, Revision, Setting,
   SettingName, max_factor, max_memory_size,
@@ -20,6 +23,9 @@ pub type Mistake =
   | unknown_word(Text)
   | bad_release_name
   | bad_memory_size
+  | bad_range
+  | range_past_end(memory_size: Int)
+  | ranges_overlap(other_line: Int)
   | bad_setting
   | bad_setting_name
   | bad_count
@@ -46,10 +52,13 @@ fn Mistake.message(self) -> Text {
     :repeated(word) => "`{word}` is given twice"
     :unknown_word(word) => {
       kinds = Kind.all.map(kind => kind.name).join(", ")
-      "expected release, memory, retire or a type ({kinds}), but found `{word}`"
+      "expected release, memory, retire, reserve or a type ({kinds}), but found `{word}`"
     }
     :bad_release_name => "expected a release's name, made of letters, digits and . _ - +"
     :bad_memory_size => "expected the memory's size, from 1 to {max_memory_size} bytes"
+    :bad_range => "expected reserve OFFSET COUNT, with an offset below {max_memory_size} and a count from 1 to {max_memory_size}"
+    :range_past_end(memory_size) => "the range runs past the end of the memory, which has {memory_size.with_noun("byte", "bytes")}"
+    :ranges_overlap(other_line) => "the range overlaps the one on line {other_line}"
     :bad_setting => "expected TYPE NAME[COUNT] revision N = DEFAULT, where the count and the revision are optional"
     :bad_setting_name =>
       "a setting's name is a lower-case letter, and then any of those, digits and _"
@@ -67,11 +76,14 @@ fn Mistake.message(self) -> Text {
   }
 }
 
+data RangeLine { range: Range, line_number: Int }
+
 // What the lines so far have said.
 type Draft {
   release: ReleaseName? = none,
   memory_size: MemorySize? = none,
   retires: List<ReleaseName> = [],
+  ranges: List<RangeLine> = [],
   settings: Map<Text, Setting> = Map(),
   without_revision: Set<SettingName> = Set(),
   clauses: Map<SettingName, Clause> = Map(),
@@ -82,13 +94,17 @@ pub fn parse(text: Str) -> Listing {
   var draft = Draft {}
   for index, line in text.trim_prefix("\u{feff}").lines() {
     (content, _comment) = line.cut('#')
-    draft.add_line(content) catch mistake { fail ListError { line_number: index + 1, mistake } }
+    line_number = index + 1
+    draft.add_line(content, line_number) catch mistake { fail ListError { line_number, mistake } }
   }
 
+  release = draft.release else fail missing_line("release")
+  memory_size = draft.memory_size else fail missing_line("memory")
   request = Request {
-    release: draft.release else fail missing_line("release"),
-    memory_size: draft.memory_size else fail missing_line("memory"),
+    release,
+    memory_size,
     retires: draft.retires,
+    reserved: checked_ranges(draft.ranges, memory_size),
     settings: draft.settings.values(),
   }
 
@@ -99,7 +115,22 @@ fn missing_line(word: Str) -> ListError {
   ListError { line_number: none, mistake: :missing_line(word) }
 }
 
-fn Draft.add_line(edit self, line: Str) {
+// This waits until every line is read, since the memory's size may come last.
+fn checked_ranges(lines: [RangeLine], memory_size: Int) -> Ranges {
+  if lines.first_where(line => line.range.end() > memory_size) is some(line) {
+    fail ListError { line_number: line.line_number, mistake: :range_past_end(memory_size) }
+  }
+
+  sorted = lines.sorted_by(line => line.range.offset)
+  reserved = sorted.map(line => line.range)
+  at = find_overlap(reserved) else return reserved
+  fail ListError {
+    line_number: sorted[at].line_number,
+    mistake: :ranges_overlap(sorted[at - 1].line_number),
+  }
+}
+
+fn Draft.add_line(edit self, line: Str, line_number: Int) {
   words = line.words().list()
   match words.first() else return {
     "release" => {
@@ -115,6 +146,10 @@ fn Draft.add_line(edit self, line: Str) {
     "retire" => {
       if words.size == 1 { fail Mistake.bad_release_name }
       for name in words[1..] { @retires.push(parse_release_name(name)) }
+    }
+    "reserve" => {
+      range = parse_range(words[1..]) else fail Mistake.bad_range
+      @ranges.push(RangeLine { range, line_number })
     }
     else => {
       kind = Kind.from_name(words[0]) else fail Mistake.unknown_word(words[0])
@@ -138,6 +173,11 @@ fn Draft.add_setting(edit self, take setting: Setting) {
 
 fn parse_release_name(word: Str) -> ReleaseName {
   ReleaseName.of(word) else fail Mistake.bad_release_name
+}
+
+fn parse_range(words: [Str]) -> Range? {
+  [offset, count] = words else return none
+  Range { offset: try Offset.of(try parse_number(offset)), size: try parse_size(count) }
 }
 
 // Also returns whether the line gives a revision, and its clause.

@@ -1,3 +1,5 @@
+import ./samples { range }
+
 fn with_heading(lines: Str) -> Text { "release 1\nmemory 8\n{lines}" }
 
 fn mistake_in(text: Str) -> Mistake? {
@@ -97,6 +99,56 @@ test "refuses a malformed clause" {
     ("from b", Mistake.wrong_default_count(1, 0)),
   )
   expect mistake_in(with_heading("u8 a = {values}")) == mistake
+}
+
+test "ranges are read in any order, even before the memory's size, and may touch" {
+  text = "reserve 0x000c 0x4 # boot counter\nreserve 2 10\n\treserve  0 1\nrelease 1\nmemory 16\nu8 reserve = 1"
+  expect parse(text).request.reserved == [range(0, 1), range(2, 10), range(12, 4)]
+}
+
+expect parse("release 1\nmemory 65536\nreserve 0 65536").request.reserved == [range(0, 65536)]
+
+test "refuses a malformed range" {
+  numbers = each(
+    "",
+    "1",
+    "1 2 3",
+    "1 0",
+    "1 -1",
+    "-1 2",
+    "a 1",
+    "1 0x",
+    "0x-1 1",
+    "1.5 1",
+    "1, 2",
+    "1 = 2",
+    "65536 1",
+    "0 65537",
+    "0x7fffffffffffffff 1",
+    "1 0xffffffffffffffff",
+    "1 99999999999999999999",
+  )
+  expect mistake_in(with_heading("reserve {numbers}")) == :bad_range
+}
+
+test "refuses a range that runs past the end" {
+  expect parse(
+    "release 1\nreserve {each("6 3", "8 1", "0 9", "65535 65536")}\nmemory 8"
+  ) fails ListError { line_number: some(2), mistake: :range_past_end(8) }
+}
+
+test "refuses two ranges just when they share a byte" {
+  (a, b) = (range(each(0..4), each(1..4)), range(each(0..4), each(1..4)))
+  lines = "reserve {a.offset} {a.size}\nreserve 7 1\nreserve {b.offset} {b.size}"
+  if a.offset < b.end() and b.offset < a.end() {
+    (line, other) = if a.offset <= b.offset { (5, 3) } else { (3, 5) }
+    expect parse(with_heading(lines)) fails ListError {
+      line_number: line,
+      mistake: :ranges_overlap(other),
+    }
+  } else {
+    expect mistake_in(with_heading(lines)) is none
+  }
 }
 
 test "refuses a malformed heading" {

@@ -44,6 +44,7 @@ pub Refusal is Shown {
 // moves nothing from the previous release's. It may use any other byte, whoever had it before.
 pub spec fn would_do(layout: Layout, request: Request, held: [Layout], previous: Layout?) -> Bool {
   layout.has_just(request.settings)
+    and layout.reserved == request.reserved
     and can_coexist(held + [layout], request.memory_size)
     and (previous is not some(before) or keeps_offsets(before, layout))
 }
@@ -124,7 +125,7 @@ pub fn record(earlier: [Release], listing: Listing) -> History fails Refusal | C
       and result.releases[..earlier.size] == earlier
   }
 
-  // The history has just the settings and defaults that were asked for.
+  // The history has just the settings, defaults and ranges that were asked for.
   claim if succeeds {
     any release in result.releases { release.request() == asked }
   }
@@ -310,6 +311,7 @@ fn propose(earlier: [Release], listing: Listing) -> Release {
     name: request.release,
     memory_size: request.memory_size,
     retires: request.retires,
+    reserved: if request.reserved.is_empty() { none } else { request.reserved },
     settings: request.settings.map(
       setting => in_pieces(setting, sources.get(setting.meaning.name), memory)
     ),
@@ -350,7 +352,8 @@ fn lay_out(request: Request, take held: List<Layout>, previous: Layout?) -> Memo
     every layout: Layout { not would_do(layout, request, old held, previous) }
   }
 
-  var memory = copy Fleet.of(request.memory_size, held).memory
+  only_ranges = Layout { release: request.release, slots: Map(), reserved: request.reserved }
+  var memory = copy Fleet.of(request.memory_size, held + [only_ranges]).memory
   if previous is some(before) { pin_survivors(edit memory, before, request.settings) }
 
   // Nothing that's been set aside so far is in the way of any layout that would do.

@@ -214,3 +214,45 @@ test "a recorded release can be repeated with or without its clauses, but not wi
     expect record(releases, listing(name, lines)) fails Refusal.name_taken(_)
   }
 }
+
+test "new values go in the gaps around the ranges" {
+  expect pieces(["reserve 1 1; reserve 5 1; u8 a = 1; u16 b = 1"]) == "a@0 b@6"
+  expect pieces(["reserve 3 1; u16 a[3] = 1"]) == "a@4 a@0"
+  expect pieces(["u8 a = 1", "reserve 1 2; u8 a[2] = 1"]) == "a@0 a@3"
+}
+
+test "a range that's left off is recycled only when the last release to reserve it is retired" {
+  first = "reserve 0 2"
+  expect pieces([first, "u8 a = 1"]) == "a@2"
+  expect pieces([first, first, "", "retire 1; u8 a = 1"]) == "a@2"
+  expect pieces([first, first, "", "retire 1 2; u8 a = 1"]) == "a@0"
+  expect pieces([first, "retire 1; u8 a = 1"]) == "a@0"
+}
+
+test "a range may overlap an older release's" {
+  expect pieces(["reserve 0 3", "reserve 2 2; u8 a = 1"]) == "a@4"
+}
+
+test "neither the list's ranges nor a supported release's count as free" {
+  expect pieces(["reserve 0 2", "reserve 1 4; u32 a = 1"]) fails Refusal.no_room(NoRoom {
+    bytes_needed: 4,
+    bytes_free: 3,
+  })
+}
+
+test "the memory may shrink past an older release's range, which is still held if it grows back" {
+  expect pieces(["reserve 3 4", "memory 4; u32 a = 1"]) fails Refusal.no_room(_)
+  expect pieces(["reserve 3 4", "memory 4; u8 a[3] = 1", "u8 b = 1"]) == "b@7"
+}
+
+test "a recorded release can be repeated with its ranges in any order, but not with others" {
+  releases = recorded(["reserve 0 2; reserve 2 2", ""])
+  expect record(releases, listing("1", "reserve 0x2 2; reserve 0 2")).releases == releases
+  expect record(releases, listing("2", "reserve 0 2")) fails Refusal.name_taken("2")
+  other = each("", "reserve 0 2", "reserve 0 4", "reserve 0 2; reserve 2 3")
+  expect record(releases, listing("1", other)) fails Refusal.name_taken("1")
+}
+
+test "a release with no ranges records none" {
+  expect recorded(["reserve 0 1", ""])[1].reserved is none
+}
