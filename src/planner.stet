@@ -4,6 +4,7 @@ import ./allocator { NoRoom, fits }
 import ./clauses { BadClause, has_fault, is_first_at_fault, is_source_for }
 import ./fleet { Clash, Fleet, Layout, agree, can_coexist }
 import ./history { History, Piece, Placed, Release, is_supported }
+import ./in_use { InUse }
 import ./memory { Cell, Memory, cells_of, is_element }
 import ./settings {
   Kind, Listing, Meaning, ReleaseName, Request, Revision, Setting, SettingName, Source,
@@ -15,6 +16,7 @@ pub type Refusal =
   | revision_left_off(name: SettingName, revision: Revision, release: ReleaseName)
   | type_changed(meaning: Meaning, old_kind: Kind, release: ReleaseName)
   | bad_clause(BadClause)
+  | range_in_use(InUse)
   | no_room(NoRoom)
 
 pub Refusal is Shown {
@@ -32,6 +34,7 @@ pub Refusal is Shown {
           + "To start again from its default, give it a new revision or a new name"
       }
       :bad_clause(bad) => "{bad}"
+      :range_in_use(found) => "{found}"
       :no_room(NoRoom { bytes_needed, bytes_free }) => {
         gaps = if bytes_free >= bytes_needed { ", but in gaps that are too narrow" } else { "" }
         "no room: the new settings need {bytes_needed.with_noun("byte", "bytes")}, and the memory has {bytes_free} free{gaps}"
@@ -306,7 +309,9 @@ fn propose(earlier: [Release], listing: Listing) -> Release {
   supported = still_supported(earlier, request)
   refuse_type_changes(supported, request.settings)
   sources = clauses.new_sources(earlier, listing) catch bad { fail Refusal.bad_clause(bad) }
-  memory = lay_out(request, history.layouts_of(supported), last_layout(earlier))
+  (held, previous) = (history.layouts_of(supported), last_layout(earlier))
+  in_use.check(request, held, previous) catch found { fail Refusal.range_in_use(found) }
+  memory = lay_out(request, held, previous)
   Release {
     name: request.release,
     memory_size: request.memory_size,

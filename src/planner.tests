@@ -256,3 +256,45 @@ test "a recorded release can be repeated with its ranges in any order, but not w
 test "a release with no ranges records none" {
   expect recorded(["reserve 0 1", ""])[1].reserved is none
 }
+
+// Gives the byte that the last list can't reserve, and the value and the release that have it.
+fn in_the_way(lists: [Str]) -> Text {
+  _ = recorded(lists) catch Refusal(:range_in_use(InUse { address, cell, release })) {
+    return "{address} {cell.meaning.name}[{cell.index}] {release}"
+  }
+
+  "accepted"
+}
+
+test "a range can't take any byte of a value that the list keeps, even if every release is retired" {
+  (first, retire) = ("u16 a[2] = 1", each("", "retire 1"))
+  expect in_the_way([first, "{retire}; {first}; reserve 3 2"]) == "3 a[1] 1"
+  expect in_the_way([first, "{retire}; {first}; reserve 4 2"]) == "accepted"
+}
+
+test "nor of one that it drops, until the last release to have it is retired" {
+  first = "u8 a[2] = 1"
+  expect in_the_way([first, first, "", "reserve 1 1"]) == "1 a[1] 2"
+  expect in_the_way([first, first, "", "retire 2; reserve 1 1"]) == "1 a[1] 1"
+  expect in_the_way([first, first, "", "retire 1 2; reserve 1 1"]) == "accepted"
+  expect in_the_way([first, "retire 1; u8 a = 1; reserve 1 1"]) == "accepted"
+  expect pieces([first, "retire 1; u8 a revision 2 = 1; reserve 0 2"]) == "a@2"
+}
+
+test "the refusal is for the lowest such byte, whoever has it and whatever the order of the lines" {
+  first = "u8 a = 1; u8 b = 1; u8 c = 1"
+  lines = each("reserve 2 1; reserve 1 1", "reserve 1 1; reserve 2 1", "reserve 1 7")
+  expect in_the_way([first, "u8 c = 1; u8 b = 1; {lines}"]) == "1 b[0] 1"
+  expect in_the_way([first, "u8 c = 1", "u8 c = 1; {lines}"]) == "1 b[0] 1"
+  expect in_the_way([first, "u8 b = 1", "u8 b = 1; retire 2; {lines}"]) == "1 b[0] 2"
+}
+
+test "it comes after those about clauses, and before those about room or the memory's size" {
+  first = "u32 a = 1"
+  expect recorded([first, "reserve 1 1; u8 b = 1 from x"]) fails Refusal.bad_clause(_)
+  expect in_the_way([first, "reserve 1 1; {each("u32 b[2] = 1", "memory 2")}"]) == "1 a[0] 1"
+}
+
+test "a clause's source keeps its bytes while a release that it's carried from is supported" {
+  expect in_the_way(["u8 a = 1", "u16 b = 1 from a; reserve 0 1"]) == "0 a[0] 1"
+}

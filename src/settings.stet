@@ -113,7 +113,9 @@ pub data Request {
   retires: List<ReleaseName> = [],
   reserved: Ranges = [],
   settings: List<Setting> = [],
-} where Set.of(settings.map(setting => setting.meaning.name)).size == settings.size
+}
+  where Set.of(settings.map(setting => setting.meaning.name)).size == settings.size,
+    reserved.all(range => range.end() <= memory_size)
 
 // A list as it was written. A line that gives no revision asks for revision 1, but maybe by
 // mistake. One that gives no clause keeps any that its setting is recorded with.
