@@ -53,14 +53,16 @@ test "a history is only started on request, and never twice" with scenarios {
   })
 }
 
-table Refused | lines: Str                       | exit_code: Int        | message: Str {
-  renamed     | "release 1\nmemory 6"            | 1                     | "release 1 is already recorded with a different list, so give this one a new name"
-  unknown     | "release 2\nmemory 6\nretire 0"  | 1                     | "can't retire 0, which isn't an earlier release"
-  full        | "release 2\nmemory 6\nu32 c = 0" | 1                     | "no room: the new settings need 4 bytes, and the memory has 3 free"
+table Refused | lines: Str                         | exit_code: Int      | message: Str {
+  renamed     | "release 1\nmemory 6"              | 1                   | "release 1 is already recorded with a different list, so give this one a new name"
+  unknown     | "release 2\nmemory 6\nretire 0"    | 1                   | "can't retire 0, which isn't an earlier release"
+  full        | "release 2\nmemory 6\nu32 c = 0"   | 1                   | "no room: the new settings need 4 bytes, and the memory has 3 free"
   narrow      | "release 2\nmemory 6\nretire 1\nu8 a = 1\nu32 c = 0" | 1 | "no room: the new settings need 4 bytes, and the memory has 5 free, but in gaps that are too narrow"
-  shrunk      | "release 2\nmemory 2"            | 1                     | "the memory is too small: release 1 keeps a[0] past its end"
-  retyped     | "release 2\nmemory 6\ni8 a = 1"  | 1                     | "a has the type u8 in release 1, and its value can't be kept as i8. To start again from its default, give it a new revision or a new name"
-  misspelled  | "release 2\nu8 a = 256"          | 2                     | "list: line 2: the default `256` isn't a whole number from 0 to 255"
+  shrunk      | "release 2\nmemory 2"              | 1                   | "the memory is too small: release 1 keeps a[0] past its end"
+  retyped     | "release 2\nmemory 6\ni8 a = 1"    | 1                   | "a has the type u8 in release 1, and its value can't be kept as i8. To start again from its default, give it a new revision or a new name"
+  in_use      | "release 2\nmemory 6\nreserve 1 2" | 1                   | "can't reserve byte 0x0001, where release 1 keeps b[0]"
+  no_count    | "release 2\nmemory 6\nreserve 4"   | 2                   | "list: line 3: expected reserve OFFSET COUNT, with an offset below 65536 and a count from 1 to 65536"
+  misspelled  | "release 2\nu8 a = 256"            | 2                   | "list: line 2: the default `256` isn't a whole number from 0 to 255"
 }
 
 test "a refusal says why, and leaves the history alone" with scenarios {
@@ -575,5 +577,139 @@ test "two runs at once can't give one setting two clauses" with scenarios {
     write_file("double", "release 2\nmemory 6\nu8 a = 1\nu16 c = 0 from a times 2")
     write_file("triple", "release 3\nmemory 6\nu8 a = 1\nu16 c = 0 from a times 3")
     check_concurrent("add h double", "add h triple")
+  })
+}
+
+test "settings go around a boot counter, whose bytes are recycled in the end" with scenarios {
+  scenarios.run(main, autostart: false, files: [], () => {
+    first = add_list(
+      "release 1.0\nmemory 24\nreserve 0x0010 4\nreserve 0 2\n\nu8 last_release = 0\nu16 valve_minutes[4] = 10\nu8 start_hour = 5\n",
+      "--first",
+    )
+    expect first.stdout == """
+      Release 1.0 supports no older release.
+      Memory: 24 bytes, 10 used, 6 reserved, 0 held for older releases, 8 free.
+
+      Map
+        offset  bytes  type  setting
+        0x0000      2        (reserved)
+        0x0002      8  u16   valve_minutes[0-3]
+        0x000a      6        (free)
+        0x0010      4        (reserved)
+        0x0014      1  u8    last_release
+        0x0015      1  u8    start_hour
+        0x0016      2        (free)
+
+      Blank controller
+        write 0x0002  0a 00 0a 00 0a 00 0a 00  valve_minutes[0-3]
+        write 0x0014  00                       last_release
+        write 0x0015  05                       start_hour
+
+      """
+
+    settings =
+      "u8 last_release = 0\nu16 valve_minutes[6] = 10\nu8 start_hour = 5\nbool rain_sensor = true"
+    common = "memory 24\nreserve 0 2\n{settings}"
+    expect report_of("release 2.0\n{common}\nreserve 16 4\nreserve 0x000c 1") == """
+      Release 2.0 supports 1.0.
+      Memory: 24 bytes, 15 used, 7 reserved, 0 held for older releases, 2 free.
+
+      Map
+        offset  bytes  type  setting
+        0x0000      2        (reserved)
+        0x0002      8  u16   valve_minutes[0-3]
+        0x000a      2  u16   valve_minutes[5]
+        0x000c      1        (reserved)
+        0x000d      2  u16   valve_minutes[4]
+        0x000f      1  bool  rain_sensor
+        0x0010      4        (reserved)
+        0x0014      1  u8    last_release
+        0x0015      1  u8    start_hour
+        0x0016      2        (free)
+
+      Upgrade from 1.0
+        write 0x000a  0a 00  valve_minutes[5]
+        write 0x000d  0a 00  valve_minutes[4]
+        write 0x000f  01     rain_sensor
+
+      Blank controller
+        write 0x0002  0a 00 0a 00 0a 00 0a 00  valve_minutes[0-3]
+        write 0x000a  0a 00                    valve_minutes[5]
+        write 0x000d  0a 00                    valve_minutes[4]
+        write 0x000f  01                       rain_sensor
+        write 0x0014  00                       last_release
+        write 0x0015  05                       start_hour
+
+      """
+
+    expect add_list("release 2.0\n{common}\nreserve 16 4") == failed(
+      1,
+      "release 2.0 is already recorded with a different list, so give this one a new name",
+    )
+    expect add_list("release 3.0\n{common}\nreserve 16 4\nreserve 12 1\nreserve 9 1")
+      == failed(1, "can't reserve byte 0x0009, where release 2.0 keeps valve_minutes[3]")
+    expect add_list("release 3.0\n{common}\nretire 1.0\nu32 litres = 0")
+      == failed(1, "no room: the new settings need 4 bytes, and the memory has 2 free")
+    expect report_of("release 3.0\n{common}\nretire 1.0\nretire 2.0\nu32 litres = 0") == """
+      Release 3.0 supports no older release.
+      Memory: 24 bytes, 19 used, 2 reserved, 0 held for older releases, 3 free.
+
+      Map
+        offset  bytes  type  setting
+        0x0000      2        (reserved)
+        0x0002      8  u16   valve_minutes[0-3]
+        0x000a      2  u16   valve_minutes[5]
+        0x000c      1        (free)
+        0x000d      2  u16   valve_minutes[4]
+        0x000f      1  bool  rain_sensor
+        0x0010      4  u32   litres
+        0x0014      1  u8    last_release
+        0x0015      1  u8    start_hour
+        0x0016      2        (free)
+
+      Blank controller
+        write 0x0002  0a 00 0a 00 0a 00 0a 00  valve_minutes[0-3]
+        write 0x000a  0a 00                    valve_minutes[5]
+        write 0x000d  0a 00                    valve_minutes[4]
+        write 0x000f  01                       rain_sensor
+        write 0x0010  00 00 00 00              litres
+        write 0x0014  00                       last_release
+        write 0x0015  05                       start_hour
+
+      """
+
+    expect run_command("show h --release 1.0") == first
+  })
+}
+
+test "a first release's ranges may leave no room, or make a bad list" with scenarios {
+  scenarios.run(main, autostart: false, files: [], () => {
+    heading = "release 1.0\nmemory 8"
+    expect add_list("{heading}\nreserve 3 2\nu32 litres = 0", "--first") == failed(
+      1,
+      "no room: the new settings need 4 bytes, and the memory has 6 free, but in gaps that are too narrow",
+    )
+    expect add_list("{heading}\nreserve 6 3\nu8 start_hour = 5", "--first")
+      == failed(2, "list: line 3: the range runs past the end of the memory, which has 8 bytes")
+    expect add_list("{heading}\nreserve 0 3\nreserve 2 2\nu8 start_hour = 5", "--first")
+      == failed(2, "list: line 4: the range overlaps the one on line 3")
+    expect read_file("h") is none
+  })
+}
+
+test "a range adds nothing to the header, and changes no recorded release's output" with scenarios {
+  with_pump_delay_dropped(() => {
+    commands = ["show h --release 2.0", "show h --release 2.0 --format c"]
+    before = commands.map(command => run_command(command))
+    list = read_file("three") else panic("it was written")
+    expect add_list("{list}\nreserve 3 1", "--format c").stdout == header_of_three
+    expect commands.map(command => run_command(command)) == before
+  })
+}
+
+test "two runs at once can't give a byte to both a range and a setting" with scenarios {
+  with_tool(() => {
+    write_file("counter", "release 2\nmemory 6\nreserve 3 1")
+    check_concurrent("add h counter", "add h three")
   })
 }

@@ -3,6 +3,7 @@ import unicode
 import ./carry { Carry, Run, runs_from }
 import ./fleet { Fleet, Layout }
 import ./memory { Cell }
+import ./ranges { Range }
 import ./upgrade { Step, at_risk, steps_from }
 
 const bytes_per_row = 16
@@ -25,10 +26,12 @@ fn summary(fleet: Fleet) -> Text {
   target = fleet.target()
   used = target.slots.keys().sum(cell => cell.width())
   (size, free) = (fleet.memory.size(), fleet.memory.free_bytes())
+  reserved = target.reserved.sum(range => range.size)
+  if_reserved = if reserved == 0 { "" } else { "{reserved} reserved, " }
   older = fleet.older().map(layout => layout.release)
   supports = if older.is_empty() { "no older release" } else { older.join(", ") }
   "Release {target.release} supports {supports}.\n"
-    + "Memory: {size.with_noun("byte", "bytes")}, {used} used, {size - used - free} held for older releases, {free} free.\n"
+    + "Memory: {size.with_noun("byte", "bytes")}, {used} used, {if_reserved}{size - used - reserved - free} held for older releases, {free} free.\n"
 }
 
 fn map_table(fleet: Fleet, pieces: [Step]) -> Text {
@@ -41,13 +44,40 @@ fn map_table(fleet: Fleet, pieces: [Step]) -> Text {
     )
   }
 
-  for gap in fleet.memory.gaps() {
-    rows.push((gap.offset, ["", hex_offset(gap.offset), "{gap.size}", "", "(free)"]))
-  }
-
+  for gap in fleet.memory.gaps() { rows.push(bare_row(gap.offset, gap.size, "(free)")) }
+  rows.append(range_rows(fleet))
   rows.sort_by(row => row.0)
   heading: List<Text> = ["", "offset", "bytes", "type", "setting"]
   unicode.format_table([heading] + rows.map(row => row.1), [:left, :left, :right])
+}
+
+fn bare_row(offset: Int, size: Int, label: Str) -> (Int, List<Text>) {
+  (offset, ["", hex_offset(offset), "{size}", "", label])
+}
+
+// Each byte goes with the last release to reserve it. So the newest release's ranges are whole, and
+// an older one's rows show what's left of its own.
+fn range_rows(fleet: Fleet) -> List<(Int, List<Text>)> {
+  var owners: List<(Size, Range)?> = List.filled(fleet.memory.size(), none)
+  for position, layout in fleet.layouts {
+    for range in layout.reserved {
+      for address in range.offset..min(range.end(), owners.size) {
+        owners[address] = (position, range)
+      }
+    }
+  }
+
+  var rows = List<(Int, List<Text>)>(), offset = 0
+  for run in owners.chunks_by(owner => owner) {
+    if run[0] is some((position, _)) {
+      label = fleet.older().get(position).map(layout => "(held, last reserved by {layout.release})")
+      rows.push(bare_row(offset, run.size, label else "(reserved)"))
+    }
+
+    offset += run.size
+  }
+
+  rows
 }
 
 fn steps_table(fleet: Fleet, steps: [Step], runs: [Run]) -> Text {

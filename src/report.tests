@@ -1,4 +1,4 @@
-import ./samples { cell, fleet_of, layout }
+import ./samples { cell, fleet_of, layout, range }
 import ./settings { Meaning }
 
 test "shows each piece, each held or free byte, and each upgrade" {
@@ -95,4 +95,39 @@ test "a clause changes nothing but the upgrades' writes and carries" {
     "  write 0x0001  01 00 01 00  b[0-1]\n  no longer",
     "  write 0x0003  01 00  b[1]\n  carry 0x0001 from 0x0000  b[0] = a\n  no longer",
   )
+}
+
+test "each range has a row, and what's left of an older release's is held" {
+  shown = text(fleet_of([
+    "reserve 0 6; reserve 8 2; reserve 60 4",
+    "reserve 8 1",
+    "reserve 2 1; reserve 3 2; u8 a = 1",
+  ]))
+  expect shown.starts_with("""
+    Release 3 supports 1, 2.
+    Memory: 64 bytes, 1 used, 3 reserved, 9 held for older releases, 51 free.
+
+    Map
+      offset  bytes  type  setting
+      0x0000      2        (held, last reserved by 1)
+      0x0002      1        (reserved)
+      0x0003      2        (reserved)
+      0x0005      1        (held, last reserved by 1)
+      0x0006      1  u8    a
+      0x0007      1        (free)
+      0x0008      1        (held, last reserved by 2)
+      0x0009      1        (held, last reserved by 1)
+      0x000a     50        (free)
+      0x003c      4        (held, last reserved by 1)
+
+    Upgrade from 1
+      write 0x0006  01  a
+
+    """)
+}
+
+test "a release with no ranges counts none, and an older one's stop at the end of the memory" {
+  shown = text(Fleet.of(4, [layout("1", [], [range(3, 2), range(6, 1)]), layout("2", [])]))
+  expect shown.contains("Memory: 4 bytes, 0 used, 1 held for older releases, 3 free.\n")
+  expect shown.contains("(free)\n  0x0003      1        (held, last reserved by 1)\n\nUpgrade")
 }
