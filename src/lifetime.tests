@@ -6,7 +6,7 @@ import ./fleet { Clash, Fleet }
 import ./history { History, Release }
 import ./list_file
 import ./planner { Refusal }
-import ./samples { Value, value_name, values_of, width_of }
+import ./samples { Value, addresses_in, random_ranges, value_name, values_of, width_of }
 import ./settings { Kind, Meaning }
 import ./upgrade
 
@@ -18,6 +18,12 @@ const types: List<Text> = ["u8", "i16", "u32", "bool", "i8", "u16", "i32"]
 
 fn Value.load(self, eeprom: [u8]) -> Int { load(eeprom, @offset, @meaning.kind) }
 
+fn reserved_by(release: Release) -> List<Int> { addresses_in(release.reserved else []) }
+
+fn Value.is_reserved_by(self, release: Release) -> Bool {
+  reserved_by(release).any(address => @offset <= address < @end())
+}
+
 fn load(eeprom: [u8], offset: Int, kind: Kind) -> Int {
   var number = 0
   for byte in reverse eeprom[offset..offset + width_of(kind)] { number = number * 256 + byte }
@@ -28,6 +34,7 @@ fn load(eeprom: [u8], offset: Int, kind: Kind) -> Int {
 type Life {
   rng: random.Rng,
   has_clauses: Bool = false,
+  has_ranges: Bool = false,
   releases: List<Release> = [],
   retired: Set<Text> = Set(),
   eeprom: List<u8> = List.filled(eeprom_size, u8(0xff)),
@@ -61,6 +68,9 @@ type Event =
   | carried_far
   | carried_for_rollback
   | carry_cut
+  | range_in_use
+  | range_recycled
+  | value_reserved
 
 fn Life.random_default(edit self, type_name: Str) -> Text {
   bits = type_name[1..].to_int() else return "{@rng.below(2) == 0}"
@@ -130,7 +140,14 @@ fn Life.make_release(edit self) {
   }
 
   @rng.shuffle(edit lines)
-  lines.push("memory {eeprom_size - 4 * @rng.below(4)}")
+  memory_size = eeprom_size - 4 * @rng.below(4)
+  lines.push("memory {memory_size}")
+  if @has_ranges {
+    for range in random_ranges(edit @rng, memory_size, @releases) {
+      lines.push("reserve {range.offset} {range.size}")
+    }
+  }
+
   @add_release(lines.join("\n"))
 }
 
@@ -138,6 +155,12 @@ fn Life.add_release(edit self, lines: Str) {
   listing = list_file.parse("release r{@releases.size}\n{lines}")
   request = listing.request
   recorded = planner.record(@releases, listing) catch e {
+    if e is Refusal(:range_in_use(found)) {
+      expect addresses_in(request.reserved).has(found.address)
+      @seen.add(:range_in_use)
+      return
+    }
+
     expect e is Refusal(:no_room(_)) | Clash(Clash { conflict: :out_of_range, .. })
     @seen.add(if e is Clash(_) { :too_small } else { :no_room })
     return
@@ -161,6 +184,16 @@ fn Life.add_release(edit self, lines: Str) {
           @seen.add(:recycled)
         }
       }
+    }
+
+    if added.any(value => value.is_reserved_by(release)) {
+      expect not is_supported
+      @seen.add(:range_recycled)
+    }
+
+    if values_of(release).any(had => had.is_reserved_by(recorded.newest())) {
+      expect not is_supported
+      @seen.add(:value_reserved)
     }
   }
 
@@ -219,6 +252,7 @@ fn Life.run_steps(edit self, target: Int, before: Map<Text, Int>, power: Int?) -
   later = @releases[(@running else target) + 1..target + 1]
     .filter(release => fleet.layouts.any(layout => layout.release == release.name))
     .flat_map(release => values_of(release))
+  reserved = reserved_by(@releases[target]) + reserved_by(@releases[@running else target])
   var bytes_written = 0
   for at, (offset, bytes) in defaults + @carries(fleet, source) {
     expect offset + bytes.size <= @releases[target].memory_size
@@ -229,6 +263,7 @@ fn Life.run_steps(edit self, target: Int, before: Map<Text, Int>, power: Int?) -
         return false
       }
 
+      expect not reserved.has(offset + place)
       @eeprom[offset + place] = byte
       bytes_written += 1
       expect in_use.all(value => value.load(@eeprom) == before[value.name])
@@ -290,14 +325,22 @@ fn Life.change_settings(edit self) {
   }
 }
 
-fn random_life(seed: u32, has_clauses: Bool) -> Life {
-  var life = Life { rng: random.new(seed), has_clauses }
+// Other code may write anything in the bytes that the running release reserves.
+fn Life.run_other_code(edit self) {
+  for address in reserved_by(@releases[@running else return]) {
+    @eeprom[address] = u8(@rng.below(256))
+  }
+}
+
+fn random_life(seed: u32, has_clauses: Bool, has_ranges: Bool = false) -> Life {
+  var life = Life { rng: random.new(seed), has_clauses, has_ranges }
   for _ in 0..8 {
     life.make_release()
     for _ in 0..min(life.releases.size, 3) {
       power = if life.rng.below(3) == 0 { some(life.rng.below(12)) } else { none }
       life.install(life.rng.below(life.releases.size), power)
       life.change_settings()
+      life.run_other_code()
     }
   }
 
@@ -314,11 +357,16 @@ test "a carried value is the old one times its factors, whatever ran before it" 
   _ = random_life(seed, has_clauses: true)
 }
 
+test "other code and the settings never write each other's bytes, whatever ran before" (seed: u32) {
+  set_time_limit(120s)
+  _ = random_life(seed, has_clauses: seed % 2 == 0, has_ranges: true)
+}
+
 test "the random lives meet every kind of event" {
   set_time_limit(120s)
   var seen = Set<Event>()
-  for seed in 0..150 {
-    seen.add_all(random_life(u32(seed), has_clauses: seed >= 100).seen)
+  for seed in 0..180 {
+    seen.add_all(random_life(u32(seed), has_clauses: seed >= 100, has_ranges: seed >= 150).seen)
   }
 
   expect Event.all.filter(event => not seen.has(event)) == []

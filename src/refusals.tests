@@ -4,7 +4,7 @@ import random
 import ./fleet { Clash }
 import ./history { Release }
 import ./planner { Refusal }
-import ./samples { can_fit, value_name, values_of, width_of }
+import ./samples { addresses_in, can_fit, random_ranges, value_name, values_of, width_of }
 import ./settings { Clause, Kind, Listing, Meaning, Request, Setting }
 
 type Answer =
@@ -14,6 +14,7 @@ type Answer =
   | no_source
   | may_not_fit
   | other_clause
+  | in_use(address: Int, value: Text)
   | too_small
   | no_room
 
@@ -70,7 +71,17 @@ fn expected_answer(earlier: [Release], accepted: [Listing], listing: Listing) ->
     held.append(values_of(previous).filter(value => wanted.has(value.name)))
   }
 
+  for address in addresses_in(request.reserved) {
+    if held.first_where(value => value.offset <= address < value.end()) is some(value) {
+      return :in_use(address, value.name)
+    }
+  }
+
   var picture = List.filled(request.memory_size, u8('.'))
+  for address in addresses_in(request.reserved + supported.flat_map(it => it.reserved else [])) {
+    if address < picture.size { picture[address] = '#' }
+  }
+
   for value in held {
     if value.end() > picture.size { return :too_small }
     picture[value.offset..value.end()].fill('#')
@@ -121,11 +132,15 @@ fn add_clauses(edit rng: random.Rng, edit listing: Listing, last: Listing) {
 }
 
 // Returns the answers that a random history got.
-fn answers_from(seed: u32, has_clauses: Bool) -> List<Answer> {
+fn answers_from(seed: u32, has_clauses: Bool, has_ranges: Bool = false) -> List<Answer> {
   var rng = random.new(seed), releases = List<Release>(), answers = List<Answer>()
   var accepted = List<Listing>()
   for _ in 0..16 {
-    request = random_request(edit rng, releases)
+    var request = random_request(edit rng, releases)
+    if has_ranges {
+      request.reserved = random_ranges(edit rng, request.memory_size, releases)
+    }
+
     var listing = leave_off_revisions(edit rng, request)
     if has_clauses and accepted.last() is some(last) { add_clauses(edit rng, edit listing, last) }
     expected = expected_answer(releases, accepted, listing)
@@ -142,6 +157,8 @@ fn answers_from(seed: u32, has_clauses: Bool) -> List<Answer> {
           :may_not_fit(_) => :may_not_fit
           :recorded_with(_) => :other_clause
         }
+        Refusal(:range_in_use(found)) =>
+          :in_use(found.address, value_name(found.cell.meaning, found.cell.index))
         Clash(Clash { conflict: :out_of_range, .. }) => :too_small
         Refusal(:no_room(_)) => :no_room
         else => panic("the names are all in order")
@@ -160,6 +177,11 @@ test "a release is refused just when the model finds no way to lay it out" (seed
   for has_clauses in [false, true] { _ = answers_from(seed, has_clauses) }
 }
 
+test "so is one with ranges, and for the same byte" (seed: u32) {
+  set_time_limit(120s)
+  for has_clauses in [false, true] { _ = answers_from(seed, has_clauses, has_ranges: true) }
+}
+
 test "the random histories often get each answer" {
   set_time_limit(120s)
   var answers = List<Answer>()
@@ -167,5 +189,26 @@ test "the random histories often get each answer" {
     answers.append(answers_from(u32(seed), has_clauses: seed >= 50))
   }
 
-  for answer in Answer.all { expect answers.count(each => each == answer) >= 30 }
+  for answer in [
+    Answer.accepted,
+    :left_off,
+    :type_changed,
+    :no_source,
+    :may_not_fit,
+    :other_clause,
+    :too_small,
+    :no_room,
+  ] {
+    expect answers.count(each => each == answer) >= 30
+  }
+}
+
+test "those with ranges often get each answer that a range bears on" {
+  set_time_limit(120s)
+  answers =
+    List.filled_by(50, seed => answers_from(u32(seed), false, has_ranges: true)).flat_map(it => it)
+  expect answers.count(each => each is :in_use(_, _)) >= 30
+  for answer in [Answer.accepted, :too_small, :no_room] {
+    expect answers.count(each => each == answer) >= 30
+  }
 }

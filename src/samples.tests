@@ -1,4 +1,5 @@
 // Short ways to write the values that tests need, and their own ways to read and search a layout.
+import random
 import ./fleet { Fleet, Layout, Slot }
 import ./history { History, Release }
 import ./list_file
@@ -12,6 +13,27 @@ pub fn cell(name: Str, kind: Kind, index: Size = 0) -> Cell {
 }
 
 pub fn range(offset: Int, size: Int) -> Range { Range { offset, size } }
+
+// Returns up to three ranges of one or two bytes. They're often those of the last release.
+pub fn random_ranges(edit rng: random.Rng, memory_size: Int, earlier: [Release]) -> List<Range> {
+  var found = (earlier.last()?.reserved else []).filter(_ => rng.below(2) == 0)
+  if rng.below(2) == 0 { found.push(range(rng.below(memory_size), 1 + rng.below(2))) }
+
+  var kept = List<Range>()
+  for candidate in found.sorted_by(it => it.offset) {
+    if kept.size < 3
+        and (kept.last()?.end() else 0) <= candidate.offset
+        and candidate.end() <= memory_size {
+      kept.push(candidate)
+    }
+  }
+
+  kept
+}
+
+pub fn addresses_in(reserved: [Range]) -> List<Int> {
+  reserved.flat_map(it => List.filled_by(it.size, place => it.offset + place))
+}
 
 // Each row has a cell, its offset and its default.
 pub fn layout(release: Str, rows: [(Cell, Int, Int)], reserved: [Range] = []) -> Layout {
