@@ -61,3 +61,28 @@ grep -qx '  carry 0xffff from 0x7fff  b32767 = a65534' out
 "$PROGRAM" add history list --format c > out
 test "$(grep -c '^    setmap_carry(' out)" = 32768
 grep -qx '    // c32767 = a65534' out
+
+# Every byte is a range of its own, and they're given last to first.
+ranges() { awk -v step="$1" 'BEGIN { for (i = 65535; i >= 0; i -= step) print "reserve " i " 1" }'; }
+rm history
+{ heading 1; ranges 1; } > list
+"$PROGRAM" add history list --first > out
+test "$(grep -c ' (reserved)$' out)" = 65536
+
+# Half of them are left off, and are held until that release is retired. Then settings fill them.
+{ heading 2; ranges 2; } > list
+"$PROGRAM" add history list > out
+grep -q '0 used, 32768 reserved, 32768 held for older releases, 0 free' out
+{ heading 3; echo 'retire 1'; ranges 2; bytes a 2; } > list
+"$PROGRAM" add history list > out
+grep -q '32768 used, 32768 reserved, 0 held for older releases, 0 free' out
+"$PROGRAM" show history | cmp - out
+"$PROGRAM" show history --format c > out
+grep -Fq 'store(0xfffe, bytes, sizeof bytes);' out
+
+# Each of those settings is in the way of a range.
+{ heading 4; ranges 1; } > list
+status=0
+"$PROGRAM" add history list > out 2> errors || status=$?
+test "$status" = 1
+grep -qx "setmap: can't reserve byte 0x0000, where release 3 keeps a0\[0\]" errors
