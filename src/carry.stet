@@ -5,6 +5,7 @@
 import ./fleet { Fleet }
 import ./lineage
 import ./memory { Cell, Offset, are_apart }
+import ./ranges { is_clear }
 import ./settings { Source }
 import ./upgrade { comes_back, is_carried, is_new, needs_value }
 
@@ -83,6 +84,17 @@ pub fn runs_from(fleet: Fleet, from: Size) -> List<Run> {
               other == cell or are_apart(cell, run.offset_of(cell), other, slot.offset)
             }
           }
+      }
+    }
+  }
+
+  // Nor in a byte that any of them reserves.
+  claim every run in result {
+    every cell: Cell {
+      if run.has(cell) {
+        every release in fleet.layouts {
+          is_clear(run.offset_of(cell), cell.width(), release.reserved)
+        }
       }
     }
   }

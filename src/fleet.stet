@@ -180,6 +180,12 @@ proof fn coexist_in(memory: Memory, layouts: [Layout]) {
     }
 
   claim can_coexist(layouts, memory.size())
+
+  prove every layout in layouts {
+    every range in layout.reserved { memory.reserved.has(range) }
+  }
+
+  prove every layout in layouts { layout.keeps_out_of(memory.reserved) }
 }
 
 fn pin_layout(edit memory: Memory, layout: Layout) {

@@ -149,8 +149,19 @@ pub fn record(earlier: [Release], listing: Listing) -> History fails Refusal | C
     }
   }
 
-  // It's refused for lack of room, or for a clash, only if no layout at all would do.
-  claim if (fails Refusal.no_room(_) or fails Clash)
+  // It has no value in a byte that it reserves or that a supported release does, and it reserves
+  // none where a rollback would look for one.
+  claim if succeeds and result.releases.get(earlier.size) is some(added) {
+    added.layout().keeps_out_of(asked.reserved) and every other in earlier {
+      if is_supported(other, result.releases) {
+        added.layout().keeps_out_of(other.layout().reserved)
+          and other.layout().keeps_out_of(asked.reserved)
+      }
+    }
+  }
+
+  // It's refused for a range, for lack of room or for a clash only if no layout at all would do.
+  claim if (fails Refusal.range_in_use(_) or fails Refusal.no_room(_) or fails Clash)
       and history.layouts_of(still_supported(earlier, asked)) returns held {
     every layout: Layout { not would_do(layout, asked, held, last_layout(earlier)) }
   }
@@ -211,8 +222,8 @@ pub fn record(earlier: [Release], listing: Listing) -> History fails Refusal | C
     is_first_left_off(:revision_left_off(name, revision, release), listing, earlier)
   }
 
-  // A list with a clause at fault is never accepted, nor told that there's no room.
-  claim if succeeds or fails Refusal.no_room(_) or fails Clash(_) {
+  // A list with a clause at fault is never accepted, nor refused for a range or for room.
+  claim if succeeds or fails Refusal.range_in_use(_) or fails Refusal.no_room(_) or fails Clash(_) {
     not has_fault(listing, earlier)
   }
 
@@ -220,6 +231,19 @@ pub fn record(earlier: [Release], listing: Listing) -> History fails Refusal | C
   claim if fails Refusal.bad_clause(bad) { is_first_at_fault(bad.setting, listing, earlier) }
   claim if still_supported(earlier, asked) returns supported {
     if fails Refusal.bad_clause(_) { not changes_a_type(asked.settings, supported) }
+  }
+
+  // The refusal of a range is for the lowest byte in the way, and comes before those about room or
+  // the memory's size.
+  claim if history.layouts_of(still_supported(earlier, asked)) returns held {
+    if fails Refusal.range_in_use(found) {
+      in_use.is_lowest(found, asked, held, last_layout(earlier))
+    }
+  }
+
+  claim if (fails Refusal.no_room(_) or fails Clash)
+      and history.layouts_of(still_supported(earlier, asked)) returns held {
+    in_use.can_reserve(asked, held, last_layout(earlier))
   }
 
   // A new release has just the clauses that start with its list, as they were written.

@@ -7,6 +7,7 @@
 import ./fleet { Fleet }
 import ./lineage
 import ./memory { Cell, Offset, are_apart, covers }
+import ./ranges { is_reserved }
 import ./settings { Kind }
 
 // Writes the defaults of some consecutive elements of one setting.
@@ -116,6 +117,13 @@ pub fn steps_from(fleet: Fleet, source: Size?) -> List<Step> {
         leaves_alone(result, cell, slot.offset)
           == (not comes_back(cell, fleet, position) or is_carried(cell, fleet, source))
       }
+    }
+  }
+
+  // No step writes a byte that's reserved, by this release or by one that it supports.
+  claim every layout in fleet.layouts {
+    every address: Int {
+      not is_reserved(address, layout.reserved) or written(result, address) is none
     }
   }
 
