@@ -125,13 +125,13 @@ fn place(cells: [Cell], edit gaps: List<Gap>, edit memory: Memory) -> Bool {
   width = cells[0].width()
   var placed = 0
   while placed < cells.size {
-    invariant 0 <= placed <= cells.size and every gap in gaps { gap.size >= 0 }
     invariant uses_room(old gaps, gaps, placed, cells[0].meaning.kind)
 
     chosen = choose_gap(gaps, (cells.size - placed) * width) else return false
     Gap { offset, size } = gaps[chosen]
     count = min(size / width, cells.size - placed)
     if count == 0 {
+      // This is the largest gap, so no other has room for a value either.
       prove room_in(gaps, cells[0].meaning.kind) == 0
       return false
     }

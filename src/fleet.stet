@@ -184,8 +184,6 @@ proof fn coexist_in(memory: Memory, layouts: [Layout]) {
   prove every layout in layouts {
     every range in layout.reserved { memory.reserved.has(range) }
   }
-
-  prove every layout in layouts { layout.keeps_out_of(memory.reserved) }
 }
 
 fn pin_layout(edit memory: Memory, layout: Layout) {

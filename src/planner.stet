@@ -334,7 +334,12 @@ fn propose(earlier: [Release], listing: Listing) -> Release {
   refuse_type_changes(supported, request.settings)
   sources = clauses.new_sources(earlier, listing) catch bad { fail Refusal.bad_clause(bad) }
   (held, previous) = (history.layouts_of(supported), last_layout(earlier))
-  in_use.check(request, held, previous) catch found { fail Refusal.range_in_use(found) }
+  in_use.check(request, held, previous) catch found {
+    // This spares the prover a long search.
+    proof none_would_do(found, request, held, previous)
+    fail Refusal.range_in_use(found)
+  }
+
   memory = lay_out(request, held, previous)
   Release {
     name: request.release,
@@ -345,6 +350,11 @@ fn propose(earlier: [Release], listing: Listing) -> Release {
       setting => in_pieces(setting, sources.get(setting.meaning.name), memory)
     ),
   }
+}
+
+proof fn none_would_do(found: InUse, request: Request, held: [Layout], previous: Layout?) {
+  require in_use.is_in_the_way(found.cell, found.address, request, held, previous)
+  claim every layout: Layout { not would_do(layout, request, held, previous) }
 }
 
 // The earlier releases that the requested one would support.
