@@ -41,6 +41,7 @@ or a file that can't be read, understood or saved, and 3 if output was lost.
     release 3.0
     memory 24                      # bytes, up to 65536
     retire 1.0                     # no controller will run this release again
+    reserve 0x0014 4               # these 4 bytes belong to other code
 
     u8 last_release = 0
     u16 valve_minutes[6] = 10      # one default for all, or one for each
@@ -60,6 +61,28 @@ or a file that can't be read, understood or saved, and 3 if output was lost.
 - A revision that's written out is taken as meant, even a lower one, so that you can undo a bad
   release. Nothing catches a wrong one: `revision 1` brings back the old meaning, and a controller that
   upgrades from a release with that meaning keeps its old value.
+
+## Reserving bytes for other code
+If other code keeps something at a fixed place, such as a boot counter, give each list a line
+`reserve OFFSET COUNT` for it. A list may have any number, in any order, if they're inside the memory
+and don't overlap. New values go around them, and none of the release's steps writes there:
+
+    Memory: 24 bytes, 10 used, 4 reserved, 2 held for older releases, 8 free.
+    ...
+      0x0010      2        (held, last reserved by 1.0)
+      0x0012      2        (free)
+      0x0014      4        (reserved)
+
+- Leave off a range that's no longer needed. Its bytes are held until every release that reserves them
+  is retired, since that code would write them again after a rollback. Then they're recycled.
+- A range can't take the bytes of a setting that the list keeps, nor of one that a supported release
+  has. So first drop the setting or give it a new revision. A later list can retire the releases that
+  have it there, and reserve its bytes.
+
+      setmap: can't reserve byte 0x0009, where release 2.0 keeps valve_minutes[3]
+
+- The header says nothing of ranges, and nothing initializes them. A new one may still have an old
+  setting's bytes in it.
 
 ## Carrying the grower's values
 When a setting is renamed, widened or given new units, end its line with
@@ -139,11 +162,12 @@ The proofs start from a list and a history that have been read, and stop at the 
 that are handed over to be printed. They cover runs that don't crash. That none does is only tested.
 
 **Proved,** of the layouts for any history:
-- A release's layout has just the elements, offsets and defaults that its pieces record, and each type
-  has the width and range that its name says.
+- A release's layout has just the elements, offsets and defaults that its pieces record, and just its
+  recorded ranges. Each type has the width and range that its name says.
 - A release's steps are worked out from just the releases that it supports, oldest first, with itself
   last. No other release holds a byte. It's the release that was asked for that's printed.
-- They go by every clause recorded up to that release, retired or not, and by none from after it.
+- None of those releases has a value in a byte that any of them reserves.
+- The steps go by every clause recorded up to that release, retired or not, and by none from after it.
 
 **Proved,** of the steps, which are the writes of defaults and the carries:
 - An upgrade writes no byte of the release that it starts from, so surviving settings hold their old
@@ -158,16 +182,21 @@ that are handed over to be printed. They cover runs that don't crash. That none 
 - Of an older release's values, it touches just those that came back. So only those can be half
   written when the power fails, and the ones of several bytes are just those that are listed for the
   report's warnings.
-- Nothing is written past the end of the memory.
+- Nothing is written past the end of the memory, or in a byte that's reserved by the release or by one
+  that it supports.
 
 **Proved,** of adding a release:
 - Every release that was read from the file is taken into account, and stays as it was. Only `add`
   changes a file, and neither a dry run nor adding a recorded release again does.
-- "No room" means that no layout at all would fit, without splitting a value, moving one or taking a
-  supported release's byte. So a retired release's bytes are recycled whenever they're needed. If the
-  allocator doesn't give up, it has found bytes for every value.
-- The same goes for "the memory is too small" and "the history contradicts itself": there's no layout
-  that could run in that memory along with the supported releases, and move nothing.
+- "No room" means that no layout at all would fit, without splitting a value, moving one, or taking a
+  supported release's byte or a reserved one. So a retired release's bytes are recycled whenever they're
+  needed. If the allocator doesn't give up, it has found bytes for every value.
+- The same goes for "the memory is too small", "the history contradicts itself" and "can't reserve":
+  there's no layout with the list's ranges that could run in that memory along with the supported
+  releases, and move nothing.
+- "Can't reserve" is for the lowest byte of the list's ranges that has a value which the list keeps or
+  a supported release has, and for that value. It comes after the refusals about clauses, and ahead of
+  those about room and the memory's size. Which release it names is only tested.
 - A release is refused for a name that's taken, an unknown retirement or a changed type only if that's
   so. A new release that changes a type is never accepted while a supported release has the old one.
 - A line with no revision never changes a setting's revision from the one in the newest release that
@@ -185,12 +214,13 @@ that are handed over to be printed. They cover runs that don't crash. That none 
 **Checked on every run that adds a release,** before anything is saved, by checks that are proved to
 miss nothing. That the allocator always passes them is only tested.
 - No value moves from where a supported release, or the previous one, has it.
-- No byte has another meaning in a supported release.
-- The release has just the settings and defaults that were asked for.
+- No byte has another meaning in a supported release. No value is in a range that's reserved by the
+  release or by one that it supports, and none of their values is in one of its ranges.
+- The release has just the settings, defaults and ranges that were asked for.
 
 **Only tested:**
 - Reading the command line and the list, the rules for `--first`, and refusing a list that's too large
-  for any memory.
+  for any memory, or whose ranges overlap or pass its end. So is that their order doesn't matter.
 - Reading and saving the history, also through power cuts and with two runs at once, and that a
   refusal leaves its file alone.
 - Which free bytes a new value gets, and the words and numbers in a refusal. Each acceptance and
@@ -204,6 +234,6 @@ miss nothing. That the allocator always passes them is only tested.
 - That a marked header compiles only with `SETMAP_ALLOW_UNRECORDED` and then works as the real one,
   and the warnings that `add` writes to standard error.
 - That a rollback finds each setting's last value, a carried one or a default, whatever ran before it.
-  The proofs are about one upgrade at a time. Random lifetimes add rollbacks, changes of memory size
-  and upgrades that lose power at any byte. They check every carried value, and allow only the
-  exception that NOTES.md gives for rule 5.
+  The proofs are about one upgrade at a time. Random lifetimes add rollbacks, changes of memory size,
+  other code that writes in the reserved bytes, and upgrades that lose power at any byte. They check
+  every carried value, and allow only the exception that NOTES.md gives for rule 5.
