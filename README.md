@@ -161,44 +161,51 @@ When `add` prints a header instead, it writes those warnings to standard error.
 The proofs start from a list and a history that have been read, and stop at the layouts and the steps
 that are handed over to be printed. They cover runs that don't crash. That none does is only tested.
 
+They also rely on the firmware knowing which release ran last. setmap treats `last_release` like any
+other setting, so never drop it or give it a new revision, even to reserve its byte. That would be
+accepted, and could reset every controller that upgrades.
+
 **Proved,** of the layouts for any history:
 - A release's layout has just the elements, offsets and defaults that its pieces record, and just its
   recorded ranges. Each type has the width and range that its name says.
-- A release's steps are worked out from just the releases that it supports, oldest first, with itself
-  last. No other release holds a byte. It's the release that was asked for that's printed.
+- The release that's printed is the one that you asked for.
+- Its steps are worked out from just itself and the releases that it supported when it was added. No
+  other release holds a byte.
 - None of those releases has a value in a byte that any of them reserves.
 - The steps go by every clause recorded up to that release, retired or not, and by none from after it.
 
 **Proved,** of the steps, which are the writes of defaults and the carries:
-- An upgrade writes no byte of the release that it starts from, so surviving settings hold their old
-  values, however few of its bytes were written. So do the values that it carries from, which are all
-  that release's.
+- An upgrade never writes over a value of the release that it starts from. So surviving settings, and
+  those that it carries from, hold their old values, even if it's cut short.
 - After it, or on a blank controller, each new value that isn't carried reads as exactly its default.
-- A value is carried just when that release lacks its setting, but has the same element of the nearest
-  source that it has. The carry goes from that element's bytes to the value's own, by the product of
-  the factors on the way, and any result fits. No default, and no other value's carry, is written
-  there. The C code that loads, multiplies and stores is only tested.
+- A value is carried just when the starting release lacks its setting, and the nearest source that it
+  does have includes that element. The carry reads that element, multiplies it by every factor on the
+  way, and always fits. No default, and no other value's carry, is written over it. The C code that
+  loads, multiplies and stores is only tested.
 - The settings that only skipped releases have get defaults, or are carried, in the same way.
-- Of an older release's values, it touches just those that came back. So only those can be half
-  written when the power fails, and the ones of several bytes are just those that are listed for the
-  report's warnings.
+- An upgrade touches a value of a supported release from before the starting one only if that value
+  was dropped and has come back. So a rollback can find no other value half reset by a power cut. All
+  such values of several bytes, and no others, are picked for the report's warnings.
 - Nothing is written past the end of the memory, or in a byte that's reserved by the release or by one
-  that it supports.
+  that it supports. A later release's ranges aren't covered: an older release's steps may write there,
+  even for a setting that only a release that's now retired had.
 
 **Proved,** of adding a release:
-- Every release that was read from the file is taken into account, and stays as it was. Only `add`
-  changes a file, and neither a dry run nor adding a recorded release again does.
+- When a release is recorded, every release in the file is taken into account, and stays as it was.
+  That a dry run works from the same releases and list, and so shows what would be recorded, is only
+  tested.
+- Only `add` changes a file, and neither a dry run nor adding a recorded release again does.
 - "No room" means that no layout at all would fit, without splitting a value, moving one, or taking a
   supported release's byte or a reserved one. So a retired release's bytes are recycled whenever they're
-  needed. If the allocator doesn't give up, it has found bytes for every value.
-- The same goes for "the memory is too small", "the history contradicts itself" and "can't reserve":
-  there's no layout with the list's ranges that could run in that memory along with the supported
-  releases, and move nothing.
-- "Can't reserve" is for the lowest byte of the list's ranges that has a value which the list keeps or
-  a supported release has, and for that value. It comes after the refusals about clauses, and ahead of
-  those about room and the memory's size. Which release it names is only tested.
+  needed.
+- "The memory is too small", "the history contradicts itself" and "can't reserve" also mean that no
+  layout would do.
+- "Can't reserve" names the lowest byte that's in the way, and the value there. A value is in the way
+  if the list keeps it or a supported release has it. This refusal comes after those about clauses, and
+  ahead of those about room and the memory's size. Which release it names is only tested.
 - A release is refused for a name that's taken, an unknown retirement or a changed type only if that's
-  so. A new release that changes a type is never accepted while a supported release has the old one.
+  so. A new type with the same name and revision is never accepted while a supported release has the
+  old one.
 - A line with no revision never changes a setting's revision from the one in the newest release that
   has the setting, retired or not. A list that would is refused, ahead of types and room, and the
   refusal is for the first such setting, with that release and revision. No other list is refused for
@@ -208,11 +215,11 @@ that are handed over to be printed. They cover runs that don't crash. That none 
   refusal is for the first such setting, after types and ahead of room. Which reason it gives is only
   tested.
 - A new release records just the clauses that start with its list, as they were read.
-- A header is handed over to be marked just when it's from a dry run, and the history that was read
+- A header is picked to get the `#error` just when it's from a dry run, and the history that was read
   lacks its release.
 
 **Checked on every run that adds a release,** before anything is saved, by checks that are proved to
-miss nothing. That the allocator always passes them is only tested.
+miss nothing. That a new layout always passes them is only tested.
 - No value moves from where a supported release, or the previous one, has it.
 - No byte has another meaning in a supported release. No value is in a range that's reserved by the
   release or by one that it supports, and none of their values is in one of its ranges.
@@ -231,8 +238,8 @@ miss nothing. That the allocator always passes them is only tested.
   of which carries values.
 - The order of the `carry` lines, where each ends and which rollback it names, and which headers take
   a reader.
-- That a marked header compiles only with `SETMAP_ALLOW_UNRECORDED` and then works as the real one,
-  and the warnings that `add` writes to standard error.
+- That a header with the `#error` compiles only with `SETMAP_ALLOW_UNRECORDED` and then works as the
+  real one, and the warnings that `add` writes to standard error.
 - That a rollback finds each setting's last value, a carried one or a default, whatever ran before it.
   The proofs are about one upgrade at a time. Random lifetimes add rollbacks, changes of memory size,
   other code that writes in the reserved bytes, and upgrades that lose power at any byte. They check
