@@ -1,9 +1,7 @@
 # Notes
 
 ## Open questions
-- May the memory shrink past a range that only an older supported release reserves? For now it may,
-  since no setting is there and no step writes there. If the chip itself is smaller, that release's
-  other code would write past its end after a rollback.
+None.
 
 ## What must always hold
 1. A setting that I didn't change never moves. Nor do the elements that an array already had.
