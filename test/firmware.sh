@@ -7,7 +7,9 @@ if ! command -v cc > /dev/null; then
   exit 0
 fi
 
-# Starts as README.md suggests, sets the first valve if it's given a time, and prints its settings.
+sed -n '/^    #if SETMAP_RELEASE_NUMBER/,/^$/p' "$(dirname "$0")/../README.md" > start.inc
+
+# Starts with README.md's own code, sets the first valve if it's given a time, and prints its settings.
 # If POWER is set, the power fails after that many bytes have been written.
 cat > firmware.c <<'END'
 #include <stdio.h>
@@ -39,20 +41,11 @@ static void load(uint16_t offset, uint8_t *bytes, size_t size) {
   if (offset + size > sizeof eeprom) abort();
   for (size_t i = 0; i < size; i++) bytes[i] = eeprom[offset + i];
 }
+#define setmap_upgrade(last, store) setmap_upgrade(last, store, load)
 #endif
 
 static void start(void) {
-#if SETMAP_RELEASE_NUMBER > 254
-#error "last_release is too narrow for this release"
-#endif
-  uint8_t last = eeprom[setmap_offset_last_release(0)], now = SETMAP_RELEASE_NUMBER;
-  bool is_rollback = last > now && last != 0xff;
-#ifdef HAS_CLAUSE
-  if (!is_rollback && !setmap_upgrade(last, store, load)) setmap_initialize(store);
-#else
-  if (!is_rollback && !setmap_upgrade(last, store)) setmap_initialize(store);
-#endif
-  if (last != now) store(setmap_offset_last_release(0), &now, 1);
+#include "start.inc"
 }
 
 static unsigned load16(int32_t offset) { return eeprom[offset] | eeprom[offset + 1] << 8; }
@@ -62,13 +55,19 @@ int main(int argc, char **argv) {
   FILE *file = fopen("eeprom", "rb");
   if (!file || fread(eeprom, sizeof eeprom, 1, file) != 1 || fclose(file)) return 1;
   start();
-  if (argc > 1) eeprom[setmap_offset_valve_minutes(0)] = (uint8_t)atoi(argv[1]);
-
   printf("%s", SETMAP_RELEASE);
+#ifdef SETMAP_COUNT_VALVE_MINUTES
+  if (argc > 1) {
+    eeprom[setmap_offset_valve_minutes(0)] = (uint8_t)atoi(argv[1]);
+    eeprom[setmap_offset_valve_minutes(0) + 1] = (uint8_t)(atoi(argv[1]) >> 8);
+  }
   for (uint32_t i = 0; i < SETMAP_COUNT_VALVE_MINUTES; i++) {
     printf(" %u", load16(setmap_offset_valve_minutes(i)));
   }
   if (setmap_offset_valve_minutes(SETMAP_COUNT_VALVE_MINUTES) != -1) return 1;
+#else
+  (void)argc, (void)argv;
+#endif
 #ifdef SETMAP_COUNT_PUMP
   printf(" pump=%u", load16(setmap_offset_pump(0)));
 #endif
@@ -232,6 +231,32 @@ for power in $(seq 0 14); do
   { erase; ./i 42; POWER=$power ./k; ./i; ./i 200; POWER=$power ./k; ./k; } > seen
   printf '%s\n' 'i 42 frost=-2' 'power lost' 'i 42 frost=-2' 'i 200 frost=-2' 'power lost' \
     'k 200 time=12000 time=7 chill=-20' | diff - seen
+done
+
+# A controller that last ran a retired release is reset. If the power fails, an older release that's
+# still supported finds it untouched, or resets it itself.
+rm history
+first=--first
+release m 'u16 valve_minutes = 10'
+defines=-DHAS_CLAUSE
+release n 'u32 valve_time = 600 from valve_minutes times 60'
+release o 'retire m' 'u32 valve_time = 600' 'u16 flow = 900'
+defines=
+for power in $(seq 0 7); do
+  time=$((power == 0 ? 1200 : 600))
+  { erase; ./m 20; POWER=$power ./o; ./n; ./o; } > seen
+  printf '%s\n' 'm 20' 'power lost' "n time=$time" "o flow=900 time=$time" | diff - seen
+done
+
+# That goes for a value that all three have, too.
+rm history
+first=--first
+release p 'u16 valve_minutes = 300'
+release q 'u16 valve_minutes = 300'
+release r 'u16 valve_minutes = 300' 'retire p'
+for power in $(seq 0 3); do
+  { erase; ./p 1000; POWER=$power ./r; ./q; } > seen
+  printf '%s\n' 'p 1000' 'power lost' "q $((power == 0 ? 1000 : 300))" | diff - seen
 done
 
 # One byte numbers 254 releases. The next would take an erased byte for its own number, and so skip
