@@ -1,0 +1,65 @@
+// What the scripts that compile the headers of random histories share.
+import exec
+import random
+import /src/history { Release }
+import /src/settings { Kind, Meaning }
+
+fn random_default(edit rng: random.Rng, kind: Kind) -> Text {
+  if kind is :bool { return "{rng.below(2) == 0}" }
+  values = [kind.lowest, kind.highest, kind.lowest + rng.below(kind.highest - kind.lowest)]
+  "{values[rng.below(3)]}"
+}
+
+// There's a setting for each type. They come and go, shrink and grow, and change type with their
+// revision.
+pub fn random_list(
+  edit rng: random.Rng,
+  number: Int,
+  earlier: [Release],
+  has_clauses: Bool,
+) -> Text {
+  var list = "release v{number}.0-rc+1\nmemory {900 + number}\n"
+  if number > 1 and rng.below(2) == 0 { list.add("retire v{1 + rng.below(number - 1)}.0-rc+1\n") }
+  for position in 0..Kind.all.size {
+    if rng.below(3) == 0 { continue }
+    revision = if has_clauses {
+      1 + rng.below(Kind.all.size)
+    } else if rng.below(5) == 0 {
+      2
+    } else {
+      1
+    }
+
+    kind = Kind.all[(position + revision) % Kind.all.size]
+    defaults = List.filled_by(1 + rng.below(5), _ => random_default(edit rng, kind))
+    meaning = Meaning { name: "s_{position}", kind, revision }
+    clause = if has_clauses { random_clause(edit rng, meaning, earlier) } else { "" }
+    list.add(
+      "{kind.name} s_{position}[{defaults.size}] revision {revision} = {defaults.join(" ")} {clause}\n"
+    )
+  }
+
+  list
+}
+
+// Starts a clause wherever one is allowed, often with the largest factor that is.
+fn random_clause(edit rng: random.Rng, meaning: Meaning, earlier: [Release]) -> Text {
+  if earlier.any(release => release.settings.any(had => had.meaning.value == meaning)) { return "" }
+  kind = meaning.kind
+  narrower = (earlier.last() else return "").settings
+    .map(had => had.meaning.value)
+    .filter(had => kind.holds(had.kind.lowest) and kind.holds(had.kind.highest))
+  source = rng.choice(narrower) else return ""
+  largest = if source.kind.lowest < 0 {
+    kind.lowest / source.kind.lowest
+  } else {
+    kind.highest / source.kind.highest
+  }
+
+  factor = if rng.below(2) == 0 { largest } else { 1 + rng.below(largest) }
+  "from {source.name} revision {source.revision} times {factor}"
+}
+
+pub fn has_compiler() -> Bool {
+  exec.run("sh -c {exec.any_argument("command -v cc")}", timeout: 1m).code() == 0
+}
