@@ -23,6 +23,8 @@ None.
     factors, even if the power failed and the upgrade was run again.
 11. An upgrade never changes the values that it carries from.
 12. None of a release's settings lies in a byte that it reserves, and none of its steps writes one.
+13. Wherever the power fails while a controller is being reset, each supported release then starts with
+    values that were meant for it.
 
 ## Other rules
 - The memory is an EEPROM or the like: at most 65,536 bytes, with no alignment, and little-endian.

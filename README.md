@@ -120,8 +120,17 @@ last. Having `u8 last_release = 0` in every list will do for 254 releases:
     #endif
     uint8_t last = eeprom[setmap_offset_last_release(0)], now = SETMAP_RELEASE_NUMBER;
     bool is_rollback = last > now && last != 0xff;
-    if (!is_rollback && !setmap_upgrade(last, store)) setmap_initialize(store);
+    if (!is_rollback && !setmap_upgrade(last, store)) {
+      uint8_t none = 0;
+      store(setmap_offset_last_release(0), &none, 1);
+      setmap_initialize(store);
+    }
     if (last != now) store(setmap_offset_last_release(0), &now, 1);
+
+**Store that 0 before you call `setmap_initialize`,** which doesn't do so first itself. No release has
+that number, so if the power fails, whichever one starts next resets the controller again. Without it,
+an older release could take the half-reset bytes for the grower's. If your firmware lacks those two
+lines, add them. They work with the headers that you already have.
 
 From the first release with a clause onwards, every header's `setmap_upgrade` also takes a reader, and
 does the carrying itself:
@@ -132,7 +141,8 @@ does the carrying itself:
       for (size_t i = 0; i < size; i++) bytes[i] = eeprom[offset + i];
     }
     ...
-    if (!is_rollback && !setmap_upgrade(last, store, load)) setmap_initialize(store);
+    if (!is_rollback && !setmap_upgrade(last, store, load)) {
+    ...
 
 A clause can't rename or widen `last_release` itself, which is read before anything is carried.
 
@@ -236,6 +246,8 @@ miss nothing. That a new layout always passes them is only tested.
   and they and the reports have to give just the proved steps. Firmware that starts as shown above
   is upgraded and rolled back, and loses power at each byte of a first start and of two upgrades, one
   of which carries values.
+- That a reset which loses power leaves no wrong value. The start code above is compiled with the headers
+  of random histories, each reset is cut at each byte, and each supported release is then started.
 - The order of the `carry` lines, where each ends and which rollback it names, and which headers take
   a reader.
 - That a header with the `#error` compiles only with `SETMAP_ALLOW_UNRECORDED` and then works as the

@@ -184,13 +184,13 @@ e 10 pump=812
 END
 
 # Wherever the power fails, the old firmware still starts, and the new one can try again. The upgrade
-# writes 13 bytes and the release's number, and a blank controller takes 3 more.
+# writes 13 bytes and the release's number, and a blank controller takes 4 more.
 for power in $(seq 0 13); do
   { erase; ./f 42; POWER=$power ./g; ./f; POWER=$power ./g; ./g; ./e; } > seen
   printf '%s\n' 'f 42' 'power lost' 'f 42' 'power lost' "g 42 pump=300 $rest" 'e 42 pump=300' | diff - seen
 done
 
-for power in $(seq 0 16); do
+for power in $(seq 0 17); do
   { erase; POWER=$power ./g; ./g; ./e; } > seen
   printf '%s\n' 'power lost' "g 10 pump=300 $rest" 'e 10 pump=300' | diff - seen
 done
@@ -242,7 +242,7 @@ defines=-DHAS_CLAUSE
 release n 'u32 valve_time = 600 from valve_minutes times 60'
 release o 'retire m' 'u32 valve_time = 600' 'u16 flow = 900'
 defines=
-for power in $(seq 0 7); do
+for power in $(seq 0 8); do
   time=$((power == 0 ? 1200 : 600))
   { erase; ./m 20; POWER=$power ./o; ./n; ./o; } > seen
   printf '%s\n' 'm 20' 'power lost' "n time=$time" "o flow=900 time=$time" | diff - seen
@@ -254,7 +254,7 @@ first=--first
 release p 'u16 valve_minutes = 300'
 release q 'u16 valve_minutes = 300'
 release r 'u16 valve_minutes = 300' 'retire p'
-for power in $(seq 0 3); do
+for power in $(seq 0 4); do
   { erase; ./p 1000; POWER=$power ./r; ./q; } > seen
   printf '%s\n' 'p 1000' 'power lost' "q $((power == 0 ? 1000 : 300))" | diff - seen
 done
