@@ -713,3 +713,47 @@ test "two runs at once can't give a byte to both a range and a setting" with sce
     check_concurrent("add h counter", "add h three")
   })
 }
+
+// Records a list in 16 bytes. Semicolons separate its lines.
+fn add_lines(lines: Str, options: Str = "") -> CommandResult {
+  add_list("memory 16;{lines}".replace(";", "\n"), options)
+}
+
+// The machine starts with these lists recorded in h, as releases 1, 2 and so on.
+fn with_releases(lists: [Str], scene: fn()) {
+  scenarios.run(main, autostart: false, files: [], () => {
+    for position, lines in lists {
+      options = if position == 0 { "--first" } else { "" }
+      expect add_lines("release {position + 1};{lines}", options).exit_code == 0
+    }
+
+    scene()
+  })
+}
+
+fn expect_refusal(lines: Str, message: Str, options: Str = "") {
+  before = read_file("h")
+  for dry_run in ["", "--dry-run"] {
+    expect add_lines(lines, "{options} {dry_run}") == failed(1, message)
+    expect read_file("h") == before
+  }
+}
+
+const in_minutes: Str = "u8 last_release = 0; u8 minutes = 10"
+
+test "last_release can't be dropped, or get a new type or revision, whatever the list retires"
+    with scenarios {
+  retire = each("", "retire 1")
+  with_releases([in_minutes], () => {
+    expect_refusal(
+      "release 2; {retire}; u8 minutes = 10",
+      "last_release can't be dropped, since the firmware reads it to tell which release ran last",
+    )
+    for line in ["u8 last_release revision 2 = 0", "u16 last_release = 0"] {
+      expect_refusal(
+        "release 2; {retire}; {line}; u8 minutes = 10",
+        "last_release can't get a new type or revision, since controllers that upgrade could be reset. Keep the ones that it's recorded with",
+      )
+    }
+  })
+}
