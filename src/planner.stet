@@ -5,6 +5,7 @@ import ./clauses { BadClause, has_fault, is_first_at_fault, is_source_for }
 import ./fleet { Clash, Fleet, Layout, agree, can_coexist }
 import ./history { History, Piece, Placed, Release, is_supported }
 import ./in_use { InUse }
+import ./last_release
 import ./memory { Cell, Memory, cells_of, is_element }
 import ./settings {
   Kind, Listing, Meaning, ReleaseName, Request, Revision, Setting, SettingName, Source,
@@ -102,7 +103,7 @@ pub spec fn leaves_off_a_revision(listing: Listing, releases: [Release]) -> Bool
 
 // Whether a refusal names the first such setting, and its revision in the last release to have it.
 pub spec fn is_first_left_off(refusal: Refusal, listing: Listing, releases: [Release]) -> Bool {
-  :revision_left_off(name, revision, last_release) = refusal else return false
+  :revision_left_off(name, revision, newest) = refusal else return false
   settings = listing.request.settings
   is_left_off(name, listing, releases)
     and (any first, setting in settings {
@@ -111,7 +112,7 @@ pub spec fn is_first_left_off(refusal: Refusal, listing: Listing, releases: [Rel
       }
     })
     and any position, release in releases {
-      release.name == last_release
+      release.name == newest
         and has_revision(release, name, revision)
         and is_absent_after(position, name, releases)
     }
@@ -275,6 +276,15 @@ pub fn record(earlier: [Release], listing: Listing) -> History fails Refusal | C
   }
 
   extended
+}
+
+// If the recorded releases all look for `last_release` in one place, so does the next.
+pub proof fn last_release_stays_put(earlier: [Release], listing: Listing, cell: Cell, offset: Int) {
+  require last_release.is_read_at_start(cell), not earlier.is_empty()
+  claim if record(earlier, listing) returns extended
+      and (every release in earlier { release.layout().slots.get(cell)?.offset == offset }) {
+    every release in extended.releases { release.layout().slots.get(cell)?.offset == offset }
+  }
 }
 
 // Adds a release once it has passed the checks, so that nothing rests on how its bytes were chosen.
