@@ -25,6 +25,7 @@ None.
 12. None of a release's settings lies in a byte that it reserves, and none of its steps writes one.
 13. Wherever the power fails while a controller is being reset, each supported release then starts with
     values that were meant for it.
+14. In a new history, `last_release` never moves and is never dropped.
 
 ## Other rules
 - The memory is an EEPROM or the like: at most 65,536 bytes, with no alignment, and little-endian.
@@ -60,6 +61,7 @@ None.
 - That refusal comes after those for a list that can't be read (one too large for any memory
   included), a release's name that's taken and an unknown retirement, and before any about types or
   room.
+- The refusals about `last_release` come after that one, and before any about types.
 - A revision that's written out is taken as meant, even a lower one, and a saved history may have a
   revision that went down.
 - A new default doesn't reset a setting that survives.

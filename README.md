@@ -144,7 +144,11 @@ does the carrying itself:
     if (!is_rollback && !setmap_upgrade(last, store, load)) {
     ...
 
-A clause can't rename or widen `last_release` itself, which is read before anything is carried.
+`last_release` is read before any step runs, so it has to stay where it is. Whatever a list retires,
+it's refused if it:
+- drops or renames `last_release`, when the newest recorded release has it.
+- gives it a type and revision that no recorded release did. So choose its type, and keep other code
+  out of its byte, from the start.
 
 All this relies on writing one byte being all or nothing. If a power cut could leave
 `last_release` erased, the controller would look blank, and every setting would be reset.
@@ -171,9 +175,7 @@ When `add` prints a header instead, it writes those warnings to standard error.
 The proofs start from a list and a history that have been read, and stop at the layouts and the steps
 that are handed over to be printed. They cover runs that don't crash. That none does is only tested.
 
-They also rely on the firmware knowing which release ran last. setmap treats `last_release` like any
-other setting, so never drop it or give it a new revision, even to reserve its byte. That would be
-accepted, and could reset every controller that upgrades.
+They also rely on the firmware knowing which release ran last.
 
 **Proved,** of the layouts for any history:
 - A release's layout has just the elements, offsets and defaults that its pieces record, and just its

@@ -120,6 +120,10 @@ fn starts_clauses_in_order(releases: [Release]) -> Bool {
   true
 }
 
+pub spec fn has_setting(release: Release, name: Str) -> Bool {
+  any placed in release.settings { placed.meaning.value.name == name }
+}
+
 pub spec fn has_meaning(release: Release, meaning: Meaning) -> Bool {
   any placed in release.settings { placed.meaning.value == meaning }
 }

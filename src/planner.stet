@@ -3,9 +3,9 @@ import format { Flat }
 import ./allocator { NoRoom, fits }
 import ./clauses { BadClause, has_fault, is_first_at_fault, is_source_for }
 import ./fleet { Clash, Fleet, Layout, agree, can_coexist }
-import ./history { History, Piece, Placed, Release, is_supported }
+import ./history { History, Piece, Placed, Release, has_meaning, has_setting, is_supported }
 import ./in_use { InUse }
-import ./last_release
+import ./last_release { Misuse, has_misuse, is_misused }
 import ./memory { Cell, Memory, cells_of, is_element }
 import ./settings {
   Kind, Listing, Meaning, ReleaseName, Request, Revision, Setting, SettingName, Source,
@@ -15,6 +15,7 @@ pub type Refusal =
   | name_taken(ReleaseName)
   | unknown_retired(ReleaseName)
   | revision_left_off(name: SettingName, revision: Revision, release: ReleaseName)
+  | bad_last_release(Misuse)
   | type_changed(meaning: Meaning, old_kind: Kind, release: ReleaseName)
   | bad_clause(BadClause)
   | range_in_use(InUse)
@@ -30,6 +31,7 @@ pub Refusal is Shown {
         "{name} has revision {revision} in release {release}, but none in this list. "
           + "Write revision {revision} to keep it, or revision 1 to go back"
       }
+      :bad_last_release(misuse) => "{misuse}"
       :type_changed(meaning, old_kind, release) => {
         "{meaning.label("")} has the type {old_kind.name} in release {release}, and its value can't be kept as {meaning.kind.name}. "
           + "To start again from its default, give it a new revision or a new name"
@@ -73,10 +75,6 @@ pub spec fn changes_a_type(settings: [Setting], releases: [Release]) -> Bool {
   }
 }
 
-pub spec fn has_setting(release: Release, name: Str) -> Bool {
-  any placed in release.settings { placed.meaning.value.name == name }
-}
-
 pub spec fn has_revision(release: Release, name: Str, revision: Int) -> Bool {
   any placed in release.settings {
     placed.meaning.value.name == name and placed.meaning.value.revision == revision
@@ -116,6 +114,13 @@ pub spec fn is_first_left_off(refusal: Refusal, listing: Listing, releases: [Rel
         and has_revision(release, name, revision)
         and is_absent_after(position, name, releases)
     }
+}
+
+// Whether a request's release isn't recorded, and each one that it retires is.
+pub spec fn has_good_names(request: Request, releases: [Release]) -> Bool {
+  (every other in releases { other.name != request.release }) and every name in request.retires {
+    any other in releases { other.name == name }
+  }
 }
 
 // Returns the history with the request in it. If it's there already, nothing changes, so that a run
@@ -213,14 +218,24 @@ pub fn record(earlier: [Release], listing: Listing) -> History fails Refusal | C
   // It's refused for that just when it's so, whatever its types and its size, unless its name is
   // recorded or it retires a release that isn't.
   claim (fails Refusal.revision_left_off(_, _, _))
-    == (leaves_off_a_revision(listing, earlier)
-      and (every other in earlier { other.name != asked.release })
-      and every name in asked.retires {
-        any other in earlier { other.name == name }
-      })
+    == (leaves_off_a_revision(listing, earlier) and has_good_names(asked, earlier))
 
   claim if fails Refusal.revision_left_off(name, revision, release) {
     is_first_left_off(:revision_left_off(name, revision, release), listing, earlier)
+  }
+
+  // The same goes for a misuse of `last_release`, unless it leaves a revision off too.
+  claim (fails Refusal.bad_last_release(_))
+    == (is_misused(asked.settings, earlier)
+      and not leaves_off_a_revision(listing, earlier)
+      and has_good_names(asked, earlier))
+
+  claim if fails Refusal.bad_last_release(misuse) { has_misuse(misuse, asked.settings, earlier) }
+
+  claim if succeeds and result.releases.get(earlier.size) is some(added) {
+    not is_misused(asked.settings, earlier) and every meaning: Meaning {
+      has_meaning(added, meaning) == any setting in asked.settings { setting.meaning == meaning }
+    }
   }
 
   // A list with a clause at fault is never accepted, nor refused for a range or for room.
@@ -278,12 +293,25 @@ pub fn record(earlier: [Release], listing: Listing) -> History fails Refusal | C
   extended
 }
 
-// If the recorded releases all look for `last_release` in one place, so does the next.
-pub proof fn last_release_stays_put(earlier: [Release], listing: Listing, cell: Cell, offset: Int) {
-  require last_release.is_read_at_start(cell), not earlier.is_empty()
+// If every recorded release has `last_release`, so does the next, and in the same place.
+pub proof fn last_release_stays_put(earlier: [Release], listing: Listing, cell: Cell) {
+  require last_release.is_read_at_start(cell),
+    every release in earlier { has_meaning(release, cell.meaning) }
   claim if record(earlier, listing) returns extended
-      and (every release in earlier { release.layout().slots.get(cell)?.offset == offset }) {
-    every release in extended.releases { release.layout().slots.get(cell)?.offset == offset }
+      and extended.releases.get(earlier.size) is some(added)
+      and earlier.last() is some(previous)
+      and previous.layout() returns before
+      and added.layout() returns after {
+    has_meaning(added, cell.meaning)
+      and after.slots.get(cell)?.offset == before.slots.get(cell)?.offset
+  }
+
+  if record(earlier, listing) returns extended
+      and extended.releases.get(earlier.size) is some(added)
+      and earlier.last() is some(previous) {
+    last_release.is_kept(cell.meaning, listing.request.settings, earlier)
+    history.layout_has_its_settings(previous, cell.meaning)
+    history.layout_has_its_settings(added, cell.meaning)
   }
 }
 
@@ -340,6 +368,10 @@ fn propose(earlier: [Release], listing: Listing) -> Release {
   }
 
   refuse_revisions_left_off(earlier, listing)
+  last_release.check(earlier, request.settings) catch misuse {
+    fail Refusal.bad_last_release(misuse)
+  }
+
   supported = still_supported(earlier, request)
   refuse_type_changes(supported, request.settings)
   sources = clauses.new_sources(earlier, listing) catch bad { fail Refusal.bad_clause(bad) }

@@ -298,3 +298,9 @@ test "it comes after those about clauses, and before those about room or the mem
 test "a clause's source keeps its bytes while a release that it's carried from is supported" {
   expect in_the_way(["u8 a = 1", "u16 b = 1 from a; reserve 0 1"]) == "0 a[0] 1"
 }
+
+test "a misuse of last_release comes after a revision that's left off, and before a changed type" {
+  first = "u8 last_release = 0; u8 a revision 2 = 1"
+  expect pieces([first, "u8 a = 1"]) fails Refusal.revision_left_off("a", 2, "1")
+  expect pieces([first, "i8 a revision 2 = 1"]) fails Refusal.bad_last_release(:dropped)
+}
