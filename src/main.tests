@@ -757,3 +757,25 @@ test "last_release can't be dropped, or get a new type or revision, whatever the
     }
   })
 }
+
+test "only a history's first release may introduce last_release" with scenarios {
+  retire = each("", "retire 1")
+  with_releases(["u8 minutes = 10"], () => {
+    expect_refusal(
+      "release 2; {retire}; {in_minutes}",
+      "last_release can only be introduced by a history's first release, since controllers that ran an earlier one would be reset",
+    )
+    expect add_lines("release 2; {retire}; u8 minutes = 10").exit_code == 0
+  })
+}
+
+test "its default has to be 0, in the first release and in later ones" with scenarios {
+  line = each("u8 last_release = 1", "u8 last_release = 255", "u8 last_release[2] = 0 1")
+  message =
+    "last_release has to have the default 0, or a reset that loses power could look finished"
+  with_releases([], () => {
+    expect_refusal("release 1; {line}; u8 minutes = 10", message, "--first")
+    expect add_lines("release 1; {in_minutes}", "--first").exit_code == 0
+    expect_refusal("release 2; {line}; u8 minutes = 10", message)
+  })
+}
