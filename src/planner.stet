@@ -315,6 +315,27 @@ pub proof fn last_release_stays_put(earlier: [Release], listing: Listing, cell: 
   }
 }
 
+// No release looks for `last_release` on a controller whose older firmware never wrote it.
+pub proof fn last_release_is_never_late(earlier: [Release], listing: Listing) {
+  claim if record(earlier, listing) returns extended
+      and extended.releases.get(earlier.size) is some(added)
+      and has_setting(added, last_release.name) {
+    earlier.is_empty() or any release in earlier { has_setting(release, last_release.name) }
+  }
+}
+
+// Releases are numbered from 1, and a reset writes the defaults. So it never leaves a release's
+// number in `last_release`, which would make it look finished.
+pub proof fn a_reset_names_no_release(earlier: [Release], listing: Listing, cell: Cell) {
+  require cell.meaning.name == last_release.name
+  claim if record(earlier, listing) returns extended
+      and extended.releases.get(earlier.size) is some(added)
+      and added.layout() returns layout
+      and layout.slots.get(cell) is some(slot) {
+    slot.default == 0
+  }
+}
+
 // Adds a release once it has passed the checks, so that nothing rests on how its bytes were chosen.
 fn with_checked(earlier: [Release], release: Release, request: Request) -> History {
   claim result.releases == earlier + [release] and release.request() == request
