@@ -149,6 +149,19 @@ it's refused if it:
 - drops or renames `last_release`, when the newest recorded release has it.
 - gives it a type and revision that no recorded release did. So choose its type, and keep other code
   out of its byte, from the start.
+- has it when no recorded release does, unless it's the history's first. A history that starts without
+  `last_release` has to remember the release some other way.
+- gives it any default but 0, in any element. A reset writes the default, and mustn't look finished.
+
+Releases that were recorded before these limits stay as they are, and you can add to their history.
+If one has another default, have its firmware pass this to `setmap_initialize`, so that the 0 stays:
+
+    static void store_default(uint16_t offset, const uint8_t *bytes, size_t size) {
+      if (offset != setmap_offset_last_release(0)) store(offset, bytes, size);
+    }
+
+No start code makes up for a recorded release that added, moved or dropped `last_release`. Going from
+one side of it to the other can reset a controller, or leave it wrong values.
 
 All this relies on writing one byte being all or nothing. If a power cut could leave
 `last_release` erased, the controller would look blank, and every setting would be reset.

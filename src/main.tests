@@ -779,3 +779,48 @@ test "its default has to be 0, in the first release and in later ones" with scen
     expect_refusal("release 2; {line}; u8 minutes = 10", message)
   })
 }
+
+// As it could be saved before these refusals. Release 2 adds last_release late and with the default
+// 1, and its clause can't carry anything.
+const history_with_misuses = `
+  {"releases":[{"name":"1","memory_size":16,"retires":[],"settings":[
+    {"name":"minutes","type":"u8","revision":1,"pieces":[{"offset":0,"defaults":[10]}]}]},
+  {"name":"2","memory_size":16,"retires":["1"],"settings":[
+    {"name":"last_release","type":"u8","revision":1,"pieces":[{"offset":2,"defaults":[1]}]},
+    {"name":"seconds","type":"u16","revision":1,
+      "from":{"setting":{"name":"minutes","type":"u8","revision":1},"times":60},
+      "pieces":[{"offset":0,"defaults":[600]}]}]}]}
+  `
+
+test "a history with releases that would now be refused can be repeated and added to"
+    with scenarios {
+  seconds = "u16 seconds = 600 from minutes times 60"
+  with_releases([], () => {
+    write_file("h", history_with_misuses)
+    expect add_lines("release 3; u8 last_release = 0; {seconds}; u8 start_hour = 5").stdout == """
+      Release 3 supports 2.
+      Memory: 16 bytes, 4 used, 0 held for older releases, 12 free.
+
+      Map
+        offset  bytes  type  setting
+        0x0000      2  u16   seconds
+        0x0002      1  u8    last_release
+        0x0003      1  u8    start_hour
+        0x0004     12        (free)
+
+      Upgrade from 2
+        write 0x0003  05  start_hour
+
+      Blank controller
+        write 0x0000  58 02  seconds
+        write 0x0002  00     last_release
+        write 0x0003  05     start_hour
+
+      """
+
+    expect add_lines("release 1; u8 minutes = 10") == run_command("show h --release 1")
+    again = add_lines("release 2; retire 1; u8 last_release = 1; {seconds}")
+    expect again.stdout.contains("  write 0x0002  01     last_release\n")
+    expect again == run_command("show h --release 2")
+  })
+}

@@ -139,6 +139,12 @@ pub fn record(earlier: [Release], listing: Listing) -> History fails Refusal | C
     any release in result.releases { release.request() == asked }
   }
 
+  claim if succeeds and result.releases.get(earlier.size) is some(added) {
+    added.layout().has_just(asked.settings) and every meaning: Meaning {
+      has_meaning(added, meaning) == any setting in asked.settings { setting.meaning == meaning }
+    }
+  }
+
   // A new release agrees with every one that it supports.
   claim if succeeds and result.releases.get(earlier.size) is some(added) {
     every other in earlier {
@@ -232,10 +238,8 @@ pub fn record(earlier: [Release], listing: Listing) -> History fails Refusal | C
 
   claim if fails Refusal.bad_last_release(misuse) { has_misuse(misuse, asked.settings, earlier) }
 
-  claim if succeeds and result.releases.get(earlier.size) is some(added) {
-    not is_misused(asked.settings, earlier) and every meaning: Meaning {
-      has_meaning(added, meaning) == any setting in asked.settings { setting.meaning == meaning }
-    }
+  claim if succeeds and result.releases.size > earlier.size {
+    not is_misused(asked.settings, earlier)
   }
 
   // A list with a clause at fault is never accepted, nor refused for a range or for room.

@@ -304,3 +304,20 @@ test "a misuse of last_release comes after a revision that's left off, and befor
   expect pieces([first, "u8 a = 1"]) fails Refusal.revision_left_off("a", 2, "1")
   expect pieces([first, "i8 a revision 2 = 1"]) fails Refusal.bad_last_release(:dropped)
 }
+
+// Strings together releases that `record` would refuse today, by laying each out as a first one.
+fn recorded_unchecked(lists: [Str]) -> List<Release> {
+  List.filled_by(lists.size, at => Release {
+    ..recorded([lists[at]])[0],
+    name: "{at + 1}",
+    retires: if at == 0 { [] } else { ["{at}"] },
+  })
+}
+
+test "where last_release was once changed or dropped, a list may have any form that it had" {
+  releases = recorded_unchecked(["u8 last_release = 0", "u16 last_release revision 2 = 0", ""])
+  accepted = each("", "u8 last_release revision 1 = 0", "u16 last_release revision 2 = 0")
+  expect record(releases, listing("4", accepted)).releases.size == 4
+  mixed = each("u8 last_release revision 2 = 0", "u16 last_release revision 1 = 0")
+  expect record(releases, listing("4", mixed)) fails Refusal.bad_last_release(:changed)
+}

@@ -7,7 +7,9 @@ if ! command -v cc > /dev/null; then
   exit 0
 fi
 
-sed -n '/^    #if SETMAP_RELEASE_NUMBER/,/^$/p' "$(dirname "$0")/../README.md" > start.inc
+from_readme() { sed -n "/^    $1/,/^\$/p" "$(dirname "$0")/../README.md"; }
+from_readme '#if SETMAP_RELEASE_NUMBER' > start.inc
+from_readme 'static void store_default' > store_default.inc
 
 # Starts with README.md's own code, sets the first valve if it's given a time, and prints its settings.
 # If POWER is set, the power fails after that many bytes have been written.
@@ -42,6 +44,11 @@ static void load(uint16_t offset, uint8_t *bytes, size_t size) {
   for (size_t i = 0; i < size; i++) bytes[i] = eeprom[offset + i];
 }
 #define setmap_upgrade(last, store) setmap_upgrade(last, store, load)
+#endif
+
+#ifdef HAS_OTHER_DEFAULT
+#include "store_default.inc"
+#define setmap_initialize(store) setmap_initialize(store_default)
 #endif
 
 static void start(void) {
@@ -257,6 +264,22 @@ release r 'u16 valve_minutes = 300' 'retire p'
 for power in $(seq 0 4); do
   { erase; ./p 1000; POWER=$power ./r; ./q; } > seen
   printf '%s\n' 'p 1000' 'power lost' "q $((power == 0 ? 1000 : 300))" | diff - seen
+done
+
+# A release that was recorded with `u8 last_release = 1` can be reset safely too.
+cat > history <<'END'
+{"releases":[{"name":"s","memory_size":26,"retires":[],"settings":[
+  {"name":"last_release","type":"u8","revision":1,"pieces":[{"offset":0,"defaults":[1]}]},
+  {"name":"valve_minutes","type":"u16","revision":1,"pieces":[{"offset":1,"defaults":[10]}]}]}]}
+END
+"$PROGRAM" show history --format c > setmap.h
+cc -std=c99 -pedantic -Wall -Wextra -Werror -DHAS_OTHER_DEFAULT -o s firmware.c
+release t 'u16 valve_minutes = 10'
+for power in $(seq 0 3); do
+  for next in s t; do
+    { erase; POWER=$power ./s; "./$next"; } > seen
+    printf '%s\n' 'power lost' "$next 10" | diff - seen
+  done
 done
 
 # One byte numbers 254 releases. The next would take an erased byte for its own number, and so skip
