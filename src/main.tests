@@ -824,3 +824,15 @@ test "a history with releases that would now be refused can be repeated and adde
     expect again == run_command("show h --release 2")
   })
 }
+
+test "a clause is refused if the list retires every release that it could carry from"
+    with scenarios {
+  with_releases([in_minutes], () => {
+    lines = "release 2; u8 last_release = 0; u16 seconds = 600 from minutes times 60"
+    expect_refusal(
+      "{lines}; retire 1",
+      "seconds can't come from minutes, since no release that this list supports has that setting or a source of it. The retirement has to wait, or the clause go",
+    )
+    expect add_lines(lines).stdout.contains("  seconds = minutes times 60\n")
+  })
+}
