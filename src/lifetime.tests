@@ -198,8 +198,23 @@ fn Life.add_release(edit self, lines: Str) {
   }
 
   for value in added { @defaults.add((value.name, value.default)) }
+  expect_clauses_to_carry(recorded)
   expect history.decode(recorded.encode()) == recorded
   @releases = recorded.releases
+}
+
+// Whoever writes a clause wants a grower's value kept, so some upgrade has to carry it.
+fn expect_clauses_to_carry(recorded: History) {
+  with_clauses = recorded.newest().settings.filter(placed => placed.source is not none)
+  if with_clauses.is_empty() { return }
+
+  fleet = recorded.fleet_at(recorded.releases.size - 1)
+  var carried = Set<Meaning>()
+  for source in 0..fleet.older().size {
+    for run in carry.runs_from(fleet, source) { carried.add(run.first.cell.meaning) }
+  }
+
+  for placed in with_clauses { expect carried.has(placed.meaning.value) }
 }
 
 // Installs any supported release. If the power fails after `power` bytes of an upgrade, the
