@@ -40,12 +40,13 @@ None.
 - A clause starts on a setting that no recorded release has had, by name, revision and type. It stays
   with that setting through any drop or retirement, and later lists may repeat it or leave it off.
 - A list is refused if a new clause's source isn't in the newest recorded release at that revision, if
-  some value of the source's type times K wouldn't fit, or if a line has a clause and its setting is
-  recorded with another or with none. The refusal names the list's first setting with any of these
-  faults. It comes after those about revisions and types, and before those about room or the memory's
-  size.
-- The history has a clause only in the release that starts it, and isn't valid if that one would have
-  been refused. A version of setmap from before clauses can't read a history that has one.
+  some value of the source's type times K wouldn't fit, or else if no release that the list supports has
+  the source or one further back. So it is if a line has a clause and its setting is recorded with
+  another or with none. The refusal names the list's first setting with any of these faults. It comes
+  after those about revisions and types, and before those about room or the memory's size.
+- The history has a clause only in the release that starts it, and isn't valid unless its setting is new,
+  and its source fits and is in the release before. It may have one that can't carry anything. A version
+  of setmap from before clauses can't read a history that has a clause.
 - An upgrade from a release that lacks a setting carries it from the nearest of its sources which that
   release has, element by element, times every K on the way. The elements that this source lacks get
   their defaults, even if a further source has them. The lengths of the sources between don't matter.

@@ -93,6 +93,8 @@ When a setting is renamed, widened or given new units, end its line with
 
 - The setting has to be one that no recorded release has had, and its source one that the newest
   recorded release has. The source may be dropped or kept, and may feed several settings.
+- A release that the list still supports has to have the source, or any source further back. Otherwise
+  there's nothing to carry from, so the retirement has to wait, or the clause go.
 - Every value of the source's type, times K, has to fit. Above, `valve_minutes` may be a u8, but not a
   u16.
 - The clause stays with the setting for good. Later lists may repeat it or leave it off, but can't

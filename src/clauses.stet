@@ -1,10 +1,14 @@
 // Checks a list's clauses against the releases that are recorded.
-import ./history { Release, has_meaning, was_recorded }
-import ./settings { Clause, Listing, Meaning, SettingName, Source }
+import ./history { Release, has_meaning, supported_by, was_recorded }
+import ./settings { Clause, Listing, Meaning, Request, SettingName, Source }
 
 pub data BadClause { setting: Meaning, fault: Fault }
 
-pub type Fault = no_source(Clause) | may_not_fit(Source) | recorded_with(Source?)
+pub type Fault =
+  | no_source(Clause)
+  | may_not_fit(Source)
+  | carries_nothing(Source)
+  | recorded_with(Source?)
 
 pub BadClause is Shown {
   fn text(self) -> Text {
@@ -12,6 +16,7 @@ pub BadClause is Shown {
     match @fault {
       :no_source(clause) => "{name} can't come from {clause.name} revision {clause.revision}, which isn't in the newest recorded release"
       :may_not_fit(source) => "{name} can't come from {source.label()}, since not every {source.meaning.kind.name} would then fit the type {@setting.kind.name}"
+      :carries_nothing(source) => "{name} can't come from {source.meaning.label("")}, since no release that this list supports has that setting or a source of it. The retirement has to wait, or the clause go"
       :recorded_with(some(source)) => "{name} is already recorded as coming from {source.label()}. Repeat that clause, or leave it off"
       :recorded_with(none) => "{name} is already recorded with no clause. To carry a value into it, give it a new revision or a new name"
     }
@@ -35,8 +40,26 @@ pub spec fn says(clause: Clause, source: Source) -> Bool {
   names(clause, source.meaning) and source.factor == clause.factor
 }
 
-// Whether a clause repeats its setting's, or starts on a new setting from one that fits it.
-pub spec fn is_allowed(clause: Clause, setting: Meaning, releases: [Release]) -> Bool {
+// Whether a supported release has a setting, or any source further back. A source is older than its
+// setting, so its own clause is in an earlier release.
+pub spec fn is_reachable(meaning: Meaning, supported: [Release], releases: [Release]) -> Bool {
+  last = releases.last() else return was_recorded(meaning, supported)
+  earlier = releases[..releases.size - 1]
+  is_reachable(meaning, supported, earlier) or any placed in last.settings {
+    placed.meaning.value == meaning
+      and placed.source is some(source)
+      and is_reachable(source.meaning, supported, earlier)
+  }
+}
+
+// Whether a clause repeats its setting's, or starts on a new setting from one that fits it and that
+// some upgrade can reach.
+pub spec fn is_allowed(
+  clause: Clause,
+  setting: Meaning,
+  request: Request,
+  releases: [Release],
+) -> Bool {
   if was_recorded(setting, releases) {
     any source: Source {
       says(clause, source) and started_with(setting, source, releases)
@@ -45,12 +68,14 @@ pub spec fn is_allowed(clause: Clause, setting: Meaning, releases: [Release]) ->
     releases.last() is some(newest) and any placed in newest.settings {
       names(clause, placed.meaning.value)
         and (Source { meaning: placed.meaning.value, factor: clause.factor }).fits(setting.kind)
+        and is_reachable(placed.meaning.value, supported_by(request, releases), releases)
     }
   }
 }
 
 pub spec fn is_at_fault(setting: Meaning, listing: Listing, releases: [Release]) -> Bool {
-  listing.clauses.get(setting.name) is some(clause) and not is_allowed(clause, setting, releases)
+  listing.clauses.get(setting.name) is some(clause)
+    and not is_allowed(clause, setting, listing.request, releases)
 }
 
 pub spec fn has_fault(listing: Listing, releases: [Release]) -> Bool {
@@ -99,6 +124,7 @@ pub fn new_sources(earlier: [Release], listing: Listing) -> Map<SettingName, Sou
   if listing.clauses.is_empty() { return sources }
 
   (recorded, newest) = (recorded_sources(earlier), newest_meanings(earlier))
+  reachable = reachable_from(history.still_supported(earlier, listing.request), earlier)
   for at, setting in listing.request.settings {
     invariant every done in settings[..at] { not is_at_fault(done.meaning, listing, earlier) }
     invariant every done in settings[..at] {
@@ -110,22 +136,34 @@ pub fn new_sources(earlier: [Release], listing: Listing) -> Map<SettingName, Sou
     meaning = setting.meaning
     clause = listing.clauses.get(meaning.name) else continue
     if recorded.get(meaning) is some(had) {
-      proof repeats_only_its_own(clause, meaning, had, earlier)
+      proof repeats_only_its_own(clause, meaning, had, listing.request, earlier)
       if had?.clause() != clause {
         fail BadClause { setting: meaning, fault: :recorded_with(had) }
       }
     } else {
-      sources[meaning.name] = resolve(clause, meaning, newest)
+      source = resolve(clause, meaning, newest)
+      if not reachable.has(source.meaning) {
+        fail BadClause { setting: meaning, fault: :carries_nothing(source) }
+      }
+
+      sources[meaning.name] = source
     }
   }
 
   sources
 }
 
-proof fn repeats_only_its_own(clause: Clause, setting: Meaning, had: Source?, releases: [Release]) {
+proof fn repeats_only_its_own(
+  clause: Clause,
+  setting: Meaning,
+  had: Source?,
+  request: Request,
+  releases: [Release],
+) {
   require started_with(setting, had, releases)
   claim was_recorded(setting, releases)
-  claim is_allowed(clause, setting, releases) == (had is some(source) and says(clause, source))
+  claim is_allowed(clause, setting, request, releases)
+    == (had is some(source) and says(clause, source))
 }
 
 fn resolve(clause: Clause, setting: Meaning, newest: Map<SettingName, Meaning>) -> Source {
@@ -173,4 +211,33 @@ fn recorded_sources(releases: [Release]) -> Map<Meaning, Source?> {
 fn newest_meanings(releases: [Release]) -> Map<SettingName, Meaning> {
   newest = releases.last() else return Map()
   Map.of(newest.settings, placed => (placed.meaning.value.name, placed.meaning.value))
+}
+
+// Has each setting that some upgrade would find a value of the grower's for.
+fn reachable_from(supported: [Release], releases: [Release]) -> Set<Meaning> {
+  claim every meaning: Meaning {
+    result.has(meaning) == is_reachable(meaning, supported, releases)
+  }
+
+  var reachable = Set<Meaning>()
+  for position, release in supported {
+    invariant every meaning: Meaning {
+      reachable.has(meaning) == was_recorded(meaning, supported[..position])
+    }
+
+    reachable.extend(release.settings.map(placed => placed.meaning.value))
+  }
+
+  for position, release in releases {
+    invariant every meaning: Meaning {
+      reachable.has(meaning) == is_reachable(meaning, supported, releases[..position])
+    }
+
+    carried = release.settings.filter(
+      placed => placed.source is some(source) and reachable.has(source.meaning)
+    )
+    reachable.extend(carried.map(placed => placed.meaning.value))
+  }
+
+  reachable
 }

@@ -297,6 +297,28 @@ pub fn supported(releases: [Release]) -> List<Release> {
   releases.filter(release => not retired.has(release.name))
 }
 
+// The earlier releases that the requested one would support.
+pub spec fn supported_by(request: Request, earlier: [Release]) -> [Release] {
+  earlier.filter(
+    release => is_supported(release, earlier) and not request.retires.has(release.name)
+  )
+}
+
+pub fn still_supported(earlier: [Release], request: Request) -> List<Release> {
+  claim result == supported_by(request, earlier)
+
+  proof filter_twice(
+    earlier,
+    release => is_supported(release, earlier),
+    release => not request.retires.has(release.name),
+  )
+  supported(earlier).filter(release => not request.retires.has(release.name))
+}
+
+proof fn filter_twice(releases: [Release], f: fn(Release) -> Bool, g: fn(Release) -> Bool) {
+  claim releases.filter(f).filter(g) == releases.filter(release => f(release) and g(release))
+}
+
 // The releases that could be running when the one at this position was the newest.
 pub fn History.fleet_at(self, position: Size) -> Fleet {
   require position < @releases.size

@@ -2,6 +2,7 @@
 // SPEC.md's words: they read the recorded pieces and the controller's bytes for themselves.
 import random
 import ./carry
+import ./clauses { BadClause }
 import ./fleet { Clash, Fleet }
 import ./history { History, Release }
 import ./list_file
@@ -68,6 +69,7 @@ type Event =
   | carried_far
   | carried_for_rollback
   | carry_cut
+  | carries_nothing
   | range_in_use
   | range_recycled
   | value_reserved
@@ -93,7 +95,7 @@ fn Life.random_setting(edit self, position: Int) -> Text {
   "{type_name} s{position}[{defaults.size}] revision {revision} = {defaults.join(" ")} {clause}"
 }
 
-// Starts a clause wherever one is allowed, often with the largest factor that is.
+// Starts a clause wherever one fits, often with the largest factor that is.
 fn Life.random_clause(edit self, meaning: Meaning) -> Text {
   if @releases.any(release => values_of(release).any(had => had.meaning == meaning)) { return "" }
   _ = @sources.swap_remove(meaning)  // An earlier list may have had it, and been refused.
@@ -129,6 +131,17 @@ fn Life.carried_into(edit self, value: Value, before: Map<Text, Int>) -> Int? {
   old_value * product
 }
 
+// Whether a release that's still supported after these retirements has any source of a setting.
+fn Life.supports_a_source_of(self, meaning: Meaning, retires: [Text]) -> Bool {
+  (source, _) = @sources.get(meaning) else return false
+  @supports_a_source_of(source, retires)
+    or @releases.any(
+      release => not @retired.has(release.name)
+        and not retires.has(release.name)
+        and values_of(release).any(had => had.meaning == source)
+    )
+}
+
 fn Life.make_release(edit self) {
   var lines = List<Text>()
   for position in 0..6 {
@@ -158,6 +171,12 @@ fn Life.add_release(edit self, lines: Str) {
     if e is Refusal(:range_in_use(found)) {
       expect addresses_in(request.reserved).has(found.address)
       @seen.add(:range_in_use)
+      return
+    }
+
+    if e is Refusal(:bad_clause(BadClause { setting, fault: :carries_nothing(_) })) {
+      expect not @supports_a_source_of(setting, request.retires)
+      @seen.add(:carries_nothing)
       return
     }
 

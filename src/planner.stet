@@ -3,7 +3,9 @@ import format { Flat }
 import ./allocator { NoRoom, fits }
 import ./clauses { BadClause, has_fault, is_first_at_fault, is_source_for }
 import ./fleet { Clash, Fleet, Layout, agree, can_coexist }
-import ./history { History, Piece, Placed, Release, has_meaning, has_setting, is_supported }
+import ./history {
+  History, Piece, Placed, Release, has_meaning, has_setting, is_supported, still_supported,
+}
 import ./in_use { InUse }
 import ./last_release { Misuse, has_misuse, is_misused }
 import ./memory { Cell, Memory, cells_of, is_element }
@@ -422,24 +424,6 @@ fn propose(earlier: [Release], listing: Listing) -> Release {
 proof fn none_would_do(found: InUse, request: Request, held: [Layout], previous: Layout?) {
   require in_use.is_in_the_way(found.cell, found.address, request, held, previous)
   claim every layout: Layout { not would_do(layout, request, held, previous) }
-}
-
-// The earlier releases that the requested one would support.
-fn still_supported(earlier: [Release], request: Request) -> List<Release> {
-  claim result == earlier.filter(
-    release => is_supported(release, earlier) and not request.retires.has(release.name)
-  )
-
-  proof filter_twice(
-    earlier,
-    release => is_supported(release, earlier),
-    release => not request.retires.has(release.name),
-  )
-  history.supported(earlier).filter(release => not request.retires.has(release.name))
-}
-
-proof fn filter_twice(releases: [Release], f: fn(Release) -> Bool, g: fn(Release) -> Bool) {
-  claim releases.filter(f).filter(g) == releases.filter(release => f(release) and g(release))
 }
 
 fn last_layout(earlier: [Release]) -> Layout? {

@@ -148,8 +148,12 @@ test "a clause moves nothing, and its source may be dropped, kept or used twice"
 
 test "the same name with another type is another setting, once the old type is retired" {
   expect pieces(["u8 a = 1", "u16 a = 1 from a"]) fails Refusal.type_changed(_, :u8, "1")
-  expect recorded(["u8 a = 1", "retire 1; u16 a = 1 from a times 2"])[1].settings[0].source
+  lists = ["bool z = true", "u8 a = 1 from z", "retire 2; u16 a = 1 from a times 2"]
+  expect recorded(lists)[2].settings[0].source
     == Source { meaning: Meaning { name: "a", kind: :u8 }, factor: 2 }
+  expect pieces(["u8 a = 1", "retire 1; u16 a = 1 from a times 2"]) fails Refusal.bad_clause(
+    BadClause { fault: :carries_nothing(_), .. }
+  )
 }
 
 test "a clause may be repeated or left off, even after its setting was dropped and retired" {
@@ -178,6 +182,27 @@ test "every value of its source has to fit" {
   expect refusal_after_carrying(["u32 c = 1 from b times 65537"]) == "accepted"
   expect refusal_after_carrying(["u32 b revision 2 = 1 from b times 65538"])
     == "b revision 2 can't come from b times 65538, since not every u16 would then fit the type u32"
+}
+
+test "a supported release has to have the source, or any source further back" {
+  (retired, is_accepted) = each(("3", true), ("2 3", true), ("1 3", true), ("1 2 3", false))
+  answer = refusal_after_carrying([
+    "memory 16; u16 c = 1 from b",
+    "memory 16; retire {retired}; u16 d = 1 from c",
+  ])
+  expect answer.starts_with(if is_accepted { "accepted" } else { "d can't come from c, since no " })
+}
+
+test "an older release that has the source will do, but not one with just its name" {
+  last = "retire 3; u16 b = 1 from a revision 2"
+  expect pieces(["u8 a revision 2 = 1", "", "u8 a revision 2 = 1", last]) == "b@1"
+  expect pieces(["u8 a = 1", "", "u8 a revision 2 = 1", last]) fails Refusal.bad_clause(_)
+}
+
+test "any other fault in the same clause comes first" {
+  (clause, start) = each(("x", "x revision 1, which"), ("b times 2", "b times 2, since not every"))
+  expect refusal_after_carrying(["retire 1 2; u16 c = 1 from {clause}"])
+    .starts_with("c can't come from {start}")
 }
 
 test "a recorded setting can't get another clause, or a first one" {

@@ -13,24 +13,47 @@ type Answer =
   | type_changed
   | no_source
   | may_not_fit
+  | carries_nothing
   | other_clause
   | in_use(address: Int, value: Text)
   | too_small
   | no_room
 
+fn first_list_with(accepted: [Listing], meaning: Meaning) -> Size? {
+  accepted.find_where(list => list.request.settings.any(had => had.meaning == meaning))
+}
+
+// The setting that a clause names, in the last of these lists.
+fn named_by(clause: Clause, accepted: [Listing]) -> Meaning? {
+  (try accepted.last()).request.settings.first_where(
+    had => (had.meaning.name, had.meaning.revision) == (clause.name, clause.revision)
+  )?.meaning
+}
+
 // The model finds a setting's clause in the first list that had the setting, not in the history.
-fn clause_fault(accepted: [Listing], meaning: Meaning, clause: Clause) -> Answer? {
-  first = accepted.first_where(list => list.request.settings.any(had => had.meaning == meaning))
-  if first is some(list) {
-    return if list.clauses.get(meaning.name) == clause { none } else { :other_clause }
+fn source_of(meaning: Meaning, accepted: [Listing]) -> Meaning? {
+  first = try first_list_with(accepted, meaning)
+  named_by(try accepted[first].clauses.get(meaning.name), accepted[..first])
+}
+
+fn clause_fault(
+  accepted: [Listing],
+  supported: [Release],
+  meaning: Meaning,
+  clause: Clause,
+) -> Answer? {
+  if first_list_with(accepted, meaning) is some(first) {
+    return if accepted[first].clauses.get(meaning.name) == clause { none } else { :other_clause }
   }
 
-  newest = accepted.last() else return :no_source
-  source = newest.request.settings.first_where(
-    had => (had.meaning.name, had.meaning.revision) == (clause.name, clause.revision)
-  ) else return :no_source
-  extremes = [source.meaning.kind.lowest, source.meaning.kind.highest]
-  if extremes.all(value => meaning.kind.holds(value * clause.factor)) { none } else { :may_not_fit }
+  var source = named_by(clause, accepted) else return :no_source
+  extremes = [source.kind.lowest, source.kind.highest]
+  if not extremes.all(value => meaning.kind.holds(value * clause.factor)) { return :may_not_fit }
+  while not supported.any(release => values_of(release).any(had => had.meaning == source)) {
+    source = source_of(source, accepted) else return :carries_nothing
+  }
+
+  none
 }
 
 fn expected_answer(earlier: [Release], accepted: [Listing], listing: Listing) -> Answer {
@@ -63,7 +86,7 @@ fn expected_answer(earlier: [Release], accepted: [Listing], listing: Listing) ->
 
   for setting in request.settings {
     clause = listing.clauses.get(setting.meaning.name) else continue
-    if clause_fault(accepted, setting.meaning, clause) is some(fault) { return fault }
+    if clause_fault(accepted, supported, setting.meaning, clause) is some(fault) { return fault }
   }
 
   var held = supported.flat_map(release => values_of(release))
@@ -109,6 +132,25 @@ fn random_request(edit rng: random.Rng, earlier: [Release]) -> Request {
   }
 }
 
+// Has so few settings, and so often a new type or revision, that clauses lead on from one another.
+fn random_widening(edit rng: random.Rng, earlier: [Release]) -> Request {
+  settings = List.filled_by(2, position => Setting {
+    meaning: Meaning {
+      name: "s{position}",
+      kind: [Kind.u8, :u16, :u32][rng.below(3)],
+      revision: 2 + earlier.size / 2 + rng.below(2),
+    },
+    defaults: [1],
+  })
+
+  Request {
+    release: "r{earlier.size}",
+    memory_size: 24,
+    retires: earlier.filter(_ => rng.below(2) == 0).map(release => release.name),
+    settings,
+  }
+}
+
 // Writes `revision 1` out on only some of its lines.
 fn leave_off_revisions(edit rng: random.Rng, request: Request) -> Listing {
   left_off = request.settings.filter(setting => setting.meaning.revision == 1 and rng.below(2) == 0)
@@ -132,11 +174,21 @@ fn add_clauses(edit rng: random.Rng, edit listing: Listing, last: Listing) {
 }
 
 // Returns the answers that a random history got.
-fn answers_from(seed: u32, has_clauses: Bool, has_ranges: Bool = false) -> List<Answer> {
+fn answers_from(
+  seed: u32,
+  has_clauses: Bool,
+  has_ranges: Bool = false,
+  widens: Bool = false,
+) -> List<Answer> {
   var rng = random.new(seed), releases = List<Release>(), answers = List<Answer>()
   var accepted = List<Listing>()
   for _ in 0..16 {
-    var request = random_request(edit rng, releases)
+    var request = if widens {
+      random_widening(edit rng, releases)
+    } else {
+      random_request(edit rng, releases)
+    }
+
     if has_ranges {
       request.reserved = random_ranges(edit rng, request.memory_size, releases)
     }
@@ -155,6 +207,7 @@ fn answers_from(seed: u32, has_clauses: Bool, has_ranges: Bool = false) -> List<
         Refusal(:bad_clause(bad)) => match bad.fault {
           :no_source(_) => :no_source
           :may_not_fit(_) => :may_not_fit
+          :carries_nothing(_) => :carries_nothing
           :recorded_with(_) => :other_clause
         }
         Refusal(:range_in_use(found)) =>
@@ -180,6 +233,11 @@ test "a release is refused just when the model finds no way to lay it out" (seed
 test "so is one with ranges, and for the same byte" (seed: u32) {
   set_time_limit(120s)
   for has_clauses in [false, true] { _ = answers_from(seed, has_clauses, has_ranges: true) }
+}
+
+test "so is one whose settings keep being widened" (seed: u32) {
+  set_time_limit(120s)
+  _ = answers_from(seed, has_clauses: true, widens: true)
 }
 
 test "the random histories often get each answer" {
@@ -211,4 +269,11 @@ test "those with ranges often get each answer that a range bears on" {
   for answer in [Answer.accepted, :too_small, :no_room] {
     expect answers.count(each => each == answer) >= 30
   }
+}
+
+test "those that widen often get each answer about older clauses" {
+  set_time_limit(120s)
+  answers =
+    List.filled_by(200, seed => answers_from(u32(seed), true, widens: true)).flat_map(it => it)
+  expect answers.count(each => each == :carries_nothing) >= 30
 }

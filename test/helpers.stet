@@ -19,7 +19,13 @@ pub fn random_list(
   has_clauses: Bool,
 ) -> Text {
   var list = "release v{number}.0-rc+1\nmemory {900 + number}\n"
-  if number > 1 and rng.below(2) == 0 { list.add("retire v{1 + rng.below(number - 1)}.0-rc+1\n") }
+  var supported = history.supported(earlier)
+  if number > 1 and rng.below(2) == 0 {
+    retired = "v{1 + rng.below(number - 1)}.0-rc+1"
+    list.add("retire {retired}\n")
+    supported.retain(release => release.name != retired)
+  }
+
   for position in 0..Kind.all.size {
     if rng.below(3) == 0 { continue }
     revision = if has_clauses {
@@ -33,7 +39,7 @@ pub fn random_list(
     kind = Kind.all[(position + revision) % Kind.all.size]
     defaults = List.filled_by(1 + rng.below(5), _ => random_default(edit rng, kind))
     meaning = Meaning { name: "s_{position}", kind, revision }
-    clause = if has_clauses { random_clause(edit rng, meaning, earlier) } else { "" }
+    clause = if has_clauses { random_clause(edit rng, meaning, earlier, supported) } else { "" }
     list.add(
       "{kind.name} s_{position}[{defaults.size}] revision {revision} = {defaults.join(" ")} {clause}\n"
     )
@@ -43,12 +49,18 @@ pub fn random_list(
 }
 
 // Starts a clause wherever one is allowed, often with the largest factor that is.
-fn random_clause(edit rng: random.Rng, meaning: Meaning, earlier: [Release]) -> Text {
+fn random_clause(
+  edit rng: random.Rng,
+  meaning: Meaning,
+  earlier: [Release],
+  supported: [Release],
+) -> Text {
   if earlier.any(release => release.settings.any(had => had.meaning.value == meaning)) { return "" }
   kind = meaning.kind
   narrower = (earlier.last() else return "").settings
     .map(had => had.meaning.value)
     .filter(had => kind.holds(had.kind.lowest) and kind.holds(had.kind.highest))
+    .filter(had => has_it_or_a_source(supported, had, earlier))
   source = rng.choice(narrower) else return ""
   largest = if source.kind.lowest < 0 {
     kind.lowest / source.kind.lowest
@@ -58,6 +70,17 @@ fn random_clause(edit rng: random.Rng, meaning: Meaning, earlier: [Release]) -> 
 
   factor = if rng.below(2) == 0 { largest } else { 1 + rng.below(largest) }
   "from {source.name} revision {source.revision} times {factor}"
+}
+
+fn has_it_or_a_source(supported: [Release], meaning: Meaning, earlier: [Release]) -> Bool {
+  supported.any(release => release.settings.any(had => had.meaning.value == meaning))
+    or earlier.any(
+      release => release.settings.any(
+        had => had.meaning.value == meaning
+          and had.source is some(source)
+          and has_it_or_a_source(supported, source.meaning, earlier)
+      )
+    )
 }
 
 pub fn has_compiler() -> Bool {
