@@ -836,3 +836,36 @@ test "a clause is refused if the list retires every release that it could carry 
     expect add_lines(lines).stdout.contains("  seconds = minutes times 60\n")
   })
 }
+
+const in_seconds: Str = "u8 last_release = 0; u16 seconds = 600 from minutes times 60"
+
+test "a carried setting that's widened needs a clause of its own" with scenarios {
+  with_releases([in_minutes, in_seconds], () => {
+    lines = "release 3; retire 2; u8 last_release = 0; u32 seconds = 600"
+    expect_refusal(
+      lines,
+      "seconds is recorded with a clause, but never with the type u32. It needs its own clause, as in `from seconds`, or a new revision",
+    )
+    expect add_lines("{lines} from seconds").stdout == """
+      Release 3 supports 1.
+      Memory: 16 bytes, 5 used, 1 held for older releases, 10 free.
+
+      Map
+        offset  bytes  type  setting
+        0x0000      1  u8    last_release
+        0x0001      1  u8    minutes (held, last used by 1)
+        0x0002      4  u32   seconds
+        0x0006     10        (free)
+
+      Upgrade from 1
+        carry 0x0002 from 0x0001  seconds = minutes times 60
+        no longer reads minutes
+
+      Blank controller
+        write 0x0000  00           last_release
+        write 0x0001  0a           minutes (for a rollback to 1)
+        write 0x0002  58 02 00 00  seconds
+
+      """
+  })
+}
