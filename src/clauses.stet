@@ -73,6 +73,16 @@ pub spec fn is_allowed(
   }
 }
 
+// Whether a setting's name and revision are recorded with a clause, with any type.
+pub spec fn had_a_clause(setting: Meaning, releases: [Release]) -> Bool {
+  any release in releases {
+    any placed in release.settings {
+      had = placed.meaning.value
+      had.name == setting.name and had.revision == setting.revision and placed.source is not none
+    }
+  }
+}
+
 pub spec fn is_at_fault(setting: Meaning, listing: Listing, releases: [Release]) -> Bool {
   listing.clauses.get(setting.name) is some(clause)
     and not is_allowed(clause, setting, listing.request, releases)

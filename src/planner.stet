@@ -275,6 +275,16 @@ pub fn record(earlier: [Release], listing: Listing) -> History fails Refusal | C
     }
   }
 
+  // Once a name and revision have been carried into, each new type that they get is carried into
+  // too.
+  claim if succeeds and result.releases.get(earlier.size) is some(added) {
+    every placed in added.settings {
+      placed.source is not none
+        or history.was_recorded(placed.meaning.value, earlier)
+        or not clauses.had_a_clause(placed.meaning.value, earlier)
+    }
+  }
+
   request = listing.request
   if history.find(earlier, request.release) is some(position) {
     if earlier[position].request() != request { fail Refusal.name_taken(request.release) }
