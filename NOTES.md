@@ -42,8 +42,9 @@ None.
 - A list is refused if a new clause's source isn't in the newest recorded release at that revision, if
   some value of the source's type times K wouldn't fit, or else if no release that the list supports has
   the source or one further back. So it is if a line has a clause and its setting is recorded with
-  another or with none. The refusal names the list's first setting with any of these faults. It comes
-  after those about revisions and types, and before those about room or the memory's size.
+  another or with none, or if it has none and needs one for its new type. The refusal names the list's
+  first setting with any of these faults. It comes after those about revisions and types, and before
+  those about room or the memory's size.
 - The history has a clause only in the release that starts it, and isn't valid unless its setting is new,
   and its source fits and is in the release before. It may have one that can't carry anything. A version
   of setmap from before clauses can't read a history that has a clause.

@@ -99,6 +99,9 @@ When a setting is renamed, widened or given new units, end its line with
   u16.
 - The clause stays with the setting for good. Later lists may repeat it or leave it off, but can't
   change it or add one that was forgotten. So read the `--dry-run` report first.
+- A new type makes a new setting, which doesn't inherit the clause. So a line with no clause is refused
+  if its name and revision are recorded with one, retired or not, but never with its type. Give it its
+  own, as in `u32 valve_seconds[6] = 600 from valve_seconds`, or a new revision to start from its default.
 
 An upgrade from a release that lacks the setting follows its sources back to the nearest one which
 that release has, so skipping releases loses nothing. Each element gets the same element of that

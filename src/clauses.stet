@@ -1,6 +1,6 @@
 // Checks a list's clauses against the releases that are recorded.
 import ./history { Release, has_meaning, supported_by, was_recorded }
-import ./settings { Clause, Listing, Meaning, Request, SettingName, Source }
+import ./settings { Clause, Listing, Meaning, Request, Revision, SettingName, Source }
 
 pub data BadClause { setting: Meaning, fault: Fault }
 
@@ -9,6 +9,7 @@ pub type Fault =
   | may_not_fit(Source)
   | carries_nothing(Source)
   | recorded_with(Source?)
+  | left_off
 
 pub BadClause is Shown {
   fn text(self) -> Text {
@@ -19,6 +20,7 @@ pub BadClause is Shown {
       :carries_nothing(source) => "{name} can't come from {source.meaning.label("")}, since no release that this list supports has that setting or a source of it. The retirement has to wait, or the clause go"
       :recorded_with(some(source)) => "{name} is already recorded as coming from {source.label()}. Repeat that clause, or leave it off"
       :recorded_with(none) => "{name} is already recorded with no clause. To carry a value into it, give it a new revision or a new name"
+      :left_off => "{name} is recorded with a clause, but never with the type {@setting.kind.name}. It needs its own clause, as in `from {name}`, or a new revision"
     }
   }
 }
@@ -83,9 +85,13 @@ pub spec fn had_a_clause(setting: Meaning, releases: [Release]) -> Bool {
   }
 }
 
+// A new type makes a new setting, which a line with no clause would leave at its default.
 pub spec fn is_at_fault(setting: Meaning, listing: Listing, releases: [Release]) -> Bool {
-  listing.clauses.get(setting.name) is some(clause)
-    and not is_allowed(clause, setting, listing.request, releases)
+  if listing.clauses.get(setting.name) is some(clause) {
+    not is_allowed(clause, setting, listing.request, releases)
+  } else {
+    had_a_clause(setting, releases) and not was_recorded(setting, releases)
+  }
 }
 
 pub spec fn has_fault(listing: Listing, releases: [Release]) -> Bool {
@@ -131,7 +137,8 @@ pub fn new_sources(earlier: [Release], listing: Listing) -> Map<SettingName, Sou
   }
 
   var sources = Map<SettingName, Source>()
-  if listing.clauses.is_empty() { return sources }
+  with_clauses = named_with_clauses(earlier)
+  if listing.clauses.is_empty() and with_clauses.is_empty() { return sources }
 
   (recorded, newest) = (recorded_sources(earlier), newest_meanings(earlier))
   reachable = reachable_from(history.still_supported(earlier, listing.request), earlier)
@@ -144,7 +151,14 @@ pub fn new_sources(earlier: [Release], listing: Listing) -> Map<SettingName, Sou
     invariant every later in settings[at..] { not sources.has(later.meaning.name) }
 
     meaning = setting.meaning
-    clause = listing.clauses.get(meaning.name) else continue
+    clause = listing.clauses.get(meaning.name) else {
+      if with_clauses.has((meaning.name, meaning.revision)) and not recorded.has(meaning) {
+        fail BadClause { setting: meaning, fault: :left_off }
+      }
+
+      continue
+    }
+
     if recorded.get(meaning) is some(had) {
       proof repeats_only_its_own(clause, meaning, had, listing.request, earlier)
       if had?.clause() != clause {
@@ -216,6 +230,25 @@ fn recorded_sources(releases: [Release]) -> Map<Meaning, Source?> {
   }
 
   recorded
+}
+
+// Has the name and revision of each setting that was recorded with a clause, retired or not.
+fn named_with_clauses(releases: [Release]) -> Set<(SettingName, Revision)> {
+  claim every setting: Meaning {
+    result.has((setting.name, setting.revision)) == had_a_clause(setting, releases)
+  }
+
+  var named = Set<(SettingName, Revision)>()
+  for position, release in releases {
+    invariant every setting: Meaning {
+      named.has((setting.name, setting.revision)) == had_a_clause(setting, releases[..position])
+    }
+
+    carried = release.settings.filter(placed => placed.source is not none)
+    named.extend(carried.map(placed => (placed.meaning.value.name, placed.meaning.value.revision)))
+  }
+
+  named
 }
 
 fn newest_meanings(releases: [Release]) -> Map<SettingName, Meaning> {

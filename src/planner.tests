@@ -214,10 +214,40 @@ test "a recorded setting can't get another clause, or a first one" {
     == "z is already recorded with no clause. To carry a value into it, give it a new revision or a new name"
 }
 
+test "a new type needs its own clause or a new revision, however long ago the clause was retired" {
+  between = each("retire 2", "retire 1 2", "retire 2; u8 b revision 2 = 1")
+  expect refusal_after_carrying([between, "u32 b revision 1 = 1"])
+    == "b is recorded with a clause, but never with the type u32. It needs its own clause, as in `from b`, or a new revision"
+  expect refusal_after_carrying([between, "u32 b revision 3 = 1"]) == "accepted"
+}
+
+test "the clause that it suggests has the setting's revision" {
+  lists = ["u8 a = 1", "u8 a revision 2 = 1 from a"]
+  expect pieces(lists + ["retire 2; u16 a revision 2 = 1 from a revision 2"]) == "a@1"
+  _ = recorded(lists + ["retire 2; u16 a revision 2 = 1"]) catch Refusal(refusal) {
+    expect "{refusal}".contains("as in `from a revision 2`,")
+    return
+  }
+
+  panic("it was accepted")
+}
+
+test "a type that's recorded needs no clause, even if it never had one" {
+  lists = ["u8 b = 1; u8 a = 1", "u8 a = 1", "retire 1; u16 b = 1 from a", "retire 3; u8 b = 1"]
+  expect recorded(lists)[3].settings[0].source is none
+}
+
 test "the refusal is for the first setting at fault, whatever its fault" {
   faults = ["u8 c = 1 from x", "u8 d = 1 from b", "u16 b = 1 from z"]
   first = each(0..3)
   lines = "u8 e = 1 from z; {(faults[first..] + faults[..first]).join(";")}"
+  expect refusal_after_carrying([lines]).starts_with(["c ", "d ", "b "][first])
+}
+
+test "that goes for a clause that can't carry anything, and for one that's needed" {
+  faults = ["u8 c = 1 from x", "u8 d = 1 from z", "u32 b = 1"]
+  first = each(0..3)
+  lines = "retire 1 2; {(faults[first..] + faults[..first]).join(";")}"
   expect refusal_after_carrying([lines]).starts_with(["c ", "d ", "b "][first])
 }
 

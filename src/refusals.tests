@@ -15,6 +15,7 @@ type Answer =
   | may_not_fit
   | carries_nothing
   | other_clause
+  | needs_clause
   | in_use(address: Int, value: Text)
   | too_small
   | no_room
@@ -56,6 +57,11 @@ fn clause_fault(
   none
 }
 
+fn needs_clause(accepted: [Listing], meaning: Meaning) -> Bool {
+  first_list_with(accepted, meaning) is none
+    and Kind.all.any(kind => source_of(Meaning { ..meaning, kind }, accepted) is not none)
+}
+
 fn expected_answer(earlier: [Release], accepted: [Listing], listing: Listing) -> Answer {
   ever_recorded = earlier.flat_map(release => release.request().settings)
   for name in listing.without_revision {
@@ -85,7 +91,11 @@ fn expected_answer(earlier: [Release], accepted: [Listing], listing: Listing) ->
   }
 
   for setting in request.settings {
-    clause = listing.clauses.get(setting.meaning.name) else continue
+    clause = listing.clauses.get(setting.meaning.name) else {
+      if needs_clause(accepted, setting.meaning) { return :needs_clause }
+      continue
+    }
+
     if clause_fault(accepted, supported, setting.meaning, clause) is some(fault) { return fault }
   }
 
@@ -173,6 +183,15 @@ fn add_clauses(edit rng: random.Rng, edit listing: Listing, last: Listing) {
   }
 }
 
+// Has about half of the settings come from their namesakes in the last list.
+fn carry_some(edit rng: random.Rng, edit listing: Listing, last: Listing) {
+  for had in last.request.settings.map(setting => setting.meaning) {
+    if rng.below(2) == 0 {
+      listing.clauses[had.name] = Clause { name: had.name, revision: had.revision }
+    }
+  }
+}
+
 // Returns the answers that a random history got.
 fn answers_from(
   seed: u32,
@@ -194,7 +213,14 @@ fn answers_from(
     }
 
     var listing = leave_off_revisions(edit rng, request)
-    if has_clauses and accepted.last() is some(last) { add_clauses(edit rng, edit listing, last) }
+    if has_clauses and accepted.last() is some(last) {
+      if widens {
+        carry_some(edit rng, edit listing, last)
+      } else {
+        add_clauses(edit rng, edit listing, last)
+      }
+    }
+
     expected = expected_answer(releases, accepted, listing)
     answer = {
       releases = planner.record(releases, listing).releases
@@ -209,6 +235,7 @@ fn answers_from(
           :may_not_fit(_) => :may_not_fit
           :carries_nothing(_) => :carries_nothing
           :recorded_with(_) => :other_clause
+          :left_off => :needs_clause
         }
         Refusal(:range_in_use(found)) =>
           :in_use(found.address, value_name(found.cell.meaning, found.cell.index))
@@ -275,5 +302,7 @@ test "those that widen often get each answer about older clauses" {
   set_time_limit(120s)
   answers =
     List.filled_by(200, seed => answers_from(u32(seed), true, widens: true)).flat_map(it => it)
-  expect answers.count(each => each == :carries_nothing) >= 30
+  for answer in [Answer.carries_nothing, :needs_clause] {
+    expect answers.count(each => each == answer) >= 30
+  }
 }
