@@ -232,6 +232,13 @@ test "the clause that it suggests has the setting's revision" {
   panic("it was accepted")
 }
 
+test "a release that was once recorded without the clause that it needs can be repeated and followed" {
+  var releases = after_carrying(["retire 2; u32 b = 1 from b"])
+  releases[2].settings[0].source = none
+  expect record(releases, listing("3", "retire 2; u32 b = 1")).releases == releases
+  expect record(releases, listing("4", "u32 b = 1")).releases.size == 4
+}
+
 test "a type that's recorded needs no clause, even if it never had one" {
   lists = ["u8 b = 1; u8 a = 1", "u8 a = 1", "retire 1; u16 b = 1 from a", "retire 3; u8 b = 1"]
   expect recorded(lists)[3].settings[0].source is none
