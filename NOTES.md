@@ -1,7 +1,12 @@
 # Notes
 
 ## Open questions
-None.
+- What should happen to a history whose recorded releases already added, moved or dropped
+  `last_release`? It still opens and can be added to, but rule 13 can't hold between those releases:
+  a reset clears only its own release's byte, and their headers can't change.
+- Should going back to an older type need a clause too? Say that `u8 seconds` was once recorded with no
+  clause, and `u16 seconds` later with one. A plain `u8 seconds` is then accepted, since its type is
+  recorded, and an upgrade that carried into the u16 gives it its default.
 
 ## What must always hold
 1. A setting that I didn't change never moves. Nor do the elements that an array already had.
@@ -63,7 +68,8 @@ None.
 - That refusal comes after those for a list that can't be read (one too large for any memory
   included), a release's name that's taken and an unknown retirement, and before any about types or
   room.
-- The refusals about `last_release` come after that one, and before any about types.
+- The refusals about `last_release` come after that one, and before any about types. Among them, the
+  one about its default comes last.
 - A revision that's written out is taken as meant, even a lower one, and a saved history may have a
   revision that went down.
 - A new default doesn't reset a setting that survives.

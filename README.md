@@ -77,7 +77,7 @@ and don't overlap. New values go around them, and none of the release's steps wr
   is retired, since that code would write them again after a rollback. Then they're recycled.
 - A range can't take the bytes of a setting that the list keeps, nor of one that a supported release
   has. So first drop the setting or give it a new revision. A later list can retire the releases that
-  have it there, and reserve its bytes.
+  have it there, and reserve its bytes. That can't be done with `last_release`.
 
       setmap: can't reserve byte 0x0009, where release 2.0 keeps valve_minutes[3]
 
@@ -171,7 +171,7 @@ one side of it to the other can reset a controller, or leave it wrong values.
 All this relies on writing one byte being all or nothing. If a power cut could leave
 `last_release` erased, the controller would look blank, and every setting would be reset.
 
-It also resets every setting of a controller that last ran a retired release. So retire a release
+The start code resets every setting of a controller that last ran a retired release. So retire a release
 only once your controllers have left it, and not in the list that they're to upgrade to.
 
 A dry run's header for a release that isn't in the history stops the build with an `#error`, since the
@@ -193,7 +193,8 @@ When `add` prints a header instead, it writes those warnings to standard error.
 The proofs start from a list and a history that have been read, and stop at the layouts and the steps
 that are handed over to be printed. They cover runs that don't crash. That none does is only tested.
 
-They also rely on the firmware knowing which release ran last.
+They also rely on the firmware knowing which release ran last. The start code that sees to that is
+only tested.
 
 **Proved,** of the layouts for any history:
 - A release's layout has just the elements, offsets and defaults that its pieces record, and just its
@@ -240,10 +241,17 @@ They also rely on the firmware knowing which release ran last.
   has the setting, retired or not. A list that would is refused, ahead of types and room, and the
   refusal is for the first such setting, with that release and revision. No other list is refused for
   this, and never one whose release is recorded. Seeing which lines give no revision is only tested.
-- A list is never accepted if a new clause's source isn't in the newest release or may not fit, or if a
-  clause differs from what its setting is recorded with. No other list is refused for its clauses. The
-  refusal is for the first such setting, after types and ahead of room. Which reason it gives is only
-  tested.
+- If every recorded release has `last_release`, so does the next, with the same type and revision and
+  at the same offset. If none has, nor does the next, unless it's the first. Its default in a new
+  release is 0.
+- A list is refused for `last_release` just when it breaks one of the four limits above, and for one
+  that it does break. That comes after a revision that's left off, and ahead of types. A recorded
+  release is never refused for it.
+- A list is never accepted if a new clause's source isn't in the newest release or may not fit, or if no
+  supported release has that source or one further back. Nor is it if a clause differs from what its
+  setting is recorded with, or if a new type has no clause though its name and revision had one. No
+  other list is refused for its clauses. The refusal is for the first such setting, after types and
+  ahead of room. Which reason it gives is only tested, and so is that each new clause leads to a carry.
 - A new release records just the clauses that start with its list, as they were read.
 - A header is picked to get the `#error` just when it's from a dry run, and the history that was read
   lacks its release.
