@@ -4,86 +4,121 @@ import server/scenarios {
   write_file,
 }
 
-// The machine starts with release 1 recorded in h, and the lists of releases 1 to 3.
-fn with_tool(scene: fn()) {
+// The machine starts with these lists recorded in the history h. With no lists, there's no such
+// file.
+fn with_history(lists: [Text], scene: fn()) {
   scenarios.run(main, autostart: false, files: [], () => {
-    write_file("one", "release 1\nmemory 6\nu8 a = 1\nu16 b = 2\n")
-    write_file("two", "release 2\nmemory 6\nu8 a[2] = 7\n")
-    write_file("three", "release 3\nmemory 6\nu8 c = 3\n")
-    expect run_command("add h one --first").exit_code == 0
+    for position, lines in lists {
+      expect add_list(lines, if position == 0 { "--first" } else { "" }).exit_code == 0
+    }
+
     scene()
   })
+}
+
+// Semicolons separate a list's lines.
+fn write_list(path: Str, lines: Str) { write_file(path, lines.replace(";", "\n") + "\n") }
+
+fn add_list(lines: Str, options: Str = "") -> CommandResult {
+  write_list("list", lines)
+  run_command("add h list {options}")
+}
+
+fn report_of(lines: Str) -> Text {
+  added = add_list(lines)
+  expect (added.exit_code, added.stderr) == (0, "")
+  added.stdout
 }
 
 fn failed(exit_code: Int, message: Str) -> CommandResult {
   CommandResult { exit_code, stderr: "setmap: {message}\n" }
 }
 
+fn expect_refusal(lines: Str, message: Str, options: Str = "") {
+  before = read_file("h")
+  for dry_run in ["", "--dry-run"] {
+    expect add_list(lines, "{options} {dry_run}") == failed(1, message)
+    expect read_file("h") == before
+  }
+}
+
+fn check_added_at_once(lines: Str, other_lines: Str) {
+  write_list("list", lines)
+  write_list("other", other_lines)
+  check_concurrent("add h list", "add h other")
+}
+
+const one: Text = "release 1; memory 6; u8 a = 1; u16 b = 2"
+const two: Text = "release 2; memory 6; u8 a[2] = 7"
+const three: Text = "release 3; memory 6; u8 c = 3"
+
 test "add prints what show prints later, however many releases follow" with scenarios {
-  with_tool(() => {
-    added = run_command("add h two")
+  with_history([one], () => {
+    added = add_list(two)
     expect added.stdout.contains("Upgrade from 1\n  write 0x0003  07  a[1]\n  no longer reads b\n")
     expect run_command("show h") == added
-    expect run_command("add h three").exit_code == 0
+    expect add_list(three).exit_code == 0
     expect run_command("show h --release 2") == added
-    expect run_command("add h two") == added
+    expect add_list(two) == added
     expect run_command("show h --release 9") == failed(1, "the history has no release 9")
   })
 }
 
 test "a dry run prints the same, and writes nothing" with scenarios {
-  with_tool(() => {
+  with_history([one], () => {
     before = read_file("h")
-    preview = run_command("add h two --dry-run")
+    preview = add_list(two, "--dry-run")
     expect read_file("h") == before
-    expect preview == run_command("add h two")
+    expect preview == add_list(two)
+    write_list("one", one)
     expect run_command("add new one --first --dry-run").exit_code == 0
     expect read_file("new") is none
   })
 }
 
 test "a history is only started on request, and never twice" with scenarios {
-  with_tool(() => {
+  with_history([one], () => {
+    write_list("two", two)
     expect run_command("add typo two")
       == failed(2, "typo doesn't exist. To start a new history, pass --first")
     expect read_file("typo") is none
-    expect run_command("add h two --first")
+    expect add_list(two, "--first")
       == failed(1, "h already starts with release 1, so leave out --first")
-    expect run_command("add h one --first") == run_command("show h")
+    expect add_list(one, "--first") == run_command("show h")
   })
 }
 
 table Refused | lines: Str                         | exit_code: Int      | message: Str {
-  renamed     | "release 1\nmemory 6"              | 1                   | "release 1 is already recorded with a different list, so give this one a new name"
-  unknown     | "release 2\nmemory 6\nretire 0"    | 1                   | "can't retire 0, which isn't an earlier release"
-  full        | "release 2\nmemory 6\nu32 c = 0"   | 1                   | "no room: the new settings need 4 bytes, and the memory has 3 free"
-  narrow      | "release 2\nmemory 6\nretire 1\nu8 a = 1\nu32 c = 0" | 1 | "no room: the new settings need 4 bytes, and the memory has 5 free, but in gaps that are too narrow"
-  shrunk      | "release 2\nmemory 2"              | 1                   | "the memory is too small: release 1 keeps a[0] past its end"
-  retyped     | "release 2\nmemory 6\ni8 a = 1"    | 1                   | "a has the type u8 in release 1, and its value can't be kept as i8. To start again from its default, give it a new revision or a new name"
-  in_use      | "release 2\nmemory 6\nreserve 1 2" | 1                   | "can't reserve byte 0x0001, where release 1 keeps b[0]"
-  no_count    | "release 2\nmemory 6\nreserve 4"   | 2                   | "list: line 3: expected reserve OFFSET COUNT, with an offset below 65536 and a count from 1 to 65536"
-  misspelled  | "release 2\nu8 a = 256"            | 2                   | "list: line 2: the default `256` isn't a whole number from 0 to 255"
+  renamed     | "release 1; memory 6"              | 1                   | "release 1 is already recorded with a different list, so give this one a new name"
+  unknown     | "release 2; memory 6; retire 0"    | 1                   | "can't retire 0, which isn't an earlier release"
+  full        | "release 2; memory 6; u32 c = 0"   | 1                   | "no room: the new settings need 4 bytes, and the memory has 3 free"
+  narrow      | "release 2; memory 6; retire 1; u8 a = 1; u32 c = 0" | 1 | "no room: the new settings need 4 bytes, and the memory has 5 free, but in gaps that are too narrow"
+  shrunk      | "release 2; memory 2"              | 1                   | "the memory is too small: release 1 keeps a[0] past its end"
+  retyped     | "release 2; memory 6; i8 a = 1"    | 1                   | "a has the type u8 in release 1, and its value can't be kept as i8. To start again from its default, give it a new revision or a new name"
+  in_use      | "release 2; memory 6; reserve 1 2" | 1                   | "can't reserve byte 0x0001, where release 1 keeps b[0]"
+  no_count    | "release 2; memory 6; reserve 4"   | 2                   | "list: line 3: expected reserve OFFSET COUNT, with an offset below 65536 and a count from 1 to 65536"
+  misspelled  | "release 2; u8 a = 256"            | 2                   | "list: line 2: the default `256` isn't a whole number from 0 to 255"
 }
 
 test "a refusal says why, and leaves the history alone" with scenarios {
-  with_tool(() => {
+  with_history([one], () => {
     before = read_file("h")
     for refused in Refused.all {
-      write_file("list", refused.lines)
-      expect run_command("add h list") == failed(refused.exit_code, refused.message)
+      expect add_list(refused.lines) == failed(refused.exit_code, refused.message)
       expect read_file("h") == before
     }
   })
 }
 
 test "a damaged history is neither used nor replaced" with scenarios {
-  with_tool(() => {
+  with_history([one], () => {
     good = read_file("h") else panic("it was recorded")
     write_file("h", "")
-    expect run_command("add h one --first").stderr.starts_with("setmap: h isn't a valid history: ")
+    expect add_list(one, "--first").stderr.starts_with("setmap: h isn't a valid history: ")
     expect read_file("h") == ""
 
     write_file("h", good.replace(`"offset": 2`, `"offset": 1`))
+    write_list("two", two)
     for command in ["show h", "add h two"] {
       expect run_command(command) == failed(
         1,
@@ -96,17 +131,17 @@ test "a damaged history is neither used nor replaced" with scenarios {
 test "a repeated release leaves the file as git checked it out, even if it's refused"
     with scenarios {
   (offset, exit_code) = each((2, 0), (1, 1))
-  with_tool(() => {
+  with_history([one], () => {
     good = read_file("h") else panic("it was recorded")
     checked_out = good.replace("\n", "\r\n").replace(`"offset": 2`, "\"offset\": {offset}")
     write_file("h", checked_out)
-    expect run_command("add h one").exit_code == exit_code
+    expect add_list(one).exit_code == exit_code
     expect read_file("h") == checked_out
   })
 }
 
 test "a missing file or a wrong option exits with 2" with scenarios {
-  with_tool(() => {
+  with_history([one], () => {
     expect run_command("show x") == failed(2, "\"x\": no such file or folder")
     expect run_command("add h x") == failed(2, "\"x\": no such file or folder")
     expect run_command("add h").exit_code == 2
@@ -114,7 +149,7 @@ test "a missing file or a wrong option exits with 2" with scenarios {
 }
 
 test "output that's lost exits with 3" with scenarios {
-  with_tool(() => {
+  with_history([one], () => {
     process = start_command("show h")
     process.close_output()
     expect process.wait_for_exit(1m) == 3
@@ -122,50 +157,45 @@ test "output that's lost exits with 3" with scenarios {
 }
 
 test "two releases added at once don't get the same bytes" with scenarios {
-  with_tool(() => check_concurrent("add h two", "add h three"))
+  with_history([one], () => check_added_at_once(two, three))
 }
 
 test "whatever fails, the history is the old one or the new one" with scenarios {
-  with_tool(() => check_all_or_nothing("add h two", reads: ["show h"]))
-}
-
-// Release 1.0 has valve_time in minutes, and 2.0 in seconds.
-fn with_revised_valve_time(scene: fn()) {
-  scenarios.run(main, autostart: false, files: [], () => {
-    expect add_list("release 1.0\nmemory 8\nu16 valve_time = 10", "--first").exit_code == 0
-    expect add_list("release 2.0\nmemory 8\nu16 valve_time revision 2 = 600").exit_code == 0
-    scene()
+  with_history([one], () => {
+    write_list("two", two)
+    check_all_or_nothing("add h two", reads: ["show h"])
   })
 }
 
-fn add_list(lines: Str, options: Str = "") -> CommandResult {
-  write_file("list", lines)
-  run_command("add h list {options}")
-}
+// Release 1.0 has valve_time in minutes, and 2.0 in seconds.
+const valve_time_revised: List<Text> = [
+  "release 1.0; memory 8; u16 valve_time = 10",
+  "release 2.0; memory 8; u16 valve_time revision 2 = 600",
+]
 
 test "a revision that's left off is refused, on a dry run too" with scenarios {
-  with_revised_valve_time(() => {
+  with_history(valve_time_revised, () => {
     refusal = failed(
       1,
       "valve_time has revision 2 in release 2.0, but none in this list. Write revision 2 to keep it, or revision 1 to go back",
     )
     before = read_file("h")
     for options in ["", "--dry-run", "--format c"] {
-      expect add_list("release 3.0\nmemory 8\nu16 valve_time = 600", options) == refusal
-      expect add_list("release 3.0\nmemory 8\nu32 valve_time[4] = 600", options) == refusal
+      expect add_list("release 3.0; memory 8; u16 valve_time = 600", options) == refusal
+      expect add_list("release 3.0; memory 8; u32 valve_time[4] = 600", options) == refusal
       expect read_file("h") == before
     }
 
-    expect add_list("release 3.0\nmemory 8\nretire 2.0\nu8 start_hour = 5").exit_code == 0
-    expect add_list("release 4.0\nmemory 8\nu8 start_hour = 5\nu16 valve_time = 600", "--dry-run")
+    expect add_list("release 3.0; memory 8; retire 2.0; u8 start_hour = 5").exit_code == 0
+    expect add_list("release 4.0; memory 8; u8 start_hour = 5; u16 valve_time = 600", "--dry-run")
       == refusal
   })
 }
 
 test "a bad release is undone by writing revision 1, which later lists needn't repeat"
     with scenarios {
-  with_revised_valve_time(() => {
-    expect add_list("release 3.0\nmemory 8\nu16 valve_time revision 1 = 10") == CommandResult {
+  with_history(valve_time_revised, () => {
+    expect add_list("release 3.0; memory 8; u16 valve_time revision 1 = 10") == CommandResult {
       stdout: """
         Release 3.0 supports 1.0, 2.0.
         Memory: 8 bytes, 2 used, 2 held for older releases, 4 free.
@@ -191,7 +221,7 @@ test "a bad release is undone by writing revision 1, which later lists needn't r
         """,
     }
 
-    expect add_list("release 4.0\nmemory 8\nretire 2.0\nu16 valve_time = 10") == CommandResult {
+    expect add_list("release 4.0; memory 8; retire 2.0; u16 valve_time = 10") == CommandResult {
       stdout: """
         Release 4.0 supports 1.0, 3.0.
         Memory: 8 bytes, 2 used, 0 held for older releases, 6 free.
@@ -216,10 +246,8 @@ test "a bad release is undone by writing revision 1, which later lists needn't r
 }
 
 test "a revision that another run is adding counts as soon as it's recorded" with scenarios {
-  with_tool(() => {
-    write_file("revised", "release 2\nmemory 6\nu8 a revision 2 = 1")
-    write_file("plain", "release 3\nmemory 6\nu8 a = 1")
-    check_concurrent("add h revised", "add h plain")
+  with_history([one], () => {
+    check_added_at_once("release 2; memory 6; u8 a revision 2 = 1", "release 3; memory 6; u8 a = 1")
   })
 }
 
@@ -227,18 +255,14 @@ fn header_guard(release: Str) -> Text {
   "#ifndef SETMAP_ALLOW_UNRECORDED\n#error \"release {release} is not recorded in the history\"\n#endif\n"
 }
 
-// Release 1.0 has pump_delay, and 2.0 drops it. The list of 3.0, which brings it back, is in
-// `three`.
-fn with_pump_delay_dropped(scene: fn()) {
-  scenarios.run(main, autostart: false, files: [], () => {
-    expect add_list("release 1.0\nmemory 4\nu16 pump_delay = 300", "--first").exit_code == 0
-    expect add_list("release 2.0\nmemory 4\nu8 start_hour = 5").exit_code == 0
-    write_file("three", "release 3.0\nmemory 4\nu8 start_hour = 5\nu16 pump_delay = 300")
-    scene()
-  })
-}
+const pump_delay_dropped: List<Text> = [
+  "release 1.0; memory 4; u16 pump_delay = 300",
+  "release 2.0; memory 4; u8 start_hour = 5",
+]
 
-const header_of_three = """
+const pump_delay_back: Text = "release 3.0; memory 4; u8 start_hour = 5; u16 pump_delay = 300"
+
+const header_with_pump_delay_back = """
   // Written by setmap for release 3.0. Don't edit it.
   #ifndef SETMAP_H
   #define SETMAP_H
@@ -313,18 +337,21 @@ const header_of_three = """
   """
 
 test "a dry run's header is marked until its release is recorded" with scenarios {
-  with_pump_delay_dropped(() => {
-    marked = header_of_three.replace("Don't edit it.\n", "Don't edit it.\n{header_guard("3.0")}")
-    expect run_command("add h three --dry-run --format c").stdout == marked
-    for command in ["add h three", "add h three --dry-run", "show h"] {
-      expect run_command("{command} --format c").stdout == header_of_three
+  with_history(pump_delay_dropped, () => {
+    marked = header_with_pump_delay_back.replace(
+      "Don't edit it.\n",
+      "Don't edit it.\n{header_guard("3.0")}",
+    )
+    expect add_list(pump_delay_back, "--dry-run --format c").stdout == marked
+    for command in ["add h list", "add h list --dry-run", "show h"] {
+      expect run_command("{command} --format c").stdout == header_with_pump_delay_back
     }
   })
 }
 
-test "so is that of a history's first release" with scenarios {
-  with_tool(() => {
-    expect run_command("add new one --first --dry-run --format c").stdout.starts_with(
+test "a dry run's header is marked even for a history's first release" with scenarios {
+  with_history([], () => {
+    expect add_list(one, "--first --dry-run --format c").stdout.starts_with(
       "// Written by setmap for release 1. Don't edit it.\n{header_guard("1")}#ifndef SETMAP_H\n"
     )
   })
@@ -332,12 +359,12 @@ test "so is that of a history's first release" with scenarios {
 
 test "a dry run of an older release prints what show prints, though its setting was revised since"
     with scenarios {
-  with_revised_valve_time(() => {
+  with_history(valve_time_revised, () => {
     shown = run_command("show h --release 1.0 --format c")
     expect shown.stdout.starts_with(
       "// Written by setmap for release 1.0. Don't edit it.\n#ifndef SETMAP_H\n"
     )
-    expect add_list("release 1.0\nmemory 8\nu16 valve_time = 10", "--dry-run --format c") == shown
+    expect add_list("release 1.0; memory 8; u16 valve_time = 10", "--dry-run --format c") == shown
   })
 }
 
@@ -346,14 +373,14 @@ fn warning(release: Str, name: Str) -> Text {
 }
 
 test "only add warns on standard error, and only with a header" with scenarios {
-  with_pump_delay_dropped(() => {
+  with_history(pump_delay_dropped, () => {
     // Both kinds of run are tried before the release is recorded, and again after.
     for options in ["--dry-run", "", "--dry-run", ""] {
-      added = run_command("add h three --format c {options}")
+      added = add_list(pump_delay_back, "--format c {options}")
       expect (added.exit_code, added.stderr) == (0, warning("2.0", "pump_delay"))
     }
 
-    for command in ["show h --format c", "show h", "add h three", "add h three --dry-run"] {
+    for command in ["show h --format c", "show h", "add h list", "add h list --dry-run"] {
       quiet = run_command(command)
       expect (quiet.exit_code, quiet.stderr) == (0, "")
     }
@@ -363,12 +390,12 @@ test "only add warns on standard error, and only with a header" with scenarios {
 test "the warnings are those of the release's report, whole and in order" with scenarios {
   long = "flow".repeat(300)
   lists: List<Text> = [
-    "release 1\nmemory 13\nu16 minutes[2] = 10\nu8 hour = 5\ni32 {long} revision 2 = 0",
-    "release 2\nmemory 13\nu16 minutes[3] = 10",
-    "release 3\nmemory 13\nu16 minutes = 10",
-    "release 4\nmemory 13\nu16 minutes[4] = 10\nu8 hour = 5\ni32 {long} revision 2 = 0",
+    "release 1; memory 13; u16 minutes[2] = 10; u8 hour = 5; i32 {long} revision 2 = 0",
+    "release 2; memory 13; u16 minutes[3] = 10",
+    "release 3; memory 13; u16 minutes = 10",
+    "release 4; memory 13; u16 minutes[4] = 10; u8 hour = 5; i32 {long} revision 2 = 0",
   ]
-  scenarios.run(main, autostart: false, files: [], () => {
+  with_history([], () => {
     expect add_list(lists[0], "--first --format c").stderr == ""
     for list in lists[1..3] { expect add_list(list, "--format c").stderr == "" }
     expect add_list(lists[3], "--format c").stderr
@@ -379,12 +406,6 @@ test "the warnings are those of the release's report, whole and in order" with s
   })
 }
 
-fn report_of(lines: Str) -> Text {
-  added = add_list(lines)
-  expect (added.exit_code, added.stderr) == (0, "")
-  added.stdout
-}
-
 // As it was saved before there were clauses.
 const history_in_minutes = `
   {"releases":[{"name":"1.0","memory_size":48,"retires":[],"settings":[
@@ -393,10 +414,10 @@ const history_in_minutes = `
   `
 
 test "values are carried from minutes to seconds to milliseconds" with scenarios {
-  scenarios.run(main, autostart: false, files: [], () => {
+  with_history([], () => {
     write_file("h", history_in_minutes)
     expect report_of(
-      "release 2.0\nmemory 48\nu16 valve_seconds[3] = 600 from valve_minutes times 60\ni16 frost revision 2 = -20 from frost times 10"
+      "release 2.0; memory 48; u16 valve_seconds[3] = 600 from valve_minutes times 60; i16 frost revision 2 = -20 from frost times 10"
     ) == """
       Release 2.0 supports 1.0.
       Memory: 48 bytes, 8 used, 3 held for older releases, 37 free.
@@ -425,7 +446,7 @@ test "values are carried from minutes to seconds to milliseconds" with scenarios
       """
 
     expect add_list(
-      "release 3.0\nmemory 48\nu16 valve_seconds[3] = 600\ni32 frost revision 3 = -200 from frost times 10"
+      "release 3.0; memory 48; u16 valve_seconds[3] = 600; i32 frost revision 3 = -200 from frost times 10"
     )
       == failed(
         1,
@@ -433,7 +454,7 @@ test "values are carried from minutes to seconds to milliseconds" with scenarios
       )
 
     expect report_of(
-      "release 3.0\nmemory 48\nu32 valve_ms[3] = 600000 from valve_seconds times 1000\ni16 frost revision 2 = -20 from frost times 10"
+      "release 3.0; memory 48; u32 valve_ms[3] = 600000 from valve_seconds times 1000; i16 frost revision 2 = -20 from frost times 10"
     ) == """
       Release 3.0 supports 1.0, 2.0.
       Memory: 48 bytes, 14 used, 9 held for older releases, 25 free.
@@ -470,7 +491,7 @@ test "values are carried from minutes to seconds to milliseconds" with scenarios
       """
 
     expect add_list(
-      "release 4.0\nmemory 48\nu32 valve_ms[3] = 600000 from valve_seconds times 100\ni16 frost revision 2 = -20"
+      "release 4.0; memory 48; u32 valve_ms[3] = 600000 from valve_seconds times 100; i16 frost revision 2 = -20"
     )
       == failed(
         1,
@@ -478,7 +499,7 @@ test "values are carried from minutes to seconds to milliseconds" with scenarios
       )
 
     expect report_of(
-      "release 4.0\nmemory 48\nretire 2.0\nu32 valve_ms[4] = 600000\ni16 frost revision 2 = -20"
+      "release 4.0; memory 48; retire 2.0; u32 valve_ms[4] = 600000; i16 frost revision 2 = -20"
     ) == """
       Release 4.0 supports 1.0, 3.0.
       Memory: 48 bytes, 18 used, 3 held for older releases, 27 free.
@@ -517,24 +538,25 @@ test "values are carried from minutes to seconds to milliseconds" with scenarios
 
 test "a source that's kept is carried from each of its pieces, by a factor that fits"
     with scenarios {
-  scenarios.run(main, autostart: false, files: [], () => {
-    expect add_list("release 1.0\nmemory 20\nu8 flow[2] = 5\nbool rain = true", "--first").exit_code
-      == 0
-    expect add_list("release 1.1\nmemory 20\nu8 flow[3] = 5\nbool rain = true").exit_code == 0
+  lists: List<Text> = [
+    "release 1.0; memory 20; u8 flow[2] = 5; bool rain = true",
+    "release 1.1; memory 20; u8 flow[3] = 5; bool rain = true",
+  ]
+  with_history(lists, () => {
     before = read_file("h")
     expect add_list(
-      "release 2.0\nmemory 20\nu8 flow[3] = 5\nu16 drip_flow[3] = 1 from flow times 258\nu8 rain_mode = 2 from rain"
+      "release 2.0; memory 20; u8 flow[3] = 5; u16 drip_flow[3] = 1 from flow times 258; u8 rain_mode = 2 from rain"
     )
       == failed(
         1,
         "drip_flow can't come from flow times 258, since not every u8 would then fit the type u16",
       )
     expect add_list(
-      "release 2.0\nmemory 20\nu8 flow[3] = 5\nu16 drip_flow[3] = 1 from flow times 0\nu8 rain_mode = 2 from rain"
+      "release 2.0; memory 20; u8 flow[3] = 5; u16 drip_flow[3] = 1 from flow times 0; u8 rain_mode = 2 from rain"
     ) == failed(2, "list: line 4: a factor is a whole number from 1 to 4294967295")
     expect read_file("h") == before
     expect report_of(
-      "release 2.0\nmemory 20\nu8 flow[3] = 5\nu16 drip_flow[3] = 1 from flow times 257\nu8 rain_mode = 2 from rain"
+      "release 2.0; memory 20; u8 flow[3] = 5; u16 drip_flow[3] = 1 from flow times 257; u8 rain_mode = 2 from rain"
     ) == """
       Release 2.0 supports 1.0, 1.1.
       Memory: 20 bytes, 10 used, 1 held for older releases, 9 free.
@@ -573,17 +595,18 @@ test "a source that's kept is carried from each of its pieces, by a factor that 
 }
 
 test "two runs at once can't give one setting two clauses" with scenarios {
-  with_tool(() => {
-    write_file("double", "release 2\nmemory 6\nu8 a = 1\nu16 c = 0 from a times 2")
-    write_file("triple", "release 3\nmemory 6\nu8 a = 1\nu16 c = 0 from a times 3")
-    check_concurrent("add h double", "add h triple")
+  with_history([one], () => {
+    check_added_at_once(
+      "release 2; memory 6; u8 a = 1; u16 c = 0 from a times 2",
+      "release 3; memory 6; u8 a = 1; u16 c = 0 from a times 3",
+    )
   })
 }
 
 test "settings go around a boot counter, whose bytes are recycled in the end" with scenarios {
-  scenarios.run(main, autostart: false, files: [], () => {
+  with_history([], () => {
     first = add_list(
-      "release 1.0\nmemory 24\nreserve 0x0010 4\nreserve 0 2\n\nu8 last_release = 0\nu16 valve_minutes[4] = 10\nu8 start_hour = 5\n",
+      "release 1.0; memory 24; reserve 0x0010 4; reserve 0 2; u8 last_release = 0; u16 valve_minutes[4] = 10; u8 start_hour = 5",
       "--first",
     )
     expect first.stdout == """
@@ -608,9 +631,9 @@ test "settings go around a boot counter, whose bytes are recycled in the end" wi
       """
 
     settings =
-      "u8 last_release = 0\nu16 valve_minutes[6] = 10\nu8 start_hour = 5\nbool rain_sensor = true"
-    common = "memory 24\nreserve 0 2\n{settings}"
-    expect report_of("release 2.0\n{common}\nreserve 16 4\nreserve 0x000c 1") == """
+      "u8 last_release = 0; u16 valve_minutes[6] = 10; u8 start_hour = 5; bool rain_sensor = true"
+    common = "memory 24; reserve 0 2; {settings}"
+    expect report_of("release 2.0; {common}; reserve 16 4; reserve 0x000c 1") == """
       Release 2.0 supports 1.0.
       Memory: 24 bytes, 15 used, 7 reserved, 0 held for older releases, 2 free.
 
@@ -642,15 +665,15 @@ test "settings go around a boot counter, whose bytes are recycled in the end" wi
 
       """
 
-    expect add_list("release 2.0\n{common}\nreserve 16 4") == failed(
+    expect add_list("release 2.0; {common}; reserve 16 4") == failed(
       1,
       "release 2.0 is already recorded with a different list, so give this one a new name",
     )
-    expect add_list("release 3.0\n{common}\nreserve 16 4\nreserve 12 1\nreserve 9 1")
+    expect add_list("release 3.0; {common}; reserve 16 4; reserve 12 1; reserve 9 1")
       == failed(1, "can't reserve byte 0x0009, where release 2.0 keeps valve_minutes[3]")
-    expect add_list("release 3.0\n{common}\nretire 1.0\nu32 litres = 0")
+    expect add_list("release 3.0; {common}; retire 1.0; u32 litres = 0")
       == failed(1, "no room: the new settings need 4 bytes, and the memory has 2 free")
-    expect report_of("release 3.0\n{common}\nretire 1.0\nretire 2.0\nu32 litres = 0") == """
+    expect report_of("release 3.0; {common}; retire 1.0; retire 2.0; u32 litres = 0") == """
       Release 3.0 supports no older release.
       Memory: 24 bytes, 19 used, 2 reserved, 0 held for older releases, 3 free.
 
@@ -683,75 +706,49 @@ test "settings go around a boot counter, whose bytes are recycled in the end" wi
 }
 
 test "a first release's ranges may leave no room, or make a bad list" with scenarios {
-  scenarios.run(main, autostart: false, files: [], () => {
-    heading = "release 1.0\nmemory 8"
-    expect add_list("{heading}\nreserve 3 2\nu32 litres = 0", "--first") == failed(
+  with_history([], () => {
+    heading = "release 1.0; memory 8"
+    expect add_list("{heading}; reserve 3 2; u32 litres = 0", "--first") == failed(
       1,
       "no room: the new settings need 4 bytes, and the memory has 6 free, but in gaps that are too narrow",
     )
-    expect add_list("{heading}\nreserve 6 3\nu8 start_hour = 5", "--first")
+    expect add_list("{heading}; reserve 6 3; u8 start_hour = 5", "--first")
       == failed(2, "list: line 3: the range runs past the end of the memory, which has 8 bytes")
-    expect add_list("{heading}\nreserve 0 3\nreserve 2 2\nu8 start_hour = 5", "--first")
+    expect add_list("{heading}; reserve 0 3; reserve 2 2; u8 start_hour = 5", "--first")
       == failed(2, "list: line 4: the range overlaps the one on line 3")
     expect read_file("h") is none
   })
 }
 
 test "a range adds nothing to the header, and changes no recorded release's output" with scenarios {
-  with_pump_delay_dropped(() => {
+  with_history(pump_delay_dropped, () => {
     commands = ["show h --release 2.0", "show h --release 2.0 --format c"]
     before = commands.map(command => run_command(command))
-    list = read_file("three") else panic("it was written")
-    expect add_list("{list}\nreserve 3 1", "--format c").stdout == header_of_three
+    expect add_list("{pump_delay_back}; reserve 3 1", "--format c").stdout
+      == header_with_pump_delay_back
     expect commands.map(command => run_command(command)) == before
   })
 }
 
 test "two runs at once can't give a byte to both a range and a setting" with scenarios {
-  with_tool(() => {
-    write_file("counter", "release 2\nmemory 6\nreserve 3 1")
-    check_concurrent("add h counter", "add h three")
+  with_history([one], () => {
+    check_added_at_once("release 2; memory 6; reserve 3 1", three)
   })
 }
 
-// Records a list in 16 bytes. Semicolons separate its lines.
-fn add_lines(lines: Str, options: Str = "") -> CommandResult {
-  add_list("memory 16;{lines}".replace(";", "\n"), options)
-}
-
-// The machine starts with these lists recorded in h, as releases 1, 2 and so on.
-fn with_releases(lists: [Str], scene: fn()) {
-  scenarios.run(main, autostart: false, files: [], () => {
-    for position, lines in lists {
-      options = if position == 0 { "--first" } else { "" }
-      expect add_lines("release {position + 1};{lines}", options).exit_code == 0
-    }
-
-    scene()
-  })
-}
-
-fn expect_refusal(lines: Str, message: Str, options: Str = "") {
-  before = read_file("h")
-  for dry_run in ["", "--dry-run"] {
-    expect add_lines(lines, "{options} {dry_run}") == failed(1, message)
-    expect read_file("h") == before
-  }
-}
-
-const in_minutes: Str = "u8 last_release = 0; u8 minutes = 10"
+const in_minutes: Text = "release 1; memory 16; u8 last_release = 0; u8 minutes = 10"
 
 test "last_release can't be dropped, or get a new type or revision, whatever the list retires"
     with scenarios {
   retire = each("", "retire 1")
-  with_releases([in_minutes], () => {
+  with_history([in_minutes], () => {
     expect_refusal(
-      "release 2; {retire}; u8 minutes = 10",
+      "release 2; memory 16; {retire}; u8 minutes = 10",
       "last_release can't be dropped, since the firmware reads it to tell which release ran last",
     )
     for line in ["u8 last_release revision 2 = 0", "u16 last_release = 0"] {
       expect_refusal(
-        "release 2; {retire}; {line}; u8 minutes = 10",
+        "release 2; memory 16; {retire}; {line}; u8 minutes = 10",
         "last_release can't get a new type or revision, since controllers that upgrade could be reset. Keep the ones that it's recorded with",
       )
     }
@@ -760,23 +757,24 @@ test "last_release can't be dropped, or get a new type or revision, whatever the
 
 test "only a history's first release may introduce last_release" with scenarios {
   retire = each("", "retire 1")
-  with_releases(["u8 minutes = 10"], () => {
+  with_history(["release 1; memory 16; u8 minutes = 10"], () => {
     expect_refusal(
-      "release 2; {retire}; {in_minutes}",
+      "release 2; memory 16; {retire}; u8 last_release = 0; u8 minutes = 10",
       "last_release can only be introduced by a history's first release, since controllers that ran an earlier one would be reset",
     )
-    expect add_lines("release 2; {retire}; u8 minutes = 10").exit_code == 0
+    expect add_list("release 2; memory 16; {retire}; u8 minutes = 10").exit_code == 0
   })
 }
 
-test "its default has to be 0, in the first release and in later ones" with scenarios {
+test "last_release has to have the default 0, in the first release and in later ones"
+    with scenarios {
   line = each("u8 last_release = 1", "u8 last_release = 255", "u8 last_release[2] = 0 1")
   message =
     "last_release has to have the default 0, or a reset that loses power could look finished"
-  with_releases([], () => {
-    expect_refusal("release 1; {line}; u8 minutes = 10", message, "--first")
-    expect add_lines("release 1; {in_minutes}", "--first").exit_code == 0
-    expect_refusal("release 2; {line}; u8 minutes = 10", message)
+  with_history([], () => {
+    expect_refusal("release 1; memory 16; {line}; u8 minutes = 10", message, "--first")
+    expect add_list(in_minutes, "--first").exit_code == 0
+    expect_refusal("release 2; memory 16; {line}; u8 minutes = 10", message)
   })
 }
 
@@ -795,9 +793,11 @@ const history_with_misuses = `
 test "a history with releases that would now be refused can be repeated and added to"
     with scenarios {
   seconds = "u16 seconds = 600 from minutes times 60"
-  with_releases([], () => {
+  with_history([], () => {
     write_file("h", history_with_misuses)
-    expect add_lines("release 3; u8 last_release = 0; {seconds}; u8 start_hour = 5").stdout == """
+    expect add_list(
+      "release 3; memory 16; u8 last_release = 0; {seconds}; u8 start_hour = 5"
+    ).stdout == """
       Release 3 supports 2.
       Memory: 16 bytes, 4 used, 0 held for older releases, 12 free.
 
@@ -818,35 +818,35 @@ test "a history with releases that would now be refused can be repeated and adde
 
       """
 
-    expect add_lines("release 1; u8 minutes = 10") == run_command("show h --release 1")
-    again = add_lines("release 2; retire 1; u8 last_release = 1; {seconds}")
+    expect add_list("release 1; memory 16; u8 minutes = 10") == run_command("show h --release 1")
+    again = add_list("release 2; memory 16; retire 1; u8 last_release = 1; {seconds}")
     expect again.stdout.contains("  write 0x0002  01     last_release\n")
     expect again == run_command("show h --release 2")
   })
 }
 
+const in_seconds: Text =
+  "release 2; memory 16; u8 last_release = 0; u16 seconds = 600 from minutes times 60"
+
 test "a clause is refused if the list retires every release that it could carry from"
     with scenarios {
-  with_releases([in_minutes], () => {
-    lines = "release 2; u8 last_release = 0; u16 seconds = 600 from minutes times 60"
+  with_history([in_minutes], () => {
     expect_refusal(
-      "{lines}; retire 1",
+      "{in_seconds}; retire 1",
       "seconds can't come from minutes, since no release that this list supports has that setting or a source of it. The retirement has to wait, or the clause go",
     )
-    expect add_lines(lines).stdout.contains("  seconds = minutes times 60\n")
+    expect add_list(in_seconds).stdout.contains("  seconds = minutes times 60\n")
   })
 }
 
-const in_seconds: Str = "u8 last_release = 0; u16 seconds = 600 from minutes times 60"
-
 test "a carried setting that's widened needs a clause of its own" with scenarios {
-  with_releases([in_minutes, in_seconds], () => {
-    lines = "release 3; retire 2; u8 last_release = 0; u32 seconds = 600"
+  with_history([in_minutes, in_seconds], () => {
+    lines = "release 3; memory 16; retire 2; u8 last_release = 0; u32 seconds = 600"
     expect_refusal(
       lines,
       "seconds is recorded with a clause, but never with the type u32. It needs its own clause, as in `from seconds`, or a new revision",
     )
-    expect add_lines("{lines} from seconds").stdout == """
+    expect add_list("{lines} from seconds").stdout == """
       Release 3 supports 1.
       Memory: 16 bytes, 5 used, 1 held for older releases, 10 free.
 
