@@ -132,3 +132,9 @@ test "one with a supported value in a range has no fleet" {
   history = decode(sample_with_ranges().replace(`7,"size":1`, `6,"size":1`))
   expect history.fleet_at(2) fails Clash { release: "2", conflict: :reserved, .. }
 }
+
+test "an empty list of ranges that was written by hand is saved again as it was" {
+  history = decode(sample.replace(`"retires":["1"],`, `"retires":["1"],"reserved":[],`))
+  expect history.releases[2].request().reserved == []
+  expect history.encode().contains(`"reserved": []`)
+}

@@ -869,3 +869,150 @@ test "a carried setting that's widened needs a clause of its own" with scenarios
       """
   })
 }
+
+// Release 1.1 shortens an array and carries frost into chill, and 2.0 retires both older releases.
+const chill_carried: List<Text> = [
+  "release 1.0; memory 16; u8 last_release = 0; u8 minutes[3] = 10 15 20; i8 frost = -2",
+  "release 1.1; memory 16; u8 last_release = 0; u8 minutes[2] = 10 15; i16 chill = -20 from frost times 10",
+  "release 2.0; memory 16; retire 1.0 1.1; {with_chill}",
+]
+
+const with_chill: Text = "u8 last_release = 0; u8 minutes[2] = 10 15; i16 chill = -20"
+
+test "a retired release is shown with the releases that it supported, and the newest with none"
+    with scenarios {
+  with_history(chill_carried, () => {
+    expect run_command("show h --release 1.1").stdout == """
+      Release 1.1 supports 1.0.
+      Memory: 16 bytes, 5 used, 2 held for older releases, 9 free.
+
+      Map
+        offset  bytes  type  setting
+        0x0000      1  u8    last_release
+        0x0001      2  u8    minutes[0-1]
+        0x0003      1  u8    minutes[2] (held, last used by 1.0)
+        0x0004      1  i8    frost (held, last used by 1.0)
+        0x0005      2  i16   chill
+        0x0007      9        (free)
+
+      Upgrade from 1.0
+        carry 0x0005 from 0x0004  chill = frost times 10
+        no longer reads minutes[2]
+        no longer reads frost
+
+      Blank controller
+        write 0x0000  00     last_release
+        write 0x0001  0a 0f  minutes[0-1]
+        write 0x0003  14     minutes[2] (for a rollback to 1.0)
+        write 0x0004  fe     frost (for a rollback to 1.0)
+        write 0x0005  ec ff  chill
+
+      """
+
+    expect run_command("show h").stdout == """
+      Release 2.0 supports no older release.
+      Memory: 16 bytes, 5 used, 0 held for older releases, 11 free.
+
+      Map
+        offset  bytes  type  setting
+        0x0000      1  u8    last_release
+        0x0001      2  u8    minutes[0-1]
+        0x0003      2        (free)
+        0x0005      2  i16   chill
+        0x0007      9        (free)
+
+      Blank controller
+        write 0x0000  00     last_release
+        write 0x0001  0a 0f  minutes[0-1]
+        write 0x0005  ec ff  chill
+
+      """
+  })
+}
+
+const header_with_chill: Str = embed "golden/chill.h"
+
+test "a retired release's header still carries a signed value" with scenarios {
+  with_history(chill_carried, () => {
+    expect run_command("show h --release 1.1 --format c")
+      == CommandResult { stdout: header_with_chill }
+  })
+}
+
+test "the same retirements in another order make a different list" with scenarios {
+  with_history(chill_carried, () => {
+    expect_refusal(
+      "release 2.0; memory 16; retire 1.1 1.0; {with_chill}",
+      "release 2.0 is already recorded with a different list, so give this one a new name",
+    )
+  })
+}
+
+test "the memory can't shrink past a value, even if it could hold them all" with scenarios {
+  with_history(chill_carried, () => {
+    expect_refusal(
+      "release 3.0; memory 6; {with_chill}",
+      "the memory is too small: release 2.0 keeps chill[0] past its end",
+    )
+  })
+}
+
+test "the memory can shrink into an older release's range, and what's left of it is held"
+    with scenarios {
+  settings = "u8 last_release = 0; u8 start_hour = 5"
+  with_history(["release 1; memory 12; reserve 6 6; {settings}"], () => {
+    expect report_of("release 2; memory 8; {settings}; u16 flow = 900") == """
+      Release 2 supports 1.
+      Memory: 8 bytes, 4 used, 2 held for older releases, 2 free.
+
+      Map
+        offset  bytes  type  setting
+        0x0000      1  u8    last_release
+        0x0001      1  u8    start_hour
+        0x0002      2  u16   flow
+        0x0004      2        (free)
+        0x0006      2        (held, last reserved by 1)
+
+      Upgrade from 1
+        write 0x0002  84 03  flow
+
+      Blank controller
+        write 0x0000  00     last_release
+        write 0x0001  05     start_hour
+        write 0x0002  84 03  flow
+
+      """
+  })
+}
+
+test "going back to a type that had no clause needs none, and nothing is carried into it"
+    with scenarios {
+  lists: List<Text> = [
+    "release 1; memory 16; u8 last_release = 0; u8 minutes = 10; u8 seconds = 30",
+    "release 2; memory 16; u8 last_release = 0; u8 minutes = 10",
+    "release 3; memory 16; retire 1; u8 last_release = 0; u16 seconds = 600 from minutes times 60",
+  ]
+  with_history(lists, () => {
+    expect report_of("release 4; memory 16; retire 3; u8 last_release = 0; u8 seconds = 30") == """
+      Release 4 supports 2.
+      Memory: 16 bytes, 2 used, 1 held for older releases, 13 free.
+
+      Map
+        offset  bytes  type  setting
+        0x0000      1  u8    last_release
+        0x0001      1  u8    minutes (held, last used by 2)
+        0x0002      1  u8    seconds
+        0x0003     13        (free)
+
+      Upgrade from 2
+        write 0x0002  1e  seconds
+        no longer reads minutes
+
+      Blank controller
+        write 0x0000  00  last_release
+        write 0x0001  0a  minutes (for a rollback to 2)
+        write 0x0002  1e  seconds
+
+      """
+  })
+}
