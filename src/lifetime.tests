@@ -1,6 +1,7 @@
 // Follows a controller through random releases, upgrades and rollbacks. The checks come from
 // SPEC.md's words: they read the recorded pieces and the controller's bytes for themselves.
 import random
+import /test/random_clauses { clause_text, random_source }
 import ./carry
 import ./clauses { BadClause }
 import ./fleet { Clash, Fleet }
@@ -8,7 +9,7 @@ import ./history { History, Release }
 import ./list_file
 import ./planner { Refusal }
 import ./samples { Value, addresses_in, random_ranges, value_name, values_of, width_of }
-import ./settings { Kind, Meaning }
+import ./settings { Kind, Meaning, Source }
 import ./upgrade
 
 // Each release uses some of the controller's bytes, and may use more or fewer than the last.
@@ -87,7 +88,7 @@ fn Life.random_setting(edit self, position: Int) -> Text {
   defaults = List.filled_by(1 + @rng.below(3), _ => @random_default(type_name))
   kind = Kind.from_name(type_name) else panic("it's a type")
   clause = if @has_clauses {
-    @random_clause(Meaning { name: "s{position}", kind, revision })
+    clause_text(@choose_source(Meaning { name: "s{position}", kind, revision }))
   } else {
     ""
   }
@@ -95,24 +96,14 @@ fn Life.random_setting(edit self, position: Int) -> Text {
   "{type_name} s{position}[{defaults.size}] revision {revision} = {defaults.join(" ")} {clause}"
 }
 
-// Starts a clause wherever one fits, often with the largest factor that is.
-fn Life.random_clause(edit self, meaning: Meaning) -> Text {
-  if @releases.any(release => values_of(release).any(had => had.meaning == meaning)) { return "" }
+// Gives a new setting a source wherever one fits, even if nothing could be carried from it.
+fn Life.choose_source(edit self, meaning: Meaning) -> Source? {
+  if @releases.any(release => values_of(release).any(had => had.meaning == meaning)) { return none }
   _ = @sources.swap_remove(meaning)  // An earlier list may have had it, and been refused.
-  kind = meaning.kind
-  narrower = values_of(@releases.last() else return "")
-    .map(had => had.meaning)
-    .filter(had => kind.holds(had.kind.lowest) and kind.holds(had.kind.highest))
-  source = @rng.choice(narrower) else return ""
-  largest = if source.kind.lowest < 0 {
-    kind.lowest / source.kind.lowest
-  } else {
-    kind.highest / source.kind.highest
-  }
-
-  factor = min(if @rng.below(2) == 0 { largest } else { 1 + @rng.below(3) }, largest)
-  @sources[meaning] = (source, factor)
-  "from {source.name} revision {source.revision} times {factor}"
+  candidates = values_of(try @releases.last()).map(had => had.meaning)
+  source = try random_source(edit @rng, meaning, candidates, factor_limit: 3)
+  @sources[meaning] = (source.meaning, source.factor)
+  source
 }
 
 // What an upgrade from the running release should carry into a value, if anything.

@@ -1,19 +1,4 @@
-import ./list_file
-
-// Records releases named 1, 2 and so on. Semicolons separate the lines of each list.
-fn recorded(lists: [Str]) -> List<Release> {
-  var releases = List<Release>()
-  for position, lines in lists {
-    releases = record(releases, listing("{position + 1}", lines)).releases
-  }
-
-  releases
-}
-
-fn listing(name: Str, lines: Str) -> Listing {
-  memory_line = if lines.contains("memory") { "" } else { "memory 8" }
-  list_file.parse("release {name};{memory_line};{lines}".replace(";", "\n"))
-}
+import ./samples { listing, recorded }
 
 // Gives the last release's pieces, each as NAME@OFFSET.
 fn pieces(lists: [Str]) -> Text {

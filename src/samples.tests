@@ -6,7 +6,7 @@ import ./list_file
 import ./memory { Cell }
 import ./planner
 import ./ranges { Range }
-import ./settings { Kind, Meaning }
+import ./settings { Kind, Listing, Meaning }
 
 pub fn cell(name: Str, kind: Kind, index: Size = 0) -> Cell {
   Cell { meaning: Meaning { name, kind }, index }
@@ -44,15 +44,24 @@ pub fn layout(release: Str, rows: [(Cell, Int, Int)], reserved: [Range] = []) ->
   }
 }
 
-// Records releases named 1, 2 and so on. Semicolons separate the lines of each list.
-pub fn fleet_of(lists: [Str]) -> Fleet {
+// Semicolons separate the lines. `memory_size` is for a list that gives none.
+pub fn listing(name: Str, lines: Str, memory_size: Int = 8) -> Listing {
+  memory_line = if lines.contains("memory") { "" } else { "memory {memory_size}" }
+  list_file.parse("release {name};{memory_line};{lines}".replace(";", "\n"))
+}
+
+// Records releases named 1, 2 and so on.
+pub fn recorded(lists: [Str], memory_size: Int = 8) -> List<Release> {
   var releases = List<Release>()
   for position, lines in lists {
-    list = "release {position + 1};memory 64;{lines}".replace(";", "\n")
-    releases = planner.record(releases, list_file.parse(list)).releases
+    releases = planner.record(releases, listing("{position + 1}", lines, memory_size)).releases
   }
 
-  History { releases }.fleet_at(lists.size - 1)
+  releases
+}
+
+pub fn fleet_of(lists: [Str]) -> Fleet {
+  History { releases: recorded(lists, memory_size: 64) }.fleet_at(lists.size - 1)
 }
 
 // One element as a firmware sees it. Its name has the setting's name, revision, type and index.

@@ -3,6 +3,7 @@ import exec
 import random
 import /src/history { Release }
 import /src/settings { Kind, Meaning }
+import ./random_clauses { clause_text, random_source }
 
 fn random_default(edit rng: random.Rng, kind: Kind) -> Text {
   if kind is :bool { return "{rng.below(2) == 0}" }
@@ -26,6 +27,7 @@ pub fn random_list(
     supported.retain(release => release.name != retired)
   }
 
+  candidates = if has_clauses { usable_sources(earlier, supported) } else { [] }
   for position in 0..Kind.all.size {
     if rng.below(3) == 0 { continue }
     revision = if has_clauses {
@@ -39,7 +41,8 @@ pub fn random_list(
     kind = Kind.all[(position + revision) % Kind.all.size]
     defaults = List.filled_by(1 + rng.below(5), _ => random_default(edit rng, kind))
     meaning = Meaning { name: "s_{position}", kind, revision }
-    clause = if has_clauses { random_clause(edit rng, meaning, earlier, supported) } else { "" }
+    is_new = not earlier.any(release => release.settings.any(had => had.meaning.value == meaning))
+    clause = if is_new { clause_text(random_source(edit rng, meaning, candidates)) } else { "" }
     list.add(
       "{kind.name} s_{position}[{defaults.size}] revision {revision} = {defaults.join(" ")} {clause}\n"
     )
@@ -48,28 +51,11 @@ pub fn random_list(
   list
 }
 
-// Starts a clause wherever one is allowed, often with the largest factor that is.
-fn random_clause(
-  edit rng: random.Rng,
-  meaning: Meaning,
-  earlier: [Release],
-  supported: [Release],
-) -> Text {
-  if earlier.any(release => release.settings.any(had => had.meaning.value == meaning)) { return "" }
-  kind = meaning.kind
-  narrower = (earlier.last() else return "").settings
+// The newest release's settings that a clause could carry something from.
+fn usable_sources(earlier: [Release], supported: [Release]) -> List<Meaning> {
+  (earlier.last() else return []).settings
     .map(had => had.meaning.value)
-    .filter(had => kind.holds(had.kind.lowest) and kind.holds(had.kind.highest))
     .filter(had => has_it_or_a_source(supported, had, earlier))
-  source = rng.choice(narrower) else return ""
-  largest = if source.kind.lowest < 0 {
-    kind.lowest / source.kind.lowest
-  } else {
-    kind.highest / source.kind.highest
-  }
-
-  factor = if rng.below(2) == 0 { largest } else { 1 + rng.below(largest) }
-  "from {source.name} revision {source.revision} times {factor}"
 }
 
 fn has_it_or_a_source(supported: [Release], meaning: Meaning, earlier: [Release]) -> Bool {
