@@ -142,6 +142,11 @@ fn random_request(edit rng: random.Rng, earlier: [Release]) -> Request {
   }
 }
 
+fn random_request_with_ranges(edit rng: random.Rng, earlier: [Release]) -> Request {
+  request = random_request(edit rng, earlier)
+  Request { ..request, reserved: random_ranges(edit rng, request.memory_size, earlier) }
+}
+
 // Has so few settings, and so often a new type or revision, that clauses lead on from one another.
 fn random_widening(edit rng: random.Rng, earlier: [Release]) -> Request {
   settings = List.filled_by(2, position => Setting {
@@ -192,35 +197,38 @@ fn carry_some(edit rng: random.Rng, edit listing: Listing, last: Listing) {
   }
 }
 
-// Returns the answers that a random history got.
-fn answers_from(
-  seed: u32,
-  has_clauses: Bool,
-  has_ranges: Bool = false,
-  widens: Bool = false,
-) -> List<Answer> {
+// What the lists of a random history have.
+type Style = plain | with_clauses | with_ranges | with_clauses_and_ranges | widening
+
+fn random_listing(
+  edit rng: random.Rng,
+  style: Style,
+  earlier: [Release],
+  accepted: [Listing],
+) -> Listing {
+  request = match style {
+    :plain | :with_clauses => random_request(edit rng, earlier)
+    :with_ranges | :with_clauses_and_ranges => random_request_with_ranges(edit rng, earlier)
+    :widening => random_widening(edit rng, earlier)
+  }
+
+  var listing = leave_off_revisions(edit rng, request)
+  last = accepted.last() else return listing
+  match style {
+    :plain | :with_ranges => {}
+    :with_clauses | :with_clauses_and_ranges => add_clauses(edit rng, edit listing, last)
+    :widening => carry_some(edit rng, edit listing, last)
+  }
+
+  listing
+}
+
+// Checks each answer that a random history gets against the model's, and returns them.
+fn answers_from(seed: u32, style: Style) -> List<Answer> {
   var rng = random.new(seed), releases = List<Release>(), answers = List<Answer>()
   var accepted = List<Listing>()
   for _ in 0..16 {
-    var request = if widens {
-      random_widening(edit rng, releases)
-    } else {
-      random_request(edit rng, releases)
-    }
-
-    if has_ranges {
-      request.reserved = random_ranges(edit rng, request.memory_size, releases)
-    }
-
-    var listing = leave_off_revisions(edit rng, request)
-    if has_clauses and accepted.last() is some(last) {
-      if widens {
-        carry_some(edit rng, edit listing, last)
-      } else {
-        add_clauses(edit rng, edit listing, last)
-      }
-    }
-
+    listing = random_listing(edit rng, style, releases, accepted)
     expected = expected_answer(releases, accepted, listing)
     answer = {
       releases = planner.record(releases, listing).releases
@@ -254,24 +262,24 @@ fn answers_from(
 
 test "a release is refused just when the model finds no way to lay it out" (seed: u32) {
   set_time_limit(120s)
-  for has_clauses in [false, true] { _ = answers_from(seed, has_clauses) }
+  for style in [Style.plain, :with_clauses] { _ = answers_from(seed, style) }
 }
 
 test "so is one with ranges, and for the same byte" (seed: u32) {
   set_time_limit(120s)
-  for has_clauses in [false, true] { _ = answers_from(seed, has_clauses, has_ranges: true) }
+  for style in [Style.with_ranges, :with_clauses_and_ranges] { _ = answers_from(seed, style) }
 }
 
 test "so is one whose settings keep being widened" (seed: u32) {
   set_time_limit(120s)
-  _ = answers_from(seed, has_clauses: true, widens: true)
+  _ = answers_from(seed, :widening)
 }
 
 test "the random histories often get each answer" {
   set_time_limit(120s)
   var answers = List<Answer>()
   for seed in 0..100 {
-    answers.append(answers_from(u32(seed), has_clauses: seed >= 50))
+    answers.append(answers_from(u32(seed), if seed < 50 { :plain } else { :with_clauses }))
   }
 
   for answer in [
@@ -290,8 +298,7 @@ test "the random histories often get each answer" {
 
 test "those with ranges often get each answer that a range bears on" {
   set_time_limit(120s)
-  answers =
-    List.filled_by(50, seed => answers_from(u32(seed), false, has_ranges: true)).flat_map(it => it)
+  answers = List.filled_by(50, seed => answers_from(u32(seed), :with_ranges)).flat_map(it => it)
   expect answers.count(each => each is :in_use(_, _)) >= 30
   for answer in [Answer.accepted, :too_small, :no_room] {
     expect answers.count(each => each == answer) >= 30
@@ -300,8 +307,7 @@ test "those with ranges often get each answer that a range bears on" {
 
 test "those that widen often get each answer about older clauses" {
   set_time_limit(120s)
-  answers =
-    List.filled_by(200, seed => answers_from(u32(seed), true, widens: true)).flat_map(it => it)
+  answers = List.filled_by(200, seed => answers_from(u32(seed), :widening)).flat_map(it => it)
   for answer in [Answer.carries_nothing, :needs_clause] {
     expect answers.count(each => each == answer) >= 30
   }
