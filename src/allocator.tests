@@ -29,7 +29,7 @@ fn allocated(picture: Str, settings: [Setting]) -> Text {
   drawn.utf8_lossy()
 }
 
-test "the widest go first, and equals keep the list's order" {
+test "the widest values are placed first, and equals keep the list's order" {
   settings = [setting("a", :u8), setting("b", :u16, 2), setting("c", :i32), setting("d", :bool)]
   expect allocated("............", settings) == "ccccbbbbad.."
 }
@@ -55,7 +55,7 @@ expect allocated("#", []) == "#"
 expect allocated("#", [setting("a", :u8)]) fails NoRoom { bytes_needed: 1, bytes_free: 0 }
 expect allocated(".#.#.", [setting("a", :u16)]) fails NoRoom { bytes_needed: 2, bytes_free: 3 }
 
-test "in every memory of 9 bytes, it gives up only if a full search does" {
+test "in every memory of 9 bytes, the allocator gives up only if a full search does" {
   set_time_limit(120s)
   (bytes, halves, words) = (each(1..=2), each(0..=3), each(0..=2))
   settings = [setting("a", :u8, bytes), setting("b", :u16, halves), setting("c", :u32, words)]

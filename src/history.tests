@@ -76,7 +76,7 @@ test "a clause reads back, and a history without one is saved as it always was" 
   expect not decode(sample).encode().contains("from")
 }
 
-test "a history with a clause that would have been refused is refused too" {
+test "a history is refused if it has a clause that would have been" {
   (before, after, message) = each(
     (`65537`, `65538`, "may not fit"),
     (`65537`, `0`, "times"),
@@ -93,7 +93,7 @@ test "a history with a clause that would have been refused is refused too" {
   expect error.contains(message)
 }
 
-test "so is one whose source was dropped before the release that precedes the clause" {
+test "a history is refused if a clause's source isn't in the release just before it" {
   dropped = sample_with_clause()
     .replace(`{"name":"3",`, `{"name":"x","memory_size":8,"settings":[]},{"name":"3",`)
   error = "{decode(dropped).releases.size}" catch e { "{e}" }
@@ -128,7 +128,7 @@ test "a history with ranges that no list could give is refused" {
   expect error.contains(message)
 }
 
-test "one with a supported value in a range has no fleet" {
+test "a history with a supported value in a range has no fleet" {
   history = decode(sample_with_ranges().replace(`7,"size":1`, `6,"size":1`))
   expect history.fleet_at(2) fails Clash { release: "2", conflict: :reserved, .. }
 }

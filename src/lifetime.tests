@@ -424,7 +424,7 @@ test "a setting that came back is torn only by a cut between its own bytes" {
   expect life.minutes_after_rollback() == minutes
 }
 
-test "it's whole again once an upgrade that resets it has finished, but not after any other" {
+test "a torn setting is whole again after an upgrade that resets it, but not after any other" {
   (target, minutes) = each((2, 0x012c), (3, 0x012c), (4, 0x032c))
   var life = after_dropping_minutes()
   life.add_release("memory 8\nu16 minutes = 0x012c")
@@ -435,7 +435,7 @@ test "it's whole again once an upgrade that resets it has finished, but not afte
   expect life.minutes_after_rollback() == minutes
 }
 
-test "once a rollback has read it torn, later releases keep it that way" {
+test "once a rollback has read a torn setting, later releases keep it that way" {
   var life = after_dropping_minutes()
   life.add_release("memory 8\nu16 minutes = 0x012c")
   life.install(2, power: 1)
@@ -444,7 +444,7 @@ test "once a rollback has read it torn, later releases keep it that way" {
   expect life.values_in_use()[0].load(life.eeprom) == 0x032c
 }
 
-test "it's reset, and can be torn, even if only a release that's skipped brought it back" {
+test "a setting is reset, and can be torn, even if only a skipped release brought it back" {
   (power, minutes) = each((1, 0x032c), (2, 0x012c))
   var life = after_dropping_minutes()
   life.add_release("memory 8\nu16 minutes = 0x012c")
@@ -453,7 +453,7 @@ test "it's reset, and can be torn, even if only a release that's skipped brought
   expect life.minutes_after_rollback() == minutes
 }
 
-test "it can't be torn if it came back with a new revision" {
+test "a setting can't be torn if it came back with a new revision" {
   var life = after_dropping_minutes()
   life.add_release("memory 8\nu16 minutes revision 2 = 0x012c")
   life.install(2, power: each(0..=2))

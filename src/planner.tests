@@ -56,7 +56,7 @@ test "a revision that's left off is refused, however long ago the setting was la
   )
 }
 
-test "the refusal names the list's first such setting, and the newest release that has it" {
+test "the refusal names the first setting whose revision is left off, and its newest release" {
   expect pieces_after_revising([
     "u8 b revision 2 = 1",
     "",
@@ -64,7 +64,7 @@ test "the refusal names the list's first such setting, and the newest release th
   ]) fails Refusal.revision_left_off("b", 2, "3")
 }
 
-test "it comes after an unknown retirement, and before any refusal about types or room" {
+test "a revision that's left off is refused after an unknown retirement, and before types or room" {
   expect pieces_after_revising(["retire 9; u8 a = 1"]) fails Refusal.unknown_retired("9")
   lines = each("i8 b revision 3 = 1", "u32 c[2] = 1", "memory 1")
   expect pieces_after_revising(["{lines}; u8 a = 1"]) fails Refusal.revision_left_off("a", 2, "2")
@@ -163,13 +163,13 @@ expect pieces(["u8 a = 1; u8 b = 1 from a"]) fails Refusal.bad_clause(BadClause 
   ..,
 })
 
-test "every value of its source has to fit" {
+test "every value of a clause's source has to fit" {
   expect refusal_after_carrying(["u32 c = 1 from b times 65537"]) == "accepted"
   expect refusal_after_carrying(["u32 b revision 2 = 1 from b times 65538"])
     == "b revision 2 can't come from b times 65538, since not every u16 would then fit the type u32"
 }
 
-test "a supported release has to have the source, or any source further back" {
+test "a supported release has to have a new clause's source, or any source further back" {
   (retired, is_accepted) = each(("3", true), ("2 3", true), ("1 3", true), ("1 2 3", false))
   answer = refusal_after_carrying([
     "memory 16; u16 c = 1 from b",
@@ -178,13 +178,13 @@ test "a supported release has to have the source, or any source further back" {
   expect answer.starts_with(if is_accepted { "accepted" } else { "d can't come from c, since no " })
 }
 
-test "an older release that has the source will do, but not one with just its name" {
+test "an older release with a clause's source will do, but not one with just the source's name" {
   last = "retire 3; u16 b = 1 from a revision 2"
   expect pieces(["u8 a revision 2 = 1", "", "u8 a revision 2 = 1", last]) == "b@1"
   expect pieces(["u8 a = 1", "", "u8 a revision 2 = 1", last]) fails Refusal.bad_clause(_)
 }
 
-test "any other fault in the same clause comes first" {
+test "a source that's missing or doesn't fit is reported before there being nothing to carry" {
   (clause, start) = each(("x", "x revision 1, which"), ("b times 2", "b times 2, since not every"))
   expect refusal_after_carrying(["retire 1 2; u16 c = 1 from {clause}"])
     .starts_with("c can't come from {start}")
@@ -206,7 +206,7 @@ test "a new type needs its own clause or a new revision, however long ago the cl
   expect refusal_after_carrying([between, "u32 b revision 3 = 1"]) == "accepted"
 }
 
-test "the clause that it suggests has the setting's revision" {
+test "the clause that's suggested for a new type has the setting's revision" {
   lists = ["u8 a = 1", "u8 a revision 2 = 1 from a"]
   expect pieces(lists + ["retire 2; u16 a revision 2 = 1 from a revision 2"]) == "a@1"
   _ = recorded(lists + ["retire 2; u16 a revision 2 = 1"]) catch Refusal(refusal) {
@@ -229,21 +229,21 @@ test "a type that's recorded needs no clause, even if it never had one" {
   expect recorded(lists)[3].settings[0].source is none
 }
 
-test "the refusal is for the first setting at fault, whatever its fault" {
+test "of a missing source, one that doesn't fit and a changed clause, the list's first is named" {
   faults = ["u8 c = 1 from x", "u8 d = 1 from b", "u16 b = 1 from z"]
   first = each(0..3)
   lines = "u8 e = 1 from z; {(faults[first..] + faults[..first]).join(";")}"
   expect refusal_after_carrying([lines]).starts_with(["c ", "d ", "b "][first])
 }
 
-test "that goes for a clause that can't carry anything, and for one that's needed" {
+test "of a missing source, nothing to carry and a needed clause, the list's first is named" {
   faults = ["u8 c = 1 from x", "u8 d = 1 from z", "u32 b = 1"]
   first = each(0..3)
   lines = "retire 1 2; {(faults[first..] + faults[..first]).join(";")}"
   expect refusal_after_carrying([lines]).starts_with(["c ", "d ", "b "][first])
 }
 
-test "it comes after those about revisions and types, and before those about room" {
+test "a bad clause is refused after revisions and types, and before room" {
   bad = "u8 c = 1 from x"
   expect pieces_after_revising(["{bad}; u8 a = 1"]) fails Refusal.revision_left_off("a", 2, "2")
   expect after_carrying(["{bad}; i8 z = 1"]) fails Refusal.type_changed(_, :u8, "1")
@@ -319,7 +319,7 @@ test "a range can't take any byte of a value that the list keeps, even if every 
   expect in_the_way([first, "{retire}; {first}; reserve 4 2"]) == "accepted"
 }
 
-test "nor of one that it drops, until the last release to have it is retired" {
+test "a range can't take a dropped value's bytes until the last release to have it is retired" {
   first = "u8 a[2] = 1"
   expect in_the_way([first, first, "", "reserve 1 1"]) == "1 a[1] 2"
   expect in_the_way([first, first, "", "retire 2; reserve 1 1"]) == "1 a[1] 1"
@@ -328,7 +328,7 @@ test "nor of one that it drops, until the last release to have it is retired" {
   expect pieces([first, "retire 1; u8 a revision 2 = 1; reserve 0 2"]) == "a@2"
 }
 
-test "the refusal is for the lowest such byte, whoever has it and whatever the order of the lines" {
+test "a range is refused for the lowest byte in use, whoever has it and whatever the lines' order" {
   first = "u8 a = 1; u8 b = 1; u8 c = 1"
   lines = each("reserve 2 1; reserve 1 1", "reserve 1 1; reserve 2 1", "reserve 1 7")
   expect in_the_way([first, "u8 c = 1; u8 b = 1; {lines}"]) == "1 b[0] 1"
@@ -336,7 +336,7 @@ test "the refusal is for the lowest such byte, whoever has it and whatever the o
   expect in_the_way([first, "u8 b = 1", "u8 b = 1; retire 2; {lines}"]) == "1 b[0] 2"
 }
 
-test "it comes after those about clauses, and before those about room or the memory's size" {
+test "a range in use is refused after clauses, and before room or the memory's size" {
   first = "u32 a = 1"
   expect recorded([first, "reserve 1 1; u8 b = 1 from x"]) fails Refusal.bad_clause(_)
   expect in_the_way([first, "reserve 1 1; {each("u32 b[2] = 1", "memory 2")}"]) == "1 a[0] 1"

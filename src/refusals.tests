@@ -265,12 +265,14 @@ test "a release is refused just when the model finds no way to lay it out" (seed
   for style in [Style.plain, :with_clauses] { _ = answers_from(seed, style) }
 }
 
-test "so is one with ranges, and for the same byte" (seed: u32) {
+test "a release with ranges is refused just when the model refuses it, and for the same byte" (
+  seed: u32,
+) {
   set_time_limit(120s)
   for style in [Style.with_ranges, :with_clauses_and_ranges] { _ = answers_from(seed, style) }
 }
 
-test "so is one whose settings keep being widened" (seed: u32) {
+test "a release that widens settings is refused just when the model refuses it" (seed: u32) {
   set_time_limit(120s)
   _ = answers_from(seed, :widening)
 }
@@ -296,7 +298,7 @@ test "the random histories often get each answer" {
   }
 }
 
-test "those with ranges often get each answer that a range bears on" {
+test "the random histories with ranges often get each answer that a range bears on" {
   set_time_limit(120s)
   answers = List.filled_by(50, seed => answers_from(u32(seed), :with_ranges)).flat_map(it => it)
   expect answers.count(each => each is :in_use(_, _)) >= 30
@@ -305,7 +307,7 @@ test "those with ranges often get each answer that a range bears on" {
   }
 }
 
-test "those that widen often get each answer about older clauses" {
+test "the random histories that widen settings often get each answer about older clauses" {
   set_time_limit(120s)
   answers = List.filled_by(200, seed => answers_from(u32(seed), :widening)).flat_map(it => it)
   for answer in [Answer.carries_nothing, :needs_clause] {
