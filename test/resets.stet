@@ -12,51 +12,18 @@ import ./helpers { has_compiler, random_list }
 
 const history_count = 3  // with no clauses, and as many again with them
 const releases_per_history = 6
-const eeprom_size = 1024
+const eeprom_size = 1024  // as in firmware.c
 
 const readme: Str = embed "../README.md"
+const firmware_files = embed "firmware/"
 
 type Eeprom = List<u8>
 
-// Starts on each memory in the file `before`, and puts what that leaves in `after`. It also puts in
-// `cuts` what a power cut would have left ahead of each byte that it wrote.
-const firmware = `
-  #include <stdio.h>
-  #include "setmap.h"
-
-  static uint8_t eeprom[EEPROM_SIZE];
-  static FILE *cuts;
-
-  static void store(uint16_t offset, const uint8_t *bytes, size_t size) {
-    for (size_t i = 0; i < size; i++) {
-      if (cuts) fwrite(eeprom, sizeof eeprom, 1, cuts);
-      eeprom[offset + i] = bytes[i];
-    }
-  }
-
-  #ifdef HAS_CLAUSE
-  static void load(uint16_t offset, uint8_t *bytes, size_t size) {
-    for (size_t i = 0; i < size; i++) bytes[i] = eeprom[offset + i];
-  }
-  #define setmap_upgrade(last, store) setmap_upgrade(last, store, load)
-  #endif
-
-  int main(int argc, char **argv) {
-    FILE *before = fopen("before", "rb"), *after = fopen(argv[1], "wb");
-    if (argc > 2) cuts = fopen(argv[2], "wb");
-    while (fread(eeprom, sizeof eeprom, 1, before)) {
-  #include "start.inc"
-      fwrite(eeprom, sizeof eeprom, 1, after);
-    }
-  }
-  `
-
-fn start_code() -> Text {
-  lines = readme.lines()
-  first = lines.find_where(line => line.starts_with("    #if SETMAP_RELEASE_NUMBER"))
-    else panic("README.md has the start code")
-  count = lines[first..].find_where(line => line.is_empty()) else panic("a blank line ends it")
-  lines[first..first + count].join("\n") + "\n"
+// This script doesn't know where the project is, so it lays out a copy of what build.sh needs.
+fn copy_sources() {
+  io.make_folders("test/firmware", durable: false)
+  io.save("README.md", readme, durable: false)
+  for (name, bytes) in firmware_files { io.save("test/firmware/{name}", bytes, durable: false) }
 }
 
 fn firmware_path(position: Int) -> Path {
@@ -68,11 +35,10 @@ fn firmware_path(position: Int) -> Path {
 fn build(recorded: History) {
   position = recorded.releases.size - 1
   fleet = recorded.fleet_at(position)
-  reader = if fleet.links.is_empty() { "" } else { "#define HAS_CLAUSE\n" }
+  io.save("history", recorded.encode(), durable: false)
   io.save("setmap.h", c_header.text(recorded.releases, fleet, is_recorded: true), durable: false)
-  io.save("firmware.c", "#define EEPROM_SIZE {eeprom_size}\n{reader}{firmware}\n", durable: false)
   _ = exec.output(
-    "cc -std=c99 -pedantic -Wall -Wextra -Werror -o {exec.any_argument(firmware_path(position))} firmware.c",
+    "sh test/firmware/build.sh {exec.any_argument(firmware_path(position))}",
     timeout: 1m,
   )
 }
@@ -84,14 +50,14 @@ fn read_memories(path: Path) -> List<Eeprom> {
 // What each memory holds once the release at this position has started on it.
 fn started(position: Int, memories: [Eeprom]) -> List<Eeprom> {
   io.save("before", memories.flat_map(memory => memory), durable: false)
-  _ = exec.output("{firmware_path(position)} after", timeout: 1m)
+  _ = exec.output("{firmware_path(position)}", timeout: 1m)
   read_memories("after")
 }
 
 // What it may hold if the power fails first.
 fn cut_short(position: Int, memory: Eeprom) -> List<Eeprom> {
   io.save("before", memory, durable: false)
-  _ = exec.output("{firmware_path(position)} after cuts", timeout: 1m)
+  _ = exec.output("env CUTS=cuts {exec.any_argument(firmware_path(position))}", timeout: 1m)
   read_memories("cuts")
 }
 
@@ -138,7 +104,7 @@ fn main() {
     return
   }
 
-  io.save("start.inc", start_code())
+  copy_sources()
   var from_retired = 0
   for seed in 0..2 * history_count {
     var rng = random.new(u32(seed)), releases = List<Release>()
