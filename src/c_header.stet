@@ -109,11 +109,11 @@ fn accessor(placed: Placed) -> Text {
 
 fn upgrade_cases(releases: [Release], fleet: Fleet) -> Text {
   var cases = ""
-  for source, layout in fleet.layouts {
+  for from, layout in fleet.layouts {
     position = history.find(releases, layout.release) else panic("the fleet is from this history")
     cases.add("  case {position + 1}:  // {layout.release}\n")
-    cases.add(statements(fleet, steps_from(fleet, source), "    "))
-    for run in runs_from(fleet, source) { cases.add(carry_statement(fleet, run)) }
+    cases.add(statements(fleet, steps_from(fleet, from), "    "))
+    for run in runs_from(fleet, from) { cases.add(carry_statement(fleet, run)) }
     cases.add("    return true;\n")
   }
 
@@ -123,10 +123,10 @@ fn upgrade_cases(releases: [Release], fleet: Fleet) -> Text {
 fn carry_statement(fleet: Fleet, run: Run) -> Text {
   first = run.first
   kind = first.source.meaning.kind
-  to = "{hex_offset(first.offset)}, {first.cell.width()}"
-  from = "{hex_offset(first.source_offset)}, {kind.width}, {kind.lowest < 0}"
+  written_at = "{hex_offset(first.offset)}, {first.cell.width()}"
+  read_at = "{hex_offset(first.source_offset)}, {kind.width}, {kind.lowest < 0}"
   "    // {run_label(fleet, run)}\n"
-    + "    setmap_carry(store, load, {run.count}, {to}, {from}, {first.source.factor}u);\n"
+    + "    setmap_carry(store, load, {run.count}, {written_at}, {read_at}, {first.source.factor}u);\n"
 }
 
 fn statements(fleet: Fleet, steps: [Step], indent: Str) -> Text {

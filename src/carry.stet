@@ -15,7 +15,7 @@ pub data Carry {
   offset: Offset,
   source: Source,
   source_offset: Offset,
-  release: Size,  // the position in the fleet of the last release that has the cell
+  newest_position: Size,  // in the fleet, of the last release to have the cell
 }
 
 // Carries consecutive elements, which are adjacent in both places.
@@ -79,8 +79,8 @@ pub fn runs_from(fleet: Fleet, from: Size) -> List<Run> {
       if run.has(cell) {
         run.offset_of(cell) + cell.width() <= fleet.memory.size()
           and not layout.slots.has(cell)
-          and every release in fleet.layouts {
-            every other, slot in release.slots {
+          and every any_layout in fleet.layouts {
+            every other, slot in any_layout.slots {
               other == cell or are_apart(cell, run.offset_of(cell), other, slot.offset)
             }
           }
@@ -92,8 +92,8 @@ pub fn runs_from(fleet: Fleet, from: Size) -> List<Run> {
   claim every run in result {
     every cell: Cell {
       if run.has(cell) {
-        every release in fleet.layouts {
-          is_clear(run.offset_of(cell), cell.width(), release.reserved)
+        every any_layout in fleet.layouts {
+          is_clear(run.offset_of(cell), cell.width(), any_layout.reserved)
         }
       }
     }
@@ -116,8 +116,8 @@ spec fn is_due(carry: Carry, fleet: Fleet, from: Size) -> Bool {
 fn carries_from(fleet: Fleet, from: Size) -> List<Carry> {
   proved require from < fleet.layouts.size
   claim every carry in result { is_due(carry, fleet, from) }
-  claim every cell, release in fleet.newest {
-    if needs_value(fleet, from, cell, release) and is_carried(cell, fleet, from) {
+  claim every cell, newest in fleet.newest {
+    if needs_value(fleet, from, cell, newest) and is_carried(cell, fleet, from) {
       any carry in result { carry.cell == cell }
     }
   }
@@ -125,7 +125,7 @@ fn carries_from(fleet: Fleet, from: Size) -> List<Carry> {
   layout = fleet.layouts[from]
   nearest = lineage.nearest_sources(fleet.links, layout)
   var carries = List<Carry>()
-  for cell, release in fleet.newest {
+  for cell, newest in fleet.newest {
     invariant every carry in carries { is_due(carry, fleet, from) }
     invariant every done, last in fleet.newest {
       if not _rest.has(done)
@@ -136,9 +136,15 @@ fn carries_from(fleet: Fleet, from: Size) -> List<Carry> {
     }
 
     source_offset = lineage.source_offset(cell, nearest, layout) else continue
-    if needs_value(fleet, from, cell, release) {
+    if needs_value(fleet, from, cell, newest) {
       offset = fleet.memory.homes[cell]
-      carries.push(Carry { cell, offset, source: nearest[cell.meaning], source_offset, release })
+      carries.push(Carry {
+        cell,
+        offset,
+        source: nearest[cell.meaning],
+        source_offset,
+        newest_position: newest,
+      })
     }
   }
 
@@ -188,5 +194,5 @@ fn Carry.is_in(self, run: Run, place: Int) -> Bool {
     and @offset == first.offset + place * @cell.width()
     and @source == first.source
     and @source_offset == first.source_offset + place * @source.meaning.kind.width
-    and @release == first.release
+    and @newest_position == first.newest_position
 }

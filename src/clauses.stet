@@ -9,7 +9,7 @@ pub type Fault =
   | may_not_fit(Source)
   | carries_nothing(Source)
   | recorded_with(Source?)
-  | left_off
+  | needs_clause
 
 pub BadClause is Shown {
   fn text(self) -> Text {
@@ -20,7 +20,7 @@ pub BadClause is Shown {
       :carries_nothing(source) => "{name} can't come from {source.meaning.label("")}, since no release that this list supports has that setting or a source of it. The retirement has to wait, or the clause go"
       :recorded_with(some(source)) => "{name} is already recorded as coming from {source.label()}. Repeat that clause, or leave it off"
       :recorded_with(none) => "{name} is already recorded with no clause. To carry a value into it, give it a new revision or a new name"
-      :left_off => "{name} is recorded with a clause, but never with the type {@setting.kind.name}. It needs its own clause, as in `from {name}`, or a new revision"
+      :needs_clause => "{name} is recorded with a clause, but never with the type {@setting.kind.name}. It needs its own clause, as in `from {name}`, or a new revision"
     }
   }
 }
@@ -153,7 +153,7 @@ pub fn new_sources(earlier: [Release], listing: Listing) -> Map<SettingName, Sou
     meaning = setting.meaning
     clause = listing.clauses.get(meaning.name) else {
       if with_clauses.has((meaning.name, meaning.revision)) and not recorded.has(meaning) {
-        fail BadClause { setting: meaning, fault: :left_off }
+        fail BadClause { setting: meaning, fault: :needs_clause }
       }
 
       continue

@@ -10,7 +10,7 @@ pub data Layout { release: ReleaseName, slots: Map<Cell, Slot>, reserved: List<R
   where every cell, slot in slots { cell.meaning.kind.holds(slot.default) }
 
 // Every setting has an element 0.
-pub fn Layout.has_setting(self, meaning: Meaning) -> Bool { @slots.has(Cell { meaning, index: 0 }) }
+pub fn Layout.has_meaning(self, meaning: Meaning) -> Bool { @slots.has(Cell { meaning, index: 0 }) }
 
 // Whether it has each element of these settings with its default, and nothing else.
 pub spec fn Layout.has_just(self, settings: [Setting]) -> Bool {

@@ -120,7 +120,7 @@ fn starts_clauses_in_order(releases: [Release]) -> Bool {
   true
 }
 
-pub spec fn has_setting(release: Release, name: Str) -> Bool {
+pub spec fn has_setting_named(release: Release, name: Str) -> Bool {
   any placed in release.settings { placed.meaning.value.name == name }
 }
 
@@ -229,7 +229,7 @@ pub proof fn layout_is_as_requested(release: Release) {
 // The carries and their claims both ask a layout which settings it has, so this checks its answer.
 pub proof fn layout_has_its_settings(release: Release, meaning: Meaning) {
   claim if release.layout() returns layout {
-    layout.has_setting(meaning) == has_meaning(release, meaning)
+    layout.has_meaning(meaning) == has_meaning(release, meaning)
   }
 }
 

@@ -1,6 +1,6 @@
 // The setting in which the firmware notes which release ran last. It's read before any step has
 // run, so every release has to look for it in the same place.
-import ./history { Release, has_meaning, has_setting, was_recorded }
+import ./history { Release, has_meaning, has_setting_named, was_recorded }
 import ./memory { Cell }
 import ./settings { Meaning, Setting }
 
@@ -26,10 +26,10 @@ pub Misuse is Shown {
 
 // Retired releases count too, since no retirement makes it safe to move.
 pub spec fn has_misuse(misuse: Misuse, settings: [Setting], earlier: [Release]) -> Bool {
-  was_had = any release in earlier { has_setting(release, name) }
+  was_had = any release in earlier { has_setting_named(release, name) }
   is_listed = any setting in settings { setting.meaning.name == name }
   match misuse {
-    :dropped => not is_listed and earlier.last() is some(newest) and has_setting(newest, name)
+    :dropped => not is_listed and earlier.last() is some(newest) and has_setting_named(newest, name)
     :changed => was_had and any setting in settings {
       setting.meaning.name == name and not was_recorded(setting.meaning, earlier)
     }

@@ -220,8 +220,8 @@ fn expect_clauses_to_carry(recorded: History) {
 
   fleet = recorded.fleet_at(recorded.releases.size - 1)
   var carried = Set<Meaning>()
-  for source in 0..fleet.older().size {
-    for run in carry.runs_from(fleet, source) { carried.add(run.first.cell.meaning) }
+  for from in 0..fleet.older().size {
+    for run in carry.runs_from(fleet, from) { carried.add(run.first.cell.meaning) }
   }
 
   for placed in with_clauses { expect carried.has(placed.meaning.value) }
@@ -235,7 +235,7 @@ fn Life.install(edit self, target: Int, power: Int? = none) {
   var before = Map<Text, Int>()
   for value in @values_in_use() { before[value.name] = value.load(@eeprom) }
 
-  is_rollback = @running is some(source) and source > target
+  is_rollback = @running is some(from) and from > target
   if not is_rollback and not @run_steps(target, before, power) { return }
   for value in values_of(@releases[target]) {
     found = value.load(@eeprom)
@@ -262,24 +262,24 @@ fn Life.values_in_use(self) -> List<Value> { values_of(@releases[@running else r
 fn Life.run_steps(edit self, target: Int, before: Map<Text, Int>, power: Int?) -> Bool {
   // The firmware only knows the history up to itself.
   fleet = History { releases: @releases[..target + 1] }.fleet_at(target)
-  source = @running.map(
+  from = @running.map(
     running => fleet.layouts.find_where(layout => layout.release == "r{running}")
       else panic("it's supported")
   )
   in_use = @values_in_use()
   returning = @wide_values_that_return(target)
-  if source is some(position) {
+  if from is some(position) {
     warned = upgrade.at_risk(fleet, position).map(cell => value_name(cell.meaning, cell.index))
     expect Set.of(warned) == Set.of(returning)
   }
 
-  defaults = upgrade.steps_from(fleet, source).map(step => (Int(step.offset), step.bytes))
+  defaults = upgrade.steps_from(fleet, from).map(step => (Int(step.offset), step.bytes))
   later = @releases[(@running else target) + 1..target + 1]
     .filter(release => fleet.layouts.any(layout => layout.release == release.name))
     .flat_map(release => values_of(release))
   reserved = reserved_by(@releases[target]) + reserved_by(@releases[@running else target])
   var bytes_written = 0
-  for at, (offset, bytes) in defaults + @carries(fleet, source) {
+  for at, (offset, bytes) in defaults + @carries(fleet, from) {
     expect offset + bytes.size <= @releases[target].memory_size
     for place, byte in bytes {
       if power == bytes_written {
@@ -309,9 +309,9 @@ fn Life.run_steps(edit self, target: Int, before: Map<Text, Int>, power: Int?) -
 }
 
 // The offset and the bytes of each element that the runs carry, as a firmware would work them out.
-fn Life.carries(self, fleet: Fleet, source: Size?) -> List<(Int, List<u8>)> {
+fn Life.carries(self, fleet: Fleet, from: Size?) -> List<(Int, List<u8>)> {
   var writes = List<(Int, List<u8>)>()
-  for run in carry.runs_from(fleet, source else return []) {
+  for run in carry.runs_from(fleet, from else return []) {
     first = run.first
     (kind, width) = (first.source.meaning.kind, first.cell.width())
     for place in 0..run.count {
@@ -326,15 +326,15 @@ fn Life.carries(self, fleet: Fleet, source: Size?) -> List<(Int, List<u8>)> {
 // Names the values of several bytes that the running release lacks, but that one before it and one
 // after it both have, among the releases that the target supports.
 fn Life.wide_values_that_return(self, target: Int) -> List<Text> {
-  source = @running else return []
+  from = @running else return []
   known = @releases[..target + 1]
   var earlier = Set<Text>(), returning = List<Text>()
   for position, release in known {
     if known.any(other => other.retires.has(release.name)) { continue }
     for value in values_of(release).filter(value => value.width > 1) {
-      if position < source { earlier.add(value.name) }
-      if position == source { _ = earlier.swap_remove(value.name) }
-      if position > source and earlier.has(value.name) { returning.push(value.name) }
+      if position < from { earlier.add(value.name) }
+      if position == from { _ = earlier.swap_remove(value.name) }
+      if position > from and earlier.has(value.name) { returning.push(value.name) }
     }
   }
 

@@ -8,7 +8,7 @@ pub spec data Origin { meaning: Meaning, factor: Int }
 // The nearest of a setting and its sources that a layout has, with every factor on the way. A
 // source is older than its setting, so its own link is an earlier one.
 pub spec fn origin(meaning: Meaning, links: [Link], layout: Layout) -> Origin? {
-  if layout.has_setting(meaning) { return Origin { meaning, factor: 1 } }
+  if layout.has_meaning(meaning) { return Origin { meaning, factor: 1 } }
   last = links.last() else return none
   earlier = links[..links.size - 1]
   if last.setting != meaning { return origin(meaning, earlier, layout) }
@@ -19,7 +19,7 @@ pub spec fn origin(meaning: Meaning, links: [Link], layout: Layout) -> Origin? {
 // So passing over the later links loses none: `origin` follows each link, and stops where there's
 // none.
 pub proof fn follows_every_link(meaning: Meaning, links: [Link], layout: Layout) {
-  require are_in_order(links), not layout.has_setting(meaning)
+  require are_in_order(links), not layout.has_meaning(meaning)
   claim every link in links {
     if link.setting == meaning {
       if origin(link.source.meaning, links, layout) is some(further) {
@@ -36,13 +36,6 @@ pub proof fn follows_every_link(meaning: Meaning, links: [Link], layout: Layout)
   if not links.is_empty() { follows_every_link(meaning, links[..links.size - 1], layout) }
 }
 
-// Whether a layout lacks a cell's setting, but has the same element of that setting's origin.
-pub spec fn is_carried(cell: Cell, links: [Link], layout: Layout) -> Bool {
-  not layout.has_setting(cell.meaning)
-    and origin(cell.meaning, links, layout) is some(found)
-    and layout.slots.has(Cell { meaning: found.meaning, index: cell.index })
-}
-
 pub spec fn is_origin(source: Source, meaning: Meaning, links: [Link], layout: Layout) -> Bool {
   origin(meaning, links, layout) is some(found)
     and found.meaning == source.meaning
@@ -52,9 +45,9 @@ pub spec fn is_origin(source: Source, meaning: Meaning, links: [Link], layout: L
 spec fn are_nearest(nearest: Map<Meaning, Source>, links: [Link], layout: Layout) -> Bool {
   every meaning: Meaning {
     if nearest.get(meaning) is some(source) {
-      not layout.has_setting(meaning) and is_origin(source, meaning, links, layout)
+      not layout.has_meaning(meaning) and is_origin(source, meaning, links, layout)
     } else {
-      layout.has_setting(meaning) or origin(meaning, links, layout) is none
+      layout.has_meaning(meaning) or origin(meaning, links, layout) is none
     }
   }
 }
@@ -74,8 +67,8 @@ pub fn nearest_sources(links: [Link], layout: Layout) -> Map<Meaning, Source> {
       source.fits(meaning.kind) and any earlier in links[..at] { earlier.setting == meaning }
     }
 
-    if layout.has_setting(link.setting) { continue }
-    if layout.has_setting(link.source.meaning) {
+    if layout.has_meaning(link.setting) { continue }
+    if layout.has_meaning(link.source.meaning) {
       nearest[link.setting] = link.source
     } else if nearest.get(link.source.meaning) is some(further) {
       proof fits_in_two_steps(further, link.source, link.setting.kind)

@@ -206,8 +206,8 @@ fn earlier_releases(path: Path, saved: [u8]?, request: Request, options: Add) ->
 // Whether a fleet is the one that the history gave for the release with this name.
 spec fn is_fleet_of(shown: Fleet, recorded: History, name: Str) -> Bool {
   shown.layouts.last()?.release == name
-    and last History.fleet_at(source, position) returned supported
-    and source == recorded
+    and last History.fleet_at(used, position) returned supported
+    and used == recorded
     and recorded.releases.get(position)?.name == name
     and identical(shown, supported)
 }
@@ -238,8 +238,8 @@ fn print_release(known: History, name: Str, format: Format, is_recorded: Bool) -
 
 // A header has no place for the report's warnings, so they go to standard error.
 fn print_warnings(shown: Fleet) {
-  for source, layout in shown.older() {
-    for warning in report.warnings(shown, source) {
+  for from, layout in shown.older() {
+    for warning in report.warnings(shown, from) {
       io.print_error("setmap: warning: upgrade from {layout.release}: {warning}")
     }
   }

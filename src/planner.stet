@@ -4,7 +4,7 @@ import ./allocator { NoRoom, fits }
 import ./clauses { BadClause, has_fault, is_first_at_fault, is_source_for }
 import ./fleet { Clash, Fleet, Layout, agree, can_coexist }
 import ./history {
-  History, Piece, Placed, Release, has_meaning, has_setting, is_supported, still_supported,
+  History, Piece, Placed, Release, has_meaning, has_setting_named, is_supported, still_supported,
 }
 import ./in_use { InUse }
 import ./last_release { Misuse, has_misuse, is_misused }
@@ -85,13 +85,13 @@ pub spec fn has_revision(release: Release, name: Str, revision: Int) -> Bool {
 
 // Whether no release after the one at this position has a setting of that name.
 pub spec fn is_absent_after(position: Int, name: Str, releases: [Release]) -> Bool {
-  every at, later in releases { at <= position or not has_setting(later, name) }
+  every at, later in releases { at <= position or not has_setting_named(later, name) }
 }
 
 // Whether a setting's line gives no revision, though it had one other than 1 when last recorded.
 pub spec fn is_left_off(name: SettingName, listing: Listing, releases: [Release]) -> Bool {
   listing.without_revision.has(name) and any position, release in releases {
-    has_setting(release, name)
+    has_setting_named(release, name)
       and not has_revision(release, name, 1)
       and is_absent_after(position, name, releases)
   }
@@ -215,7 +215,7 @@ pub fn record(earlier: [Release], listing: Listing) -> History fails Refusal | C
       now = placed.meaning.value
       every position, release in earlier {
         if listing.without_revision.has(now.name)
-            and has_setting(release, now.name)
+            and has_setting_named(release, now.name)
             and is_absent_after(position, now.name, earlier) {
           has_revision(release, now.name, now.revision)
         }
@@ -335,8 +335,8 @@ pub proof fn last_release_stays_put(earlier: [Release], listing: Listing, cell: 
 pub proof fn last_release_is_never_late(earlier: [Release], listing: Listing) {
   claim if record(earlier, listing) returns extended
       and extended.releases.get(earlier.size) is some(added)
-      and has_setting(added, last_release.name) {
-    earlier.is_empty() or any release in earlier { has_setting(release, last_release.name) }
+      and has_setting_named(added, last_release.name) {
+    earlier.is_empty() or any release in earlier { has_setting_named(release, last_release.name) }
   }
 }
 

@@ -9,7 +9,7 @@ import ./settings { Clause, Kind, Listing, Meaning, Request, Setting }
 
 type Answer =
   | accepted
-  | left_off
+  | revision_left_off
   | type_changed
   | no_source
   | may_not_fit
@@ -67,7 +67,7 @@ fn expected_answer(earlier: [Release], accepted: [Listing], listing: Listing) ->
   for name in listing.without_revision {
     if ever_recorded.last_where(had => had.meaning.name == name) is some(newest)
         and newest.meaning.revision != 1 {
-      return :left_off
+      return :revision_left_off
     }
   }
 
@@ -236,14 +236,14 @@ fn answers_from(seed: u32, style: Style) -> List<Answer> {
       Answer.accepted
     } catch e {
       match e {
-        Refusal(:revision_left_off(_, _, _)) => :left_off
+        Refusal(:revision_left_off(_, _, _)) => :revision_left_off
         Refusal(:type_changed(_, _, _)) => :type_changed
         Refusal(:bad_clause(bad)) => match bad.fault {
           :no_source(_) => :no_source
           :may_not_fit(_) => :may_not_fit
           :carries_nothing(_) => :carries_nothing
           :recorded_with(_) => :other_clause
-          :left_off => :needs_clause
+          :needs_clause => :needs_clause
         }
         Refusal(:range_in_use(found)) =>
           :in_use(found.address, value_name(found.cell.meaning, found.cell.index))
@@ -286,7 +286,7 @@ test "the random histories often get each answer" {
 
   for answer in [
     Answer.accepted,
-    :left_off,
+    :revision_left_off,
     :type_changed,
     :no_source,
     :may_not_fit,

@@ -12,9 +12,9 @@ pub fn text(fleet: Fleet) -> Text {
   // A blank controller is given every value of every supported release, so these are also the map.
   pieces = steps_from(fleet, none)
   var sections: List<Text> = [summary(fleet), "Map\n" + map_table(fleet, pieces)]
-  for source, layout in fleet.older() {
-    steps = steps_table(fleet, steps_from(fleet, source), runs_from(fleet, source))
-    risks = warnings(fleet, source).map(warning => "  {warning}\n").join("")
+  for from, layout in fleet.older() {
+    steps = steps_table(fleet, steps_from(fleet, from), runs_from(fleet, from))
+    risks = warnings(fleet, from).map(warning => "  {warning}\n").join("")
     sections.push("Upgrade from {layout.release}\n{steps}{dropped(fleet, layout)}{risks}")
   }
 
@@ -96,13 +96,13 @@ fn steps_table(fleet: Fleet, steps: [Step], runs: [Run]) -> Text {
 }
 
 fn carry_line(fleet: Fleet, run: Run) -> Text {
-  (to, from) = (hex_offset(run.first.offset), hex_offset(run.first.source_offset))
-  "  carry {to} from {from}  {run_label(fleet, run)}\n"
+  (offset, source_offset) = (hex_offset(run.first.offset), hex_offset(run.first.source_offset))
+  "  carry {offset} from {source_offset}  {run_label(fleet, run)}\n"
 }
 
 // Lists what an upgrade leaves behind, which shows up a name that was changed by mistake.
-fn dropped(fleet: Fleet, source: Layout) -> Text {
-  cells = source.slots.keys().filter(cell => not fleet.target().slots.has(cell))
+fn dropped(fleet: Fleet, older: Layout) -> Text {
+  cells = older.slots.keys().filter(cell => not fleet.target().slots.has(cell))
   cells
     .chunks_by(cell => cell.meaning)
     .map(run => "  no longer reads {name_of(fleet, run[0], run.size)}\n")
@@ -110,10 +110,10 @@ fn dropped(fleet: Fleet, source: Layout) -> Text {
 }
 
 // Names the values that come back and could be torn, so that a dry run shows the risk in time.
-pub fn warnings(fleet: Fleet, source: Size) -> List<Text> {
-  release = fleet.layouts[source].release
+pub fn warnings(fleet: Fleet, from: Size) -> List<Text> {
+  release = fleet.layouts[from].release
   var lines = List<Text>()
-  for _, cells in at_risk(fleet, source).group_by(cell => cell.meaning) {
+  for _, cells in at_risk(fleet, from).group_by(cell => cell.meaning) {
     name = name_of(fleet, cells[0], cells.size)
     lines.push("if it loses power, a rollback past {release} may find {name} half reset")
   }
@@ -122,18 +122,18 @@ pub fn warnings(fleet: Fleet, source: Size) -> List<Text> {
 }
 
 pub fn step_label(fleet: Fleet, step: Step, if_older: Str) -> Text {
-  with_release(fleet, name_of(fleet, step.first, step.count()), step.release, if_older)
+  with_release(fleet, name_of(fleet, step.first, step.count()), step.newest_position, if_older)
 }
 
 pub fn run_label(fleet: Fleet, run: Run) -> Text {
-  Carry { cell, source, release, .. } = run.first
+  Carry { cell, source, newest_position, .. } = run.first
   source_name = name_of(fleet, Cell { ..cell, meaning: source.meaning }, run.count)
   label = "{name_of(fleet, cell, run.count)} = {source_name}{source.times()}"
-  with_release(fleet, label, release, "for a rollback to")
+  with_release(fleet, label, newest_position, "for a rollback to")
 }
 
-fn with_release(fleet: Fleet, label: Str, release: Size, if_older: Str) -> Text {
-  if fleet.older().get(release) is some(layout) {
+fn with_release(fleet: Fleet, label: Str, newest_position: Size, if_older: Str) -> Text {
+  if fleet.older().get(newest_position) is some(layout) {
     "{label} ({if_older} {layout.release})"
   } else {
     label

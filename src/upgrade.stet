@@ -15,7 +15,8 @@ pub data Step {
   offset: Offset,
   bytes: List<u8>,
   first: Cell,
-  release: Size,  // the position in the fleet of the release whose defaults these are
+  // in the fleet, of the last release to have them, whose defaults these are
+  newest_position: Size,
 }
 
 pub fn Step.count(self) -> Int { @bytes.size / @first.width() }
@@ -52,37 +53,40 @@ pub spec fn signed(kind: Kind, bits: Int) -> Int {
   }
 }
 
-pub spec fn is_new(cell: Cell, fleet: Fleet, source: Size?) -> Bool {
-  source is not some(position)
+pub spec fn is_new(cell: Cell, fleet: Fleet, from: Size?) -> Bool {
+  from is not some(position)
     or fleet.layouts.get(position) is not some(layout)
     or not layout.slots.has(cell)
 }
 
-pub spec fn is_carried(cell: Cell, fleet: Fleet, source: Size?) -> Bool {
-  source is some(position)
+// Whether the release at `from` lacks a cell's setting, but has the same element of its origin.
+pub spec fn is_carried(cell: Cell, fleet: Fleet, from: Size?) -> Bool {
+  from is some(position)
     and fleet.layouts.get(position) is some(layout)
-    and lineage.is_carried(cell, fleet.links, layout)
+    and not layout.has_meaning(cell.meaning)
+    and lineage.origin(cell.meaning, fleet.links, layout) is some(found)
+    and layout.slots.has(Cell { meaning: found.meaning, index: cell.index })
 }
 
-// Whether the release at `source` lacks a cell that a later one has.
-pub spec fn comes_back(cell: Cell, fleet: Fleet, source: Size) -> Bool {
-  is_new(cell, fleet, source)
-    and any position, later in fleet.layouts { position > source and later.slots.has(cell) }
+// Whether the release at `from` lacks a cell that a later one has.
+pub spec fn comes_back(cell: Cell, fleet: Fleet, from: Size) -> Bool {
+  is_new(cell, fleet, from)
+    and any position, later in fleet.layouts { position > from and later.slots.has(cell) }
 }
 
-// `source` is the position of the release that the controller ran last, or none if it's blank.
-pub fn steps_from(fleet: Fleet, source: Size?) -> List<Step> {
-  require source is not some(position) or position < fleet.layouts.size
+// `from` is the position of the release that the controller ran last, or none if it's blank.
+pub fn steps_from(fleet: Fleet, from: Size?) -> List<Step> {
+  require from is not some(position) or position < fleet.layouts.size
 
   // No step touches a value of the release that's being replaced.
-  claim if source is some(position) {
+  claim if from is some(position) {
     every cell, slot in fleet.layouts[position].slots { leaves_alone(result, cell, slot.offset) }
   }
 
   // Each new value holds exactly its default, unless it's carried.
   claim if fleet.layouts.last() is some(target) {
     every cell, slot in target.slots {
-      if is_new(cell, fleet, source) and not is_carried(cell, fleet, source) {
+      if is_new(cell, fleet, from) and not is_carried(cell, fleet, from) {
         value_written(result, cell, slot.offset) == slot.default
       }
     }
@@ -90,9 +94,9 @@ pub fn steps_from(fleet: Fleet, source: Size?) -> List<Step> {
 
   // So does each that a rollback to a skipped release would need. If several releases have it, the
   // default is the newest one's.
-  claim every position in (source else -1) + 1..fleet.layouts.size {
+  claim every position in (from else -1) + 1..fleet.layouts.size {
     every cell, slot in fleet.layouts[position].slots {
-      if is_new(cell, fleet, source) and not is_carried(cell, fleet, source) {
+      if is_new(cell, fleet, from) and not is_carried(cell, fleet, from) {
         value_written(result, cell, slot.offset)
           == fleet.layouts[fleet.newest[cell]].slots[cell].default
       }
@@ -101,21 +105,21 @@ pub fn steps_from(fleet: Fleet, source: Size?) -> List<Step> {
 
   // No step touches a value that's carried.
   claim every cell, offset in fleet.memory.homes {
-    if is_carried(cell, fleet, source) { leaves_alone(result, cell, offset) }
+    if is_carried(cell, fleet, from) { leaves_alone(result, cell, offset) }
   }
 
   // A rollback to an older release finds the values that only it had just as they were.
   claim every cell, newest in fleet.newest {
-    if newest <= (source else -1) { leaves_alone(result, cell, fleet.memory.homes[cell]) }
+    if newest <= (from else -1) { leaves_alone(result, cell, fleet.memory.homes[cell]) }
   }
 
   // Of an older release's values, the steps touch just those that came back and aren't carried. So
   // only ones that came back can be found half written by a rollback, if the power failed partway.
-  claim if source is some(position) {
+  claim if from is some(position) {
     every older in fleet.layouts[..position] {
       every cell, slot in older.slots {
         leaves_alone(result, cell, slot.offset)
-          == (not comes_back(cell, fleet, position) or is_carried(cell, fleet, source))
+          == (not comes_back(cell, fleet, position) or is_carried(cell, fleet, from))
       }
     }
   }
@@ -132,27 +136,25 @@ pub fn steps_from(fleet: Fleet, source: Size?) -> List<Step> {
     address < fleet.memory.size() or written(result, address) is none
   }
 
-  write_defaults(defaults_due(fleet, source))
+  write_defaults(defaults_due(fleet, from))
 }
 
-// The values that a rollback could find half written, if the upgrade from `source` lost power.
-pub fn at_risk(fleet: Fleet, source: Size) -> List<Cell> {
-  require source < fleet.layouts.size
+// The values that a rollback could find half written, if the upgrade from `from` lost power.
+pub fn at_risk(fleet: Fleet, from: Size) -> List<Cell> {
+  require from < fleet.layouts.size
 
   // By the claims of `steps_from`, these are just the older releases' values that take several
   // writes.
   claim every cell: Cell {
     result.has(cell)
       == (cell.width() > 1
-        and comes_back(cell, fleet, source)
-        and any older in fleet.layouts[..source] { older.slots.has(cell) })
+        and comes_back(cell, fleet, from)
+        and any older in fleet.layouts[..from] { older.slots.has(cell) })
   }
 
   var cells = List<Cell>()
   for cell, newest in fleet.newest {
-    if cell.width() > 1
-        and fleet.oldest[cell] < source
-        and needs_value(fleet, source, cell, newest) {
+    if cell.width() > 1 and fleet.oldest[cell] < from and needs_value(fleet, from, cell, newest) {
       cells.push(cell)
     }
   }
@@ -160,38 +162,38 @@ pub fn at_risk(fleet: Fleet, source: Size) -> List<Cell> {
   cells
 }
 
-data Default { cell: Cell, offset: Offset, value: Int, release: Size }
+data Default { cell: Cell, offset: Offset, value: Int, newest_position: Size }
 
 fn newest_default(fleet: Fleet, cell: Cell) -> Default {
   proved require fleet.newest.has(cell)
 
-  release = fleet.newest[cell]
-  slot = fleet.layouts[release].slots[cell]
-  Default { cell, offset: slot.offset, value: slot.default, release }
+  newest_position = fleet.newest[cell]
+  slot = fleet.layouts[newest_position].slots[cell]
+  Default { cell, offset: slot.offset, value: slot.default, newest_position }
 }
 
 // Returns the defaults to write, in order of offset.
-fn defaults_due(fleet: Fleet, source: Size?) -> List<Default> {
-  proved require source is not some(position) or position < fleet.layouts.size
+fn defaults_due(fleet: Fleet, from: Size?) -> List<Default> {
+  proved require from is not some(position) or position < fleet.layouts.size
   claim every each in result {
     fleet.newest.has(each.cell)
       and each == newest_default(fleet, each.cell)
-      and needs_value(fleet, source, each.cell, each.release)
-      and not is_carried(each.cell, fleet, source)
+      and needs_value(fleet, from, each.cell, each.newest_position)
+      and not is_carried(each.cell, fleet, from)
   }
 
-  claim every cell, release in fleet.newest {
-    if needs_value(fleet, source, cell, release) and not is_carried(cell, fleet, source) {
+  claim every cell, newest in fleet.newest {
+    if needs_value(fleet, from, cell, newest) and not is_carried(cell, fleet, from) {
       result.has(newest_default(fleet, cell))
     }
   }
 
   var due = List<Default>()
-  for cell, release in fleet.newest {
-    if needs_value(fleet, source, cell, release) { due.push(newest_default(fleet, cell)) }
+  for cell, newest in fleet.newest {
+    if needs_value(fleet, from, cell, newest) { due.push(newest_default(fleet, cell)) }
   }
 
-  if source is some(position) {
+  if from is some(position) {
     layout = fleet.layouts[position]
     nearest = lineage.nearest_sources(fleet.links, layout)
     due.retain(each => lineage.source_offset(each.cell, nearest, layout) is none)
@@ -202,8 +204,8 @@ fn defaults_due(fleet: Fleet, source: Size?) -> List<Default> {
 }
 
 // A value that only older releases have is left alone, since a rollback will want it as it was.
-pub fn needs_value(fleet: Fleet, source: Size?, cell: Cell, newest: Size) -> Bool {
-  position = source else return true
+pub fn needs_value(fleet: Fleet, from: Size?, cell: Cell, newest: Size) -> Bool {
+  position = from else return true
   newest > position and not fleet.layouts[position].slots.has(cell)
 }
 
@@ -232,7 +234,7 @@ fn write_defaults(due: [Default]) -> List<Step> {
       offset: each.offset,
       bytes,
       first: each.cell,
-      release: each.release,
+      newest_position: each.newest_position,
     })
   }
 
@@ -256,7 +258,7 @@ fn Step.continues(self, previous: Step) -> Bool {
   @offset == previous.offset + previous.bytes.size
     and @first.meaning == previous.first.meaning
     and @first.index == previous.first.index + previous.count()
-    and @release == previous.release
+    and @newest_position == previous.newest_position
 }
 
 // Little-endian, in two's complement.

@@ -1,7 +1,7 @@
 import ./samples { cell, layout }
 
-fn writes(fleet: Fleet, source: Size?) -> List<(Int, List<u8>)> {
-  steps_from(fleet, source).map(step => (Int(step.offset), step.bytes))
+fn writes(fleet: Fleet, from: Size?) -> List<(Int, List<u8>)> {
+  steps_from(fleet, from).map(step => (Int(step.offset), step.bytes))
 }
 
 test "defaults are little-endian, in two's complement" {
@@ -17,7 +17,7 @@ test "an upgrade writes only what's new, even if an old default has changed" {
     layout("2", [(cell("a", :u8), 0, 9), (cell("a", :u8, 1), 2, 3), (cell("a", :u8, 2), 3, 4)]),
   ])
   expect steps_from(fleet, 0)
-    == [Step { offset: 2, bytes: [3, 4], first: cell("a", :u8, 1), release: 1 }]
+    == [Step { offset: 2, bytes: [3, 4], first: cell("a", :u8, 1), newest_position: 1 }]
   expect writes(fleet, 1) == []
   expect writes(fleet, none) == [(0, [9]), (1, [2]), (2, [3, 4])]
 }

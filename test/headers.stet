@@ -72,10 +72,10 @@ fn probe(recorded: History) -> Text {
 fn expected_of_probe(recorded: History, fleet: Fleet) -> Text {
   release = recorded.newest()
   var lines = "{release.name} {recorded.releases.size} {release.memory_size}\n"
-  for from in 0..=recorded.releases.size + 1 {
-    source = fleet.layouts.find_where(layout => layout.release == "v{from}.0-rc+1")
-    done = source.map(at => writes(fleet, at) + carried_bytes(fleet, at)) else " unsupported"
-    lines.add("from {from}:{done}\n")
+  for number in 0..=recorded.releases.size + 1 {
+    from = fleet.layouts.find_where(layout => layout.release == "v{number}.0-rc+1")
+    done = from.map(at => writes(fleet, at) + carried_bytes(fleet, at)) else " unsupported"
+    lines.add("from {number}:{done}\n")
   }
 
   lines.add("blank:{writes(fleet, none)}\n")
@@ -92,18 +92,18 @@ fn expected_of_probe(recorded: History, fleet: Fleet) -> Text {
   lines
 }
 
-fn writes(fleet: Fleet, source: Size?) -> Text {
+fn writes(fleet: Fleet, from: Size?) -> Text {
   var text = ""
-  for step in upgrade.steps_from(fleet, source) {
+  for step in upgrade.steps_from(fleet, from) {
     for place, byte in step.bytes { text.add(" {step.offset + place}={byte}") }
   }
 
   text
 }
 
-fn carried_bytes(fleet: Fleet, source: Size) -> Text {
+fn carried_bytes(fleet: Fleet, from: Size) -> Text {
   var text = ""
-  for run in carry.runs_from(fleet, source) {
+  for run in carry.runs_from(fleet, from) {
     first = run.first
     (kind, width) = (first.source.meaning.kind, first.cell.width())
     for index in 0..run.count {
@@ -122,9 +122,9 @@ fn writes_in_report(report: Str) -> Text {
   var text = ""
   for line in report.lines() {
     if line.starts_with("Upgrade from ") or line == "Blank controller" { text.add("\n{line}:") }
-    if line.words().list() is ["carry", to, "from", from, ..] {
+    if line.words().list() is ["carry", to, "from", source_offset, ..] {
       (_, factor) = line.cut_text(" times ")
-      text.add(" {to}<{from}*{(factor else "1").cut(' ').0}")
+      text.add(" {to}<{source_offset}*{(factor else "1").cut(' ').0}")
     }
 
     row = line.strip_prefix("  write 0x") else continue
@@ -140,9 +140,9 @@ fn writes_in_report(report: Str) -> Text {
 
 fn expected_of_report(fleet: Fleet) -> Text {
   var text = ""
-  for source, layout in fleet.older() {
-    text.add("\nUpgrade from {layout.release}:{writes(fleet, source)}")
-    for first in carry.runs_from(fleet, source).map(run => run.first) {
+  for from, layout in fleet.older() {
+    text.add("\nUpgrade from {layout.release}:{writes(fleet, from)}")
+    for first in carry.runs_from(fleet, from).map(run => run.first) {
       text.add(" 0x{first.offset.hex(4)}<0x{first.source_offset.hex(4)}*{first.source.factor}")
     }
   }
@@ -185,10 +185,8 @@ fn main() {
       io.save("probe.c", probe(recorded))
       _ = exec.output("cc -std=c99 -pedantic -Wall -Wextra -Werror -o probe probe.c", timeout: 1m)
       compare(exec.output("./probe", timeout: 1m), expected_of_probe(recorded, fleet))
-      for source in 0..fleet.layouts.size {
-        for run in carry.runs_from(fleet, source) {
-          carried_kinds.add(run.first.source.meaning.kind)
-        }
+      for from in 0..fleet.layouts.size {
+        for run in carry.runs_from(fleet, from) { carried_kinds.add(run.first.source.meaning.kind) }
       }
 
       earlier = recorded.releases
