@@ -2,7 +2,8 @@
 import ./carry { Run, runs_from }
 import ./fleet { Fleet }
 import ./history { Placed, Release }
-import ./report { hex_offset, run_label, step_label }
+import ./memory { hex_offset }
+import ./report { run_label, step_label }
 import ./upgrade { Step, steps_from }
 
 const bytes_per_line = 12

@@ -176,7 +176,7 @@ fn in_runs(carries: [Carry]) -> List<Run> {
 
   var runs = List<Run>()
   for carry in carries {
-    if edit runs.last() is some(last) and carry.is_in(last, last.count) {
+    if edit runs.last() is some(last) and carry.continues(last) {
       last.count += 1
     } else {
       runs.push(Run { first: carry, count: 1 })
@@ -186,13 +186,12 @@ fn in_runs(carries: [Carry]) -> List<Run> {
   runs
 }
 
-// Whether this is what a run does for the element that's `place` after its first.
-fn Carry.is_in(self, run: Run, place: Int) -> Bool {
-  first = run.first
-  @cell.meaning == first.cell.meaning
-    and @cell.index == first.cell.index + place
-    and @offset == first.offset + place * @cell.width()
-    and @source == first.source
-    and @source_offset == first.source_offset + place * @source.meaning.kind.width
+// Whether the previous run can be lengthened to do this too.
+fn Carry.continues(self, previous: Run) -> Bool {
+  Run { first, count } = previous
+  @cell.follows(first.cell, count)
+    and @offset == first.offset + count * @cell.width()
     and @newest_position == first.newest_position
+    and @source == first.source
+    and @source_offset == first.source_offset + count * @source.meaning.kind.width
 }

@@ -1,8 +1,7 @@
 // Checks that no value is in the way of a list's ranges.
 import ./fleet { Layout }
-import ./memory { Cell, covers, is_element }
+import ./memory { Cell, covers, hex_offset, is_element }
 import ./ranges { is_reserved, reserved_bytes }
-import ./report { hex_offset }
 import ./settings { ReleaseName, Request, Setting }
 
 // A byte that can't be reserved, since a release has a value there.

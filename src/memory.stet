@@ -4,10 +4,17 @@ import ./settings { Meaning, MemorySize, Setting, max_memory_size }
 
 pub type Offset = Int where 0 <= it < max_memory_size
 
+pub fn hex_offset(offset: Int) -> Text { "0x{offset.hex(4)}" }
+
 // One value: a single setting, or one element of an array.
 pub data Cell { meaning: Meaning, index: Size }
 
 pub fn Cell.width(self) -> Int { @meaning.kind.width }
+
+// Whether it's the next element of a setting, after `count` of them that begin with `first`.
+pub fn Cell.follows(self, first: Cell, count: Int) -> Bool {
+  @meaning == first.meaning and @index == first.index + count
+}
 
 // Whether a byte belongs to a cell that starts at `offset`.
 pub spec fn covers(cell: Cell, offset: Int, address: Int) -> Bool {

@@ -2,7 +2,7 @@
 import unicode
 import ./carry { Carry, Run, runs_from }
 import ./fleet { Fleet, Layout }
-import ./memory { Cell }
+import ./memory { Cell, hex_offset }
 import ./ranges { Range }
 import ./upgrade { Step, at_risk, steps_from }
 
@@ -147,5 +147,3 @@ fn name_of(fleet: Fleet, first: Cell, count: Int) -> Text {
     if count == 1 { "[{first.index}]" } else { "[{first.index}-{first.index + count - 1}]" }
   )
 }
-
-pub fn hex_offset(offset: Int) -> Text { "0x{offset.hex(4)}" }

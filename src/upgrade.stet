@@ -15,8 +15,7 @@ pub data Step {
   offset: Offset,
   bytes: List<u8>,
   first: Cell,
-  // in the fleet, of the last release to have them, whose defaults these are
-  newest_position: Size,
+  newest_position: Size,  // in the fleet, of the last release to have them, whose defaults they get
 }
 
 pub fn Step.count(self) -> Int { @bytes.size / @first.width() }
@@ -254,10 +253,10 @@ fn add_step(edit steps: List<Step>, take step: Step) {
   }
 }
 
+// Whether the previous step can be lengthened to do this too.
 fn Step.continues(self, previous: Step) -> Bool {
-  @offset == previous.offset + previous.bytes.size
-    and @first.meaning == previous.first.meaning
-    and @first.index == previous.first.index + previous.count()
+  @first.follows(previous.first, previous.count())
+    and @offset == previous.offset + previous.bytes.size
     and @newest_position == previous.newest_position
 }
 
