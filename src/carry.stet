@@ -116,8 +116,8 @@ spec fn is_due(carry: Carry, fleet: Fleet, from: Size) -> Bool {
 fn carries_from(fleet: Fleet, from: Size) -> List<Carry> {
   proved require from < fleet.layouts.size
   claim every carry in result { is_due(carry, fleet, from) }
-  claim every cell, newest in fleet.newest {
-    if needs_value(fleet, from, cell, newest) and is_carried(cell, fleet, from) {
+  claim every cell, span in fleet.spans {
+    if needs_value(fleet, from, cell, span.newest) and is_carried(cell, fleet, from) {
       any carry in result { carry.cell == cell }
     }
   }
@@ -125,25 +125,25 @@ fn carries_from(fleet: Fleet, from: Size) -> List<Carry> {
   layout = fleet.layouts[from]
   nearest = lineage.nearest_sources(fleet.links, layout)
   var carries = List<Carry>()
-  for cell, newest in fleet.newest {
+  for cell, span in fleet.spans {
     invariant every carry in carries { is_due(carry, fleet, from) }
-    invariant every done, last in fleet.newest {
+    invariant every done, its_span in fleet.spans {
       if not _rest.has(done)
-          and needs_value(fleet, from, done, last)
+          and needs_value(fleet, from, done, its_span.newest)
           and is_carried(done, fleet, from) {
         any carry in carries { carry.cell == done }
       }
     }
 
     source_offset = lineage.source_offset(cell, nearest, layout) else continue
-    if needs_value(fleet, from, cell, newest) {
+    if needs_value(fleet, from, cell, span.newest) {
       offset = fleet.memory.homes[cell]
       carries.push(Carry {
         cell,
         offset,
         source: nearest[cell.meaning],
         source_offset,
-        newest_position: newest,
+        newest_position: span.newest,
       })
     }
   }

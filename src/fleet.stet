@@ -76,12 +76,14 @@ pub spec fn are_in_order(links: [Link]) -> Bool {
   }
 }
 
+// The positions of the first and the last layout that have a cell. Those between may lack it.
+pub data Span { oldest: Size, newest: Size }
+
 pub type Fleet {
   pub readonly layouts: List<Layout>,  // oldest first
   pub readonly links: List<Link>,      // oldest first, and those of retired releases too
   pub readonly memory: Memory,
-  pub readonly oldest: Map<Cell, Size>,  // the position of the first layout that has each cell
-  pub readonly newest: Map<Cell, Size>,  // and of the last
+  pub readonly spans: Map<Cell, Span>,
 }
   claim every layout in @layouts {
     every cell, slot in layout.slots { @memory.homes.get(cell) == slot.offset }
@@ -93,21 +95,20 @@ pub type Fleet {
   claim every a in @layouts {
     every b in @layouts { agree(a, b) }
   }
-  claim is_oldest_of(@oldest, @layouts)
-  claim is_index_of(@newest, @layouts)
+  claim are_spans_in(@spans, @layouts)
   claim are_in_order(@links)
 
-pub spec fn is_oldest_of(oldest: Map<Cell, Size>, layouts: [Layout]) -> Bool {
-  (every cell, first in oldest { first < layouts.size and layouts[first].slots.has(cell) })
+pub spec fn are_spans_in(spans: Map<Cell, Span>, layouts: [Layout]) -> Bool {
+  (every cell, span in spans {
+    span.oldest < layouts.size
+      and layouts[span.oldest].slots.has(cell)
+      and span.newest < layouts.size
+      and layouts[span.newest].slots.has(cell)
+  })
     and every position, layout in layouts {
-      every cell, _ in layout.slots { oldest.get(cell) is some(first) and first <= position }
-    }
-}
-
-pub spec fn is_index_of(newest: Map<Cell, Size>, layouts: [Layout]) -> Bool {
-  (every cell, last in newest { last < layouts.size and layouts[last].slots.has(cell) })
-    and every position, layout in layouts {
-      every cell, _ in layout.slots { newest.get(cell) is some(last) and position <= last }
+      every cell, _ in layout.slots {
+        spans.get(cell) is some(span) and span.oldest <= position <= span.newest
+      }
     }
 }
 
@@ -169,8 +170,8 @@ pub fn Fleet.of(
   }
 
   proof coexist_in(memory, layouts)
-  (oldest, newest) = (index_oldest(layouts), index_newest(layouts))
-  Fleet { layouts, links, memory, oldest, newest }
+  spans = spans_in(layouts)
+  Fleet { layouts, links, memory, spans }
 }
 
 proof fn coexist_in(memory: Memory, layouts: [Layout]) {
@@ -215,52 +216,27 @@ fn pin_layout(edit memory: Memory, layout: Layout) {
   }
 }
 
-fn index_oldest(layouts: [Layout]) -> Map<Cell, Size> {
-  claim is_oldest_of(result, layouts)
+fn spans_in(layouts: [Layout]) -> Map<Cell, Span> {
+  claim are_spans_in(result, layouts)
 
-  var oldest = Map<Cell, Size>()
+  var spans = Map<Cell, Span>()
   for position, layout in layouts {
-    invariant is_oldest_of(oldest, layouts[..position])
+    invariant are_spans_in(spans, layouts[..position])
 
-    spec before = oldest
+    spec before = spans
     for cell, _ in layout.slots {
       invariant every other: Cell {
-        oldest.get(other)
-          == if layout.slots.has(other) and not _rest.has(other) and not before.has(other) {
-            some(position)
-          } else {
-            before.get(other)
-          }
-      }
-
-      if not oldest.has(cell) { oldest[cell] = position }
-    }
-  }
-
-  oldest
-}
-
-fn index_newest(layouts: [Layout]) -> Map<Cell, Size> {
-  claim is_index_of(result, layouts)
-
-  var newest = Map<Cell, Size>()
-  for position, layout in layouts {
-    invariant is_index_of(newest, layouts[..position])
-
-    spec before = newest
-    for cell, _ in layout.slots {
-      invariant every other: Cell {
-        newest.get(other)
+        spans.get(other)
           == if layout.slots.has(other) and not _rest.has(other) {
-            some(position)
+            some(Span { oldest: before.get(other)?.oldest else position, newest: position })
           } else {
             before.get(other)
           }
       }
 
-      newest[cell] = position
+      spans.get_or_insert(cell, Span { oldest: position, newest: position }).newest = position
     }
   }
 
-  newest
+  spans
 }

@@ -7,7 +7,11 @@ test "releases may share a value, and each may have its own" {
     layout("2", [(shared, 0, 9), (added, 3, 0)]),
   ])
   expect fleet.memory.free_bytes() == 1
-  expect fleet.newest == Map.of_pairs([(shared, 1), (dropped, 0), (added, 1)])
+  expect fleet.spans == Map.of_pairs([
+    (shared, Span { oldest: 0, newest: 1 }),
+    (dropped, Span { oldest: 0, newest: 0 }),
+    (added, Span { oldest: 1, newest: 1 }),
+  ])
 }
 
 test "a release may not move a value, take another's byte or pass the end" {

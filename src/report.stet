@@ -142,7 +142,7 @@ fn with_release(fleet: Fleet, label: Str, newest_position: Size, if_older: Str) 
 
 // Names consecutive elements. A setting that no supported release has two of gets no brackets.
 fn name_of(fleet: Fleet, first: Cell, count: Int) -> Text {
-  if not fleet.newest.has(Cell { ..first, index: 1 }) { return first.meaning.label("") }
+  if not fleet.spans.has(Cell { ..first, index: 1 }) { return first.meaning.label("") }
   first.meaning.label(
     if count == 1 { "[{first.index}]" } else { "[{first.index}-{first.index + count - 1}]" }
   )

@@ -97,7 +97,7 @@ pub fn steps_from(fleet: Fleet, from: Size?) -> List<Step> {
     every cell, slot in fleet.layouts[position].slots {
       if is_new(cell, fleet, from) and not is_carried(cell, fleet, from) {
         value_written(result, cell, slot.offset)
-          == fleet.layouts[fleet.newest[cell]].slots[cell].default
+          == fleet.layouts[fleet.spans[cell].newest].slots[cell].default
       }
     }
   }
@@ -108,8 +108,8 @@ pub fn steps_from(fleet: Fleet, from: Size?) -> List<Step> {
   }
 
   // A rollback to an older release finds the values that only it had just as they were.
-  claim every cell, newest in fleet.newest {
-    if newest <= (from else -1) { leaves_alone(result, cell, fleet.memory.homes[cell]) }
+  claim every cell, span in fleet.spans {
+    if span.newest <= (from else -1) { leaves_alone(result, cell, fleet.memory.homes[cell]) }
   }
 
   // Of an older release's values, the steps touch just those that came back and aren't carried. So
@@ -152,8 +152,8 @@ pub fn at_risk(fleet: Fleet, from: Size) -> List<Cell> {
   }
 
   var cells = List<Cell>()
-  for cell, newest in fleet.newest {
-    if cell.width() > 1 and fleet.oldest[cell] < from and needs_value(fleet, from, cell, newest) {
+  for cell, span in fleet.spans {
+    if cell.width() > 1 and span.oldest < from and needs_value(fleet, from, cell, span.newest) {
       cells.push(cell)
     }
   }
@@ -164,9 +164,9 @@ pub fn at_risk(fleet: Fleet, from: Size) -> List<Cell> {
 data Default { cell: Cell, offset: Offset, value: Int, newest_position: Size }
 
 fn newest_default(fleet: Fleet, cell: Cell) -> Default {
-  proved require fleet.newest.has(cell)
+  proved require fleet.spans.has(cell)
 
-  newest_position = fleet.newest[cell]
+  newest_position = fleet.spans[cell].newest
   slot = fleet.layouts[newest_position].slots[cell]
   Default { cell, offset: slot.offset, value: slot.default, newest_position }
 }
@@ -175,21 +175,21 @@ fn newest_default(fleet: Fleet, cell: Cell) -> Default {
 fn defaults_due(fleet: Fleet, from: Size?) -> List<Default> {
   proved require from is not some(position) or position < fleet.layouts.size
   claim every each in result {
-    fleet.newest.has(each.cell)
+    fleet.spans.has(each.cell)
       and each == newest_default(fleet, each.cell)
       and needs_value(fleet, from, each.cell, each.newest_position)
       and not is_carried(each.cell, fleet, from)
   }
 
-  claim every cell, newest in fleet.newest {
-    if needs_value(fleet, from, cell, newest) and not is_carried(cell, fleet, from) {
+  claim every cell, span in fleet.spans {
+    if needs_value(fleet, from, cell, span.newest) and not is_carried(cell, fleet, from) {
       result.has(newest_default(fleet, cell))
     }
   }
 
   var due = List<Default>()
-  for cell, newest in fleet.newest {
-    if needs_value(fleet, from, cell, newest) { due.push(newest_default(fleet, cell)) }
+  for cell, span in fleet.spans {
+    if needs_value(fleet, from, cell, span.newest) { due.push(newest_default(fleet, cell)) }
   }
 
   if from is some(position) {
