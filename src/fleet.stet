@@ -1,12 +1,12 @@
 // The layouts of the releases that may be running at one time, which all have to agree.
 import ./memory { Cell, Conflict, Memory, Offset, are_apart, is_element }
-import ./ranges { Range, is_clear }
+import ./ranges { Range, Ranges, is_clear }
 import ./settings { Meaning, MemorySize, ReleaseName, Setting, Source }
 
 pub data Slot { offset: Offset, default: Int }
 
 // Where one release looks for each of its values, and which bytes it leaves to other code.
-pub data Layout { release: ReleaseName, slots: Map<Cell, Slot>, reserved: List<Range> = [] }
+pub data Layout { release: ReleaseName, slots: Map<Cell, Slot>, reserved: Ranges = [] }
   where every cell, slot in slots { cell.meaning.kind.holds(slot.default) }
 
 // Every setting has an element 0.

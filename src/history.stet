@@ -21,11 +21,13 @@ pub data Placed { meaning: Flat<Meaning>, source: Source? = none, pieces: List<P
 
 pub Placed is Json { source as "from" }
 
+// `reserved` is optional only so that the file can leave it out when there are no ranges. Just
+// `Release.of` and `Release.ranges` deal with that, and all other code has `Ranges`.
 pub data Release {
   name: ReleaseName,
   memory_size: MemorySize,
   retires: List<ReleaseName> = [],
-  reserved: Ranges? = none,  // none if there aren't any, so that the file leaves it out
+  reserved: Ranges? = none,
   settings: List<Placed>,
 }
   where Set.of(settings.map(placed => placed.meaning.value.name)).size == settings.size,
@@ -150,6 +152,16 @@ pub fn History.encode(self) -> Text { json.pretty(json.encode(self)) + "\n" }
 
 pub fn History.newest(self) -> read Release { @releases[@releases.size - 1] }
 
+pub fn Release.of(request: Request, take settings: List<Placed>) -> Release {
+  Release {
+    name: request.release,
+    memory_size: request.memory_size,
+    retires: request.retires,
+    reserved: if request.reserved.is_empty() { none } else { request.reserved },
+    settings,
+  }
+}
+
 pub fn Release.ranges(self) -> Ranges { @reserved else [] }
 
 // What the release was asked to be, with no offsets.
@@ -157,7 +169,7 @@ pub fn Release.request(self) -> Request {
   claim result.release == @name
     and result.memory_size == @memory_size
     and result.retires == @retires
-    and result.reserved == (@reserved else [])
+    and result.reserved == @ranges()
   claim result.settings.size == @settings.size and every at, placed in @settings {
     result.settings[at].meaning == placed.meaning.value
       and result.settings[at].defaults == defaults_in(placed.pieces)
@@ -206,7 +218,7 @@ pub spec fn are_slots_of(slots: Map<Cell, Slot>, settings: [Placed]) -> Bool {
 
 pub fn Release.layout(self) -> Layout {
   claim result.release == @name and are_slots_of(result.slots, @settings)
-  claim result.reserved == (@reserved else [])
+  claim result.reserved == @ranges()
 
   var slots = Map<Cell, Slot>()
   for done, placed in @settings {

@@ -20,7 +20,7 @@ const types: List<Text> = ["u8", "i16", "u32", "bool", "i8", "u16", "i32"]
 
 fn Value.load(self, eeprom: [u8]) -> Int { load(eeprom, @offset, @meaning.kind) }
 
-fn reserved_by(release: Release) -> List<Int> { addresses_in(release.reserved else []) }
+fn reserved_by(release: Release) -> List<Int> { addresses_in(release.ranges()) }
 
 fn Value.is_reserved_by(self, release: Release) -> Bool {
   reserved_by(release).any(address => @offset <= address < @end())

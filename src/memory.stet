@@ -34,7 +34,7 @@ pub type Conflict = moved | overlaps | reserved | out_of_range
 // A Map gives each cell just one home, and `pin` is the only way to add to it.
 pub type Memory {
   pub readonly homes: Map<Cell, Offset>,
-  pub readonly reserved: List<Range>,
+  pub readonly reserved: List<Range>,  // of several releases, so they may overlap
   pub readonly is_taken: List<Bool>,
 }
   claim every cell, offset in @homes {

@@ -420,15 +420,9 @@ fn propose(earlier: [Release], listing: Listing) -> Release {
   }
 
   memory = lay_out(request, held, previous)
-  Release {
-    name: request.release,
-    memory_size: request.memory_size,
-    retires: request.retires,
-    reserved: if request.reserved.is_empty() { none } else { request.reserved },
-    settings: request.settings.map(
-      setting => in_pieces(setting, sources.get(setting.meaning.name), memory)
-    ),
-  }
+  placed =
+    request.settings.map(setting => in_pieces(setting, sources.get(setting.meaning.name), memory))
+  Release.of(request, placed)
 }
 
 proof fn none_would_do(found: InUse, request: Request, held: [Layout], previous: Layout?) {

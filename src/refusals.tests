@@ -111,7 +111,7 @@ fn expected_answer(earlier: [Release], accepted: [Listing], listing: Listing) ->
   }
 
   var picture = List.filled(request.memory_size, u8('.'))
-  for address in addresses_in(request.reserved + supported.flat_map(it => it.reserved else [])) {
+  for address in addresses_in(request.reserved + supported.flat_map(it => it.ranges())) {
     if address < picture.size { picture[address] = '#' }
   }
 

@@ -5,7 +5,7 @@ import ./history { History, Release }
 import ./list_file
 import ./memory { Cell }
 import ./planner
-import ./ranges { Range }
+import ./ranges { Range, Ranges }
 import ./settings { Kind, Listing, Meaning }
 
 pub fn cell(name: Str, kind: Kind, index: Size = 0) -> Cell {
@@ -16,7 +16,7 @@ pub fn range(offset: Int, size: Int) -> Range { Range { offset, size } }
 
 // Returns up to three ranges of one or two bytes. They're often those of the last release.
 pub fn random_ranges(edit rng: random.Rng, memory_size: Int, earlier: [Release]) -> List<Range> {
-  var found = (earlier.last()?.reserved else []).filter(_ => rng.below(2) == 0)
+  var found = (earlier.last()?.ranges() else []).filter(_ => rng.below(2) == 0)
   if rng.below(2) == 0 { found.push(range(rng.below(memory_size), 1 + rng.below(2))) }
 
   var kept = List<Range>()
@@ -36,7 +36,7 @@ pub fn addresses_in(reserved: [Range]) -> List<Int> {
 }
 
 // Each row has a cell, its offset and its default.
-pub fn layout(release: Str, rows: [(Cell, Int, Int)], reserved: [Range] = []) -> Layout {
+pub fn layout(release: Str, rows: [(Cell, Int, Int)], reserved: Ranges = []) -> Layout {
   Layout {
     release,
     slots: Map.of(rows, row => (row.0, Slot { offset: row.1, default: row.2 })),
