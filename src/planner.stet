@@ -9,16 +9,18 @@ import ./history {
 import ./in_use { InUse }
 import ./last_release { Misuse, has_misuse, is_misused }
 import ./memory { Cell, Memory, cells_of, is_element }
-import ./settings {
-  Kind, Listing, Meaning, ReleaseName, Request, Revision, Setting, SettingName, Source,
+import ./revisions {
+  LeftOff, has_revision, is_absent_after, is_first_left_off, is_left_off, leaves_off_a_revision,
 }
+import ./settings { Listing, Meaning, ReleaseName, Request, Setting, Source }
+import ./type_changes { TypeChange, changes_a_type }
 
 pub type Refusal =
   | name_taken(ReleaseName)
   | unknown_retired(ReleaseName)
-  | revision_left_off(name: SettingName, revision: Revision, release: ReleaseName)
+  | revision_left_off(LeftOff)
   | bad_last_release(Misuse)
-  | type_changed(meaning: Meaning, old_kind: Kind, release: ReleaseName)
+  | type_changed(TypeChange)
   | bad_clause(BadClause)
   | range_in_use(InUse)
   | no_room(NoRoom)
@@ -29,15 +31,9 @@ pub Refusal is Shown {
       :name_taken(name) =>
         "release {name} is already recorded with a different list, so give this one a new name"
       :unknown_retired(name) => "can't retire {name}, which isn't an earlier release"
-      :revision_left_off(name, revision, release) => {
-        "{name} has revision {revision} in release {release}, but none in this list. "
-          + "Write revision {revision} to keep it, or revision 1 to go back"
-      }
+      :revision_left_off(left_off) => "{left_off}"
       :bad_last_release(misuse) => "{misuse}"
-      :type_changed(meaning, old_kind, release) => {
-        "{meaning.label("")} has the type {old_kind.name} in release {release}, and its value can't be kept as {meaning.kind.name}. "
-          + "To start again from its default, give it a new revision or a new name"
-      }
+      :type_changed(change) => "{change}"
       :bad_clause(bad) => "{bad}"
       :range_in_use(found) => "{found}"
       :no_room(NoRoom { bytes_needed, bytes_free }) => {
@@ -61,61 +57,6 @@ pub spec fn keeps_offsets(before: Layout, after: Layout) -> Bool {
   every cell, slot in before.slots {
     after.slots.get(cell) is not some(now) or now.offset == slot.offset
   }
-}
-
-// Whether one of the releases has a setting's name and revision, but with another type.
-pub spec fn changes_a_type(settings: [Setting], releases: [Release]) -> Bool {
-  any release in releases {
-    any placed in release.settings {
-      had = placed.meaning.value
-      any setting in settings {
-        setting.meaning.name == had.name
-          and setting.meaning.revision == had.revision
-          and setting.meaning.kind != had.kind
-      }
-    }
-  }
-}
-
-pub spec fn has_revision(release: Release, name: Str, revision: Int) -> Bool {
-  any placed in release.settings {
-    placed.meaning.value.name == name and placed.meaning.value.revision == revision
-  }
-}
-
-// Whether no release after the one at this position has a setting of that name.
-pub spec fn is_absent_after(position: Int, name: Str, releases: [Release]) -> Bool {
-  every at, later in releases { at <= position or not has_setting_named(later, name) }
-}
-
-// Whether a setting's line gives no revision, though it had one other than 1 when last recorded.
-pub spec fn is_left_off(name: SettingName, listing: Listing, releases: [Release]) -> Bool {
-  listing.without_revision.has(name) and any position, release in releases {
-    has_setting_named(release, name)
-      and not has_revision(release, name, 1)
-      and is_absent_after(position, name, releases)
-  }
-}
-
-pub spec fn leaves_off_a_revision(listing: Listing, releases: [Release]) -> Bool {
-  any setting in listing.request.settings { is_left_off(setting.meaning.name, listing, releases) }
-}
-
-// Whether a refusal names the first such setting, and its revision in the last release to have it.
-pub spec fn is_first_left_off(refusal: Refusal, listing: Listing, releases: [Release]) -> Bool {
-  :revision_left_off(name, revision, newest) = refusal else return false
-  settings = listing.request.settings
-  is_left_off(name, listing, releases)
-    and (any first, setting in settings {
-      setting.meaning.name == name and every at in 0..first {
-        not is_left_off(settings[at].meaning.name, listing, releases)
-      }
-    })
-    and any position, release in releases {
-      release.name == newest
-        and has_revision(release, name, revision)
-        and is_absent_after(position, name, releases)
-    }
 }
 
 // Whether a request's release isn't recorded, and each one that it retires is.
@@ -199,7 +140,7 @@ pub fn record(earlier: [Release], listing: Listing) -> History fails Refusal | C
   }
 
   claim if still_supported(earlier, asked) returns supported {
-    if fails Refusal.type_changed(_, _, _) { changes_a_type(asked.settings, supported) }
+    if fails Refusal.type_changed(_) { changes_a_type(asked.settings, supported) }
   }
 
   claim if succeeds
@@ -225,11 +166,11 @@ pub fn record(earlier: [Release], listing: Listing) -> History fails Refusal | C
 
   // It's refused for that just when it's so, whatever its types and its size, unless its name is
   // recorded or it retires a release that isn't.
-  claim (fails Refusal.revision_left_off(_, _, _))
+  claim (fails Refusal.revision_left_off(_))
     == (leaves_off_a_revision(listing, earlier) and has_good_names(asked, earlier))
 
-  claim if fails Refusal.revision_left_off(name, revision, release) {
-    is_first_left_off(:revision_left_off(name, revision, release), listing, earlier)
+  claim if fails Refusal.revision_left_off(left_off) {
+    is_first_left_off(left_off, listing, earlier)
   }
 
   // The same goes for a misuse of `last_release`, unless it leaves a revision off too.
@@ -404,13 +345,13 @@ fn propose(earlier: [Release], listing: Listing) -> Release {
     if history.find(earlier, name) is none { fail Refusal.unknown_retired(name) }
   }
 
-  refuse_revisions_left_off(earlier, listing)
+  revisions.check(earlier, listing) catch left_off { fail Refusal.revision_left_off(left_off) }
   last_release.check(earlier, request.settings) catch misuse {
     fail Refusal.bad_last_release(misuse)
   }
 
   supported = still_supported(earlier, request)
-  refuse_type_changes(supported, request.settings)
+  type_changes.check(supported, request.settings) catch change { fail Refusal.type_changed(change) }
   sources = clauses.new_sources(earlier, listing) catch bad { fail Refusal.bad_clause(bad) }
   (held, previous) = (history.layouts_of(supported), last_layout(earlier))
   in_use.check(request, held, previous) catch found {
@@ -457,88 +398,6 @@ fn lay_out(request: Request, take held: List<Layout>, previous: Layout?) -> Memo
 
   allocator.allocate(edit memory, request.settings) catch no_room { fail Refusal.no_room(no_room) }
   memory
-}
-
-// Retired releases count too, since the firmware may still mean what they did.
-fn refuse_revisions_left_off(earlier: [Release], listing: Listing) fails Refusal {
-  claim fails == leaves_off_a_revision(listing, earlier)
-  claim if fails refusal { is_first_left_off(refusal, listing, earlier) }
-
-  last_uses = last_uses_in(earlier)
-  for setting in listing.request.settings {
-    name = setting.meaning.name
-    if listing.without_revision.has(name)
-        and last_uses.get(name) is some(last)
-        and last.revision != 1 {
-      proof has_one_revision(earlier[last.position], name, last.revision, 1)
-      fail Refusal.revision_left_off(name, last.revision, earlier[last.position].name)
-    }
-  }
-}
-
-proof fn has_one_revision(release: Release, name: Str, a: Int, b: Int) {
-  claim if has_revision(release, name, a) and has_revision(release, name, b) { a == b }
-}
-
-// The newest release that has a setting of some name, and the setting's revision there.
-data LastUse { position: Size, revision: Revision }
-
-spec fn are_last_uses_in(last_uses: Map<SettingName, LastUse>, releases: [Release]) -> Bool {
-  (every name, last in last_uses {
-    last.position < releases.size and has_revision(releases[last.position], name, last.revision)
-  })
-    and every position, release in releases {
-      every placed in release.settings {
-        last_uses.get(placed.meaning.value.name) is some(last) and position <= last.position
-      }
-    }
-}
-
-fn last_uses_in(releases: [Release]) -> Map<SettingName, LastUse> {
-  claim are_last_uses_in(result, releases)
-
-  var last_uses = Map<SettingName, LastUse>()
-  for position, release in releases {
-    invariant are_last_uses_in(last_uses, releases[..position])
-
-    spec before = last_uses
-    for done, placed in release.settings {
-      invariant every name, last in last_uses {
-        before.get(name) == last
-          or last.position == position and has_revision(release, name, last.revision)
-      }
-
-      invariant every name, _ in before { last_uses.has(name) }
-      invariant every other in release.settings[..done] {
-        last_uses.get(other.meaning.value.name)?.position == position
-      }
-
-      meaning = placed.meaning.value
-      last_uses[meaning.name] = LastUse { position, revision: meaning.revision }
-    }
-  }
-
-  last_uses
-}
-
-// No value is converted in place, so a change of type would quietly reset a setting that seems to
-// survive.
-fn refuse_type_changes(supported: [Release], settings: [Setting]) {
-  proved require settings.all_distinct(setting => setting.meaning.name)
-  claim fails == changes_a_type(settings, supported)
-  claim succeeds or fails Refusal.type_changed(_, _, _)
-
-  wanted = Map.of(settings, setting => (setting.meaning.name, setting.meaning))
-  for release in supported {
-    for placed in release.settings {
-      had = placed.meaning.value
-      if wanted.get(had.name) is some(meaning)
-          and meaning.revision == had.revision
-          and meaning.kind != had.kind {
-        fail Refusal.type_changed(meaning, had.kind, release.name)
-      }
-    }
-  }
 }
 
 // Keeps the previous release's values where they are, even if that release is being retired.

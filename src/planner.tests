@@ -33,7 +33,12 @@ test "a setting that comes back returns to where a supported release has it" {
 }
 
 test "a change of type needs a new revision, while a supported release has the old one" {
-  expect pieces(["u8 a = 1", "", "i8 a = 1"]) fails Refusal.type_changed(_, :u8, "1")
+  expect pieces(["u8 a = 1", "", "i8 a = 1"]) fails Refusal.type_changed(TypeChange {
+    old_kind: :u8,
+    release: "1",
+    ..,
+  })
+
   expect pieces(["u8 a = 1", "u16 a revision 2 = 1"]) == "a@1"
   expect pieces(["u8 a = 1", "retire 1; u16 a = 1"]) == "a@0"
 }
@@ -43,16 +48,20 @@ const revised: List<Text> = ["u8 a = 1; u8 b = 1", "u8 a revision 2 = 1; u8 b re
 fn pieces_after_revising(lists: [Str]) -> Text { pieces(revised.map(lines => lines[..]) + lists) }
 
 test "a revision that's left off is refused, however long ago the setting was last used" {
-  expect pieces_after_revising(["u8 a = 1"]) fails Refusal.revision_left_off("a", 2, "2")
-  expect pieces_after_revising(["retire 1 2; u8 a = 1"]) fails Refusal.revision_left_off(
-    "a",
-    2,
-    "2",
-  )
+  expect pieces_after_revising(["u8 a = 1"]) fails Refusal.revision_left_off(LeftOff {
+    name: "a",
+    revision: 2,
+    release: "2",
+  })
+
+  expect pieces_after_revising(["retire 1 2; u8 a = 1"]) fails Refusal.revision_left_off(LeftOff {
+    name: "a",
+    revision: 2,
+    release: "2",
+  })
+
   expect pieces_after_revising(["retire 1 2", "", "i16 a[2] = 1"]) fails Refusal.revision_left_off(
-    "a",
-    2,
-    "2",
+    LeftOff { name: "a", revision: 2, release: "2" }
   )
 }
 
@@ -61,13 +70,17 @@ test "the refusal names the first setting whose revision is left off, and its ne
     "u8 b revision 2 = 1",
     "",
     "u8 c = 1; u8 b = 1; u8 a = 1",
-  ]) fails Refusal.revision_left_off("b", 2, "3")
+  ]) fails Refusal.revision_left_off(LeftOff { name: "b", revision: 2, release: "3" })
 }
 
 test "a revision that's left off is refused after an unknown retirement, and before types or room" {
   expect pieces_after_revising(["retire 9; u8 a = 1"]) fails Refusal.unknown_retired("9")
   lines = each("i8 b revision 3 = 1", "u32 c[2] = 1", "memory 1")
-  expect pieces_after_revising(["{lines}; u8 a = 1"]) fails Refusal.revision_left_off("a", 2, "2")
+  expect pieces_after_revising(["{lines}; u8 a = 1"]) fails Refusal.revision_left_off(LeftOff {
+    name: "a",
+    revision: 2,
+    release: "2",
+  })
 }
 
 test "a revision that's written out may go down, and once it's 1 it may be left off" {
@@ -132,7 +145,12 @@ test "a clause moves nothing, and its source may be dropped, kept or used twice"
 }
 
 test "the same name with another type is another setting, once the old type is retired" {
-  expect pieces(["u8 a = 1", "u16 a = 1 from a"]) fails Refusal.type_changed(_, :u8, "1")
+  expect pieces(["u8 a = 1", "u16 a = 1 from a"]) fails Refusal.type_changed(TypeChange {
+    old_kind: :u8,
+    release: "1",
+    ..,
+  })
+
   lists = ["bool z = true", "u8 a = 1 from z", "retire 2; u16 a = 1 from a times 2"]
   expect recorded(lists)[2].settings[0].source
     == Source { meaning: Meaning { name: "a", kind: :u8 }, factor: 2 }
@@ -245,8 +263,18 @@ test "of a missing source, nothing to carry and a needed clause, the list's firs
 
 test "a bad clause is refused after revisions and types, and before room" {
   bad = "u8 c = 1 from x"
-  expect pieces_after_revising(["{bad}; u8 a = 1"]) fails Refusal.revision_left_off("a", 2, "2")
-  expect after_carrying(["{bad}; i8 z = 1"]) fails Refusal.type_changed(_, :u8, "1")
+  expect pieces_after_revising(["{bad}; u8 a = 1"]) fails Refusal.revision_left_off(LeftOff {
+    name: "a",
+    revision: 2,
+    release: "2",
+  })
+
+  expect after_carrying(["{bad}; i8 z = 1"]) fails Refusal.type_changed(TypeChange {
+    old_kind: :u8,
+    release: "1",
+    ..,
+  })
+
   expect after_carrying(["{each("u32 d[2] = 1", "memory 1")}; {bad}"]) fails Refusal.bad_clause(_)
 }
 
@@ -348,7 +376,12 @@ test "a clause's source keeps its bytes while a release that it's carried from i
 
 test "a misuse of last_release comes after a revision that's left off, and before a changed type" {
   first = "u8 last_release = 0; u8 a revision 2 = 1"
-  expect pieces([first, "u8 a = 1"]) fails Refusal.revision_left_off("a", 2, "1")
+  expect pieces([first, "u8 a = 1"]) fails Refusal.revision_left_off(LeftOff {
+    name: "a",
+    revision: 2,
+    release: "1",
+  })
+
   expect pieces([first, "i8 a revision 2 = 1"]) fails Refusal.bad_last_release(:dropped)
 }
 

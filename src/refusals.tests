@@ -236,8 +236,8 @@ fn answers_from(seed: u32, style: Style) -> List<Answer> {
       Answer.accepted
     } catch e {
       match e {
-        Refusal(:revision_left_off(_, _, _)) => :revision_left_off
-        Refusal(:type_changed(_, _, _)) => :type_changed
+        Refusal(:revision_left_off(_)) => :revision_left_off
+        Refusal(:type_changed(_)) => :type_changed
         Refusal(:bad_clause(bad)) => match bad.fault {
           :no_source(_) => :no_source
           :may_not_fit(_) => :may_not_fit
