@@ -45,23 +45,19 @@ test "a change of type needs a new revision, while a supported release has the o
 
 const revised: List<Text> = ["u8 a = 1; u8 b = 1", "u8 a revision 2 = 1; u8 b revision 3 = 1"]
 
+const a_left_off: LeftOff = LeftOff { name: "a", revision: 2, release: "2" }
+
 fn pieces_after_revising(lists: [Str]) -> Text { pieces(revised.map(lines => lines[..]) + lists) }
 
 test "a revision that's left off is refused, however long ago the setting was last used" {
-  expect pieces_after_revising(["u8 a = 1"]) fails Refusal.revision_left_off(LeftOff {
-    name: "a",
-    revision: 2,
-    release: "2",
-  })
+  expect pieces_after_revising(["u8 a = 1"]) fails Refusal.revision_left_off(planner.a_left_off)
 
-  expect pieces_after_revising(["retire 1 2; u8 a = 1"]) fails Refusal.revision_left_off(LeftOff {
-    name: "a",
-    revision: 2,
-    release: "2",
-  })
+  expect pieces_after_revising(["retire 1 2; u8 a = 1"]) fails Refusal.revision_left_off(
+    planner.a_left_off
+  )
 
   expect pieces_after_revising(["retire 1 2", "", "i16 a[2] = 1"]) fails Refusal.revision_left_off(
-    LeftOff { name: "a", revision: 2, release: "2" }
+    planner.a_left_off
   )
 }
 
@@ -76,11 +72,9 @@ test "the refusal names the first setting whose revision is left off, and its ne
 test "a revision that's left off is refused after an unknown retirement, and before types or room" {
   expect pieces_after_revising(["retire 9; u8 a = 1"]) fails Refusal.unknown_retired("9")
   lines = each("i8 b revision 3 = 1", "u32 c[2] = 1", "memory 1")
-  expect pieces_after_revising(["{lines}; u8 a = 1"]) fails Refusal.revision_left_off(LeftOff {
-    name: "a",
-    revision: 2,
-    release: "2",
-  })
+  expect pieces_after_revising(["{lines}; u8 a = 1"]) fails Refusal.revision_left_off(
+    planner.a_left_off
+  )
 }
 
 test "a revision that's written out may go down, and once it's 1 it may be left off" {
@@ -263,11 +257,9 @@ test "of a missing source, nothing to carry and a needed clause, the list's firs
 
 test "a bad clause is refused after revisions and types, and before room" {
   bad = "u8 c = 1 from x"
-  expect pieces_after_revising(["{bad}; u8 a = 1"]) fails Refusal.revision_left_off(LeftOff {
-    name: "a",
-    revision: 2,
-    release: "2",
-  })
+  expect pieces_after_revising(["{bad}; u8 a = 1"]) fails Refusal.revision_left_off(
+    planner.a_left_off
+  )
 
   expect after_carrying(["{bad}; i8 z = 1"]) fails Refusal.type_changed(TypeChange {
     old_kind: :u8,
