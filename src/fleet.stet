@@ -162,13 +162,8 @@ pub fn Fleet.of(
 
   claim if succeeds { result.memory.size() == memory_size }
 
-  var memory = Memory(memory_size, layouts.flat_map(layout => layout.reserved))
-  for layout in layouts {
-    invariant holds_only(memory, layouts)
-
-    pin_layout(edit memory, layout)
-  }
-
+  var memory = Memory(memory_size, ranges_in(layouts))
+  pin_layouts(edit memory, layouts)
   proof coexist_in(memory, layouts)
   spans = spans_in(layouts)
   Fleet { layouts, links, memory, spans }
@@ -184,6 +179,30 @@ proof fn coexist_in(memory: Memory, layouts: [Layout]) {
 
   prove every layout in layouts {
     every range in layout.reserved { memory.reserved.has(range) }
+  }
+}
+
+pub fn ranges_in(layouts: [Layout]) -> List<Range> { layouts.flat_map(layout => layout.reserved) }
+
+// Sets aside the bytes of all of the layouts' values, in a memory that has no others yet.
+pub fn pin_layouts(edit memory: Memory, layouts: [Layout]) fails Clash {
+  proved require memory.homes.is_empty()
+  claim memory.size() == old memory.size() and memory.reserved == old memory.reserved
+  claim if succeeds {
+    holds_only(memory, layouts) and every layout in layouts {
+      every cell, slot in layout.slots { memory.homes.get(cell) == slot.offset }
+    }
+  }
+
+  claim if fails {
+    not can_coexist(layouts, memory.size())
+      or any layout in layouts { not layout.keeps_out_of(memory.reserved) }
+  }
+
+  for layout in layouts {
+    invariant holds_only(memory, layouts)
+
+    pin_layout(edit memory, layout)
   }
 }
 

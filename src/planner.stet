@@ -1,18 +1,16 @@
 // Lays out a new release, given the ones before it.
-import format { Flat }
-import ./allocator { NoRoom, fits }
+import ./allocator { NoRoom }
 import ./clauses { BadClause, has_fault, is_first_at_fault, is_source_for }
-import ./fleet { Clash, Fleet, Layout, agree, can_coexist }
-import ./history {
-  History, Piece, Placed, Release, has_meaning, has_setting_named, is_supported, still_supported,
-}
+import ./fleet { Clash, Layout, agree, can_coexist }
+import ./history { History, Release, has_meaning, has_setting_named, is_supported, still_supported }
 import ./in_use { InUse }
 import ./last_release { Misuse, has_misuse, is_misused }
-import ./memory { Cell, Memory, cells_of, is_element }
+import ./memory { Cell }
+import ./placement { keeps_offsets, would_do }
 import ./revisions {
   LeftOff, has_revision, is_absent_after, is_first_left_off, is_left_off, leaves_off_a_revision,
 }
-import ./settings { Listing, Meaning, ReleaseName, Request, Setting, Source }
+import ./settings { Listing, Meaning, ReleaseName, Request }
 import ./type_changes { TypeChange, changes_a_type }
 
 pub type Refusal =
@@ -41,21 +39,6 @@ pub Refusal is Shown {
         "no room: the new settings need {bytes_needed.with_noun("byte", "bytes")}, and the memory has {bytes_free} free{gaps}"
       }
     }
-  }
-}
-
-// Whether a layout has what was asked for, agrees with the layouts that are still supported, and
-// moves nothing from the previous release's. It may use any other byte, whoever had it before.
-pub spec fn would_do(layout: Layout, request: Request, held: [Layout], previous: Layout?) -> Bool {
-  layout.has_just(request.settings)
-    and layout.reserved == request.reserved
-    and can_coexist(held + [layout], request.memory_size)
-    and (previous is not some(before) or keeps_offsets(before, layout))
-}
-
-pub spec fn keeps_offsets(before: Layout, after: Layout) -> Bool {
-  every cell, slot in before.slots {
-    after.slots.get(cell) is not some(now) or now.offset == slot.offset
   }
 }
 
@@ -360,9 +343,10 @@ fn propose(earlier: [Release], listing: Listing) -> Release {
     fail Refusal.range_in_use(found)
   }
 
-  memory = lay_out(request, held, previous)
-  placed =
-    request.settings.map(setting => in_pieces(setting, sources.get(setting.meaning.name), memory))
+  placed = placement.lay_out(request, sources, held, previous) catch NoRoom(no_room) {
+    fail Refusal.no_room(no_room)
+  }
+
   Release.of(request, placed)
 }
 
@@ -379,69 +363,4 @@ fn last_layout(earlier: [Release]) -> Layout? {
   }
 
   (try earlier.last()).layout()
-}
-
-// Finds a home for each of the request's values.
-fn lay_out(request: Request, take held: List<Layout>, previous: Layout?) -> Memory {
-  claim if fails {
-    every layout: Layout { not would_do(layout, request, old held, previous) }
-  }
-
-  only_ranges = Layout { release: request.release, slots: Map(), reserved: request.reserved }
-  var memory = copy Fleet.of(request.memory_size, held + [only_ranges]).memory
-  if previous is some(before) { pin_survivors(edit memory, before, request.settings) }
-
-  // Nothing that's been set aside so far is in the way of any layout that would do.
-  prove every layout: Layout {
-    if would_do(layout, request, old held, previous) { fits(layout, request.settings, memory) }
-  }
-
-  allocator.allocate(edit memory, request.settings) catch no_room { fail Refusal.no_room(no_room) }
-  memory
-}
-
-// Keeps the previous release's values where they are, even if that release is being retired.
-fn pin_survivors(edit memory: Memory, previous: Layout, settings: [Setting]) {
-  claim every layout: Layout {
-    if fits(layout, settings, old memory) and keeps_offsets(previous, layout) {
-      succeeds and fits(layout, settings, memory)
-    }
-  }
-
-  for setting in settings {
-    invariant every layout: Layout {
-      if fits(layout, settings, old memory) and keeps_offsets(previous, layout) {
-        fits(layout, settings, memory)
-      }
-    }
-
-    for cell in cells_of(setting) {
-      invariant every layout: Layout {
-        if fits(layout, settings, old memory) and keeps_offsets(previous, layout) {
-          fits(layout, settings, memory)
-        }
-      }
-
-      prove is_element(cell, setting)
-      slot = previous.slots.get(cell) else continue
-      memory.pin(cell, slot.offset) catch conflict {
-        fail Clash { release: previous.release, cell, conflict }
-      }
-    }
-  }
-}
-
-fn in_pieces(setting: Setting, source: Source?, memory: Memory) -> Placed {
-  width = setting.meaning.kind.width
-  var pieces = List<Piece>()
-  for index, default in setting.defaults {
-    offset = memory.homes[Cell { meaning: setting.meaning, index }]
-    if edit pieces.last() is some(last) and offset == last.offset + last.defaults.size * width {
-      last.defaults.push(default)
-    } else {
-      pieces.push(Piece { offset, defaults: [default] })
-    }
-  }
-
-  Placed { meaning: Flat(setting.meaning), source, pieces }
 }

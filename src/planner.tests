@@ -147,7 +147,7 @@ test "the same name with another type is another setting, once the old type is r
 
   lists = ["bool z = true", "u8 a = 1 from z", "retire 2; u16 a = 1 from a times 2"]
   expect recorded(lists)[2].settings[0].source
-    == Source { meaning: Meaning { name: "a", kind: :u8 }, factor: 2 }
+    == settings.Source { meaning: Meaning { name: "a", kind: :u8 }, factor: 2 }
   expect pieces(["u8 a = 1", "retire 1; u16 a = 1 from a times 2"]) fails Refusal.bad_clause(
     BadClause { fault: :carries_nothing(_), .. }
   )
