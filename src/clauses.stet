@@ -1,6 +1,6 @@
 // Checks a list's clauses against the releases that are recorded.
-import ./history { Release, has_meaning, supported_by, was_recorded }
-import ./settings { Clause, Listing, Meaning, Request, Revision, SettingName, Source }
+import ./history { History, Release, has_meaning, supported_by, was_recorded }
+import ./settings { Clause, Kind, Listing, Meaning, Request, SettingName, Source }
 
 pub data BadClause { setting: Meaning, fault: Fault }
 
@@ -85,12 +85,27 @@ pub spec fn had_a_clause(setting: Meaning, releases: [Release]) -> Bool {
   }
 }
 
+// Whether its name and revision, with some type, had a clause in the first release to have them.
+pub spec fn started_with_a_clause(setting: Meaning, releases: [Release]) -> Bool {
+  any kind: Kind {
+    any source: Source { started_with(Meaning { ..setting, kind }, source, releases) }
+  }
+}
+
+// Those are the same in any history, which has a clause only in the release that starts it.
+pub proof fn every_clause_starts_its_setting(setting: Meaning, known: History, count: Size) {
+  require count <= known.releases.size
+
+  spec releases = known.releases[..count]
+  claim had_a_clause(setting, releases) == started_with_a_clause(setting, releases)
+}
+
 // A new type makes a new setting, which a line with no clause would leave at its default.
 pub spec fn is_at_fault(setting: Meaning, listing: Listing, releases: [Release]) -> Bool {
   if listing.clauses.get(setting.name) is some(clause) {
     not is_allowed(clause, setting, listing.request, releases)
   } else {
-    had_a_clause(setting, releases) and not was_recorded(setting, releases)
+    started_with_a_clause(setting, releases) and not was_recorded(setting, releases)
   }
 }
 
@@ -137,11 +152,10 @@ pub fn new_sources(earlier: [Release], listing: Listing) -> Map<SettingName, Sou
   }
 
   var sources = Map<SettingName, Source>()
-  with_clauses = named_with_clauses(earlier)
-  if listing.clauses.is_empty() and with_clauses.is_empty() { return sources }
+  has_any = earlier.any(release => release.settings.any(placed => placed.source is not none))
+  if listing.clauses.is_empty() and not has_any { return sources }
 
-  (recorded, newest) = (recorded_sources(earlier), newest_meanings(earlier))
-  reachable = reachable_from(history.still_supported(earlier, listing.request), earlier)
+  past = past_of(earlier, listing.request)
   for at, setting in listing.request.settings {
     invariant every done in settings[..at] { not is_at_fault(done.meaning, listing, earlier) }
     invariant every done in settings[..at] {
@@ -151,53 +165,91 @@ pub fn new_sources(earlier: [Release], listing: Listing) -> Map<SettingName, Sou
     invariant every later in settings[at..] { not sources.has(later.meaning.name) }
 
     meaning = setting.meaning
-    clause = listing.clauses.get(meaning.name) else {
-      if with_clauses.has((meaning.name, meaning.revision)) and not recorded.has(meaning) {
-        fail BadClause { setting: meaning, fault: :needs_clause }
-      }
-
-      continue
+    source = past.new_source(meaning, listing, earlier) catch fault {
+      fail BadClause { setting: meaning, fault }
     }
 
-    if recorded.get(meaning) is some(had) {
-      proof repeats_only_its_own(clause, meaning, had, listing.request, earlier)
-      if had?.clause() != clause {
-        fail BadClause { setting: meaning, fault: :recorded_with(had) }
-      }
-    } else {
-      source = resolve(clause, meaning, newest)
-      if not reachable.has(source.meaning) {
-        fail BadClause { setting: meaning, fault: :carries_nothing(source) }
-      }
-
-      sources[meaning.name] = source
-    }
+    if source is some(given) { sources[meaning.name] = given }
   }
 
   sources
 }
 
-proof fn repeats_only_its_own(
-  clause: Clause,
-  setting: Meaning,
-  had: Source?,
-  request: Request,
-  releases: [Release],
-) {
-  require started_with(setting, had, releases)
-  claim was_recorded(setting, releases)
-  claim is_allowed(clause, setting, request, releases)
-    == (had is some(source) and says(clause, source))
-}
-
-fn resolve(clause: Clause, setting: Meaning, newest: Map<SettingName, Meaning>) -> Source {
-  if newest.get(clause.name) is some(meaning) and meaning.revision == clause.revision {
-    source = Source { meaning, factor: clause.factor }
-    if not source.fits(setting.kind) { fail BadClause { setting, fault: :may_not_fit(source) } }
-    return source
+// Whether each of a list's clauses is the one that its setting is recorded with.
+pub fn are_all_repeats(earlier: [Release], listing: Listing) -> Bool {
+  spec settings = listing.request.settings
+  claim if every setting in settings { was_recorded(setting.meaning, earlier) } {
+    result == not has_fault(listing, earlier)
   }
 
-  fail BadClause { setting, fault: :no_source(clause) }
+  if listing.clauses.is_empty() { return true }
+
+  recorded = recorded_sources(earlier)
+  listing.request.settings.all(
+    setting => recorded.get(setting.meaning) is some(had)
+      and keeps(listing.clauses.get(setting.meaning.name), had)
+  )
+}
+
+// Whether a line keeps the source that its setting is recorded with, or the lack of one.
+fn keeps(clause: Clause?, had: Source?) -> Bool { clause is none or had?.clause() == clause }
+
+// All that a list's clauses are checked against.
+data Past {
+  sources: Map<Meaning, Source?>,     // each setting that was ever recorded
+  newest: Map<SettingName, Meaning>,  // the newest release's settings
+  reachable: Set<Meaning>,            // those that some upgrade would find a value for
+}
+
+spec fn Past.is_of(self, earlier: [Release], request: Request) -> Bool {
+  are_sources_in(@sources, earlier) and are_newest_in(@newest, earlier) and every meaning: Meaning {
+    @reachable.has(meaning) == is_reachable(meaning, supported_by(request, earlier), earlier)
+  }
+}
+
+fn past_of(earlier: [Release], request: Request) -> Past {
+  claim result.is_of(earlier, request)
+
+  Past {
+    sources: recorded_sources(earlier),
+    newest: newest_meanings(earlier),
+    reachable: reachable_from(history.still_supported(earlier, request), earlier),
+  }
+}
+
+// Returns the source that a setting's line starts, if it starts one.
+fn Past.new_source(self, setting: Meaning, listing: Listing, _earlier: [Release]) -> Source?
+    fails Fault {
+  proved require @is_of(_earlier, listing.request)
+  claim fails == is_at_fault(setting, listing, _earlier)
+  claim if succeeds { is_source_for(result, setting, listing, _earlier) }
+
+  proof has_only_first_sources(@sources, _earlier)
+  clause = listing.clauses.get(setting.name)
+  if @sources.get(setting) is some(had) {
+    if not keeps(clause, had) { fail Fault.recorded_with(had) }
+    none
+  } else if clause is some(given) {
+    @resolve(given, setting.kind)
+  } else {
+    if @has_clause_with_any_type(setting) { fail Fault.needs_clause }
+    none
+  }
+}
+
+fn Past.resolve(self, clause: Clause, kind: Kind) -> Source fails Fault {
+  meaning = @newest.get(clause.name) else fail Fault.no_source(clause)
+  if meaning.revision != clause.revision { fail Fault.no_source(clause) }
+  source = Source { meaning, factor: clause.factor }
+  if not source.fits(kind) { fail Fault.may_not_fit(source) }
+  if not @reachable.has(meaning) { fail Fault.carries_nothing(source) }
+  source
+}
+
+fn Past.has_clause_with_any_type(self, setting: Meaning) -> Bool {
+  claim result == any kind: Kind { @sources.get(Meaning { ..setting, kind }) is some(some(_)) }
+
+  Kind.all.any(kind => @sources.get(Meaning { ..setting, kind }) is some(some(_)))
 }
 
 spec fn are_sources_in(recorded: Map<Meaning, Source?>, releases: [Release]) -> Bool {
@@ -205,6 +257,16 @@ spec fn are_sources_in(recorded: Map<Meaning, Source?>, releases: [Release]) -> 
     and every release in releases {
       every placed in release.settings { recorded.has(placed.meaning.value) }
     }
+}
+
+// A setting starts only once.
+proof fn has_only_first_sources(recorded: Map<Meaning, Source?>, releases: [Release]) {
+  require are_sources_in(recorded, releases)
+  claim every meaning: Meaning {
+    recorded.has(meaning) == was_recorded(meaning, releases) and every source: Source {
+      started_with(meaning, source, releases) == (recorded.get(meaning) == some(some(source)))
+    }
+  }
 }
 
 // Has every setting that was ever recorded, retired or not, with the source that it started with.
@@ -232,26 +294,17 @@ fn recorded_sources(releases: [Release]) -> Map<Meaning, Source?> {
   recorded
 }
 
-// Has the name and revision of each setting that was recorded with a clause, retired or not.
-fn named_with_clauses(releases: [Release]) -> Set<(SettingName, Revision)> {
-  claim every setting: Meaning {
-    result.has((setting.name, setting.revision)) == had_a_clause(setting, releases)
-  }
-
-  var named = Set<(SettingName, Revision)>()
-  for position, release in releases {
-    invariant every setting: Meaning {
-      named.has((setting.name, setting.revision)) == had_a_clause(setting, releases[..position])
+spec fn are_newest_in(meanings: Map<SettingName, Meaning>, releases: [Release]) -> Bool {
+  newest = releases.last() else return meanings.is_empty()
+  (every name, meaning in meanings { meaning.name == name and has_meaning(newest, meaning) })
+    and every placed in newest.settings {
+      meanings.get(placed.meaning.value.name) == placed.meaning.value
     }
-
-    carried = release.settings.filter(placed => placed.source is not none)
-    named.extend(carried.map(placed => (placed.meaning.value.name, placed.meaning.value.revision)))
-  }
-
-  named
 }
 
 fn newest_meanings(releases: [Release]) -> Map<SettingName, Meaning> {
+  claim are_newest_in(result, releases)
+
   newest = releases.last() else return Map()
   Map.of(newest.settings, placed => (placed.meaning.value.name, placed.meaning.value))
 }

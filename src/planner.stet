@@ -211,10 +211,10 @@ pub fn record(earlier: [Release], listing: Listing) -> History fails Refusal | C
 
   request = listing.request
   if history.find(earlier, request.release) is some(position) {
-    if earlier[position].request() != request { fail Refusal.name_taken(request.release) }
+    if earlier[position].request() != request or not clauses.are_all_repeats(earlier, listing) {
+      fail Refusal.name_taken(request.release)
+    }
 
-    // Its settings are all recorded, so a clause that isn't a repeat makes this a different list.
-    _ = clauses.new_sources(earlier, listing) catch _ { fail Refusal.name_taken(request.release) }
     return History { releases: earlier }
   }
 
