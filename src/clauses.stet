@@ -139,6 +139,23 @@ pub spec fn is_source_for(
   }
 }
 
+// Whether a new release has just the clauses that start with its list, as they were written.
+pub spec fn are_as_written(added: Release, listing: Listing, earlier: [Release]) -> Bool {
+  every placed in added.settings {
+    is_source_for(placed.source, placed.meaning.value, listing, earlier)
+  }
+}
+
+// Whether each new type that a release gives to a name and revision is carried into, if an earlier
+// type was.
+pub spec fn none_is_shed(added: Release, earlier: [Release]) -> Bool {
+  every placed in added.settings {
+    placed.source is not none
+      or was_recorded(placed.meaning.value, earlier)
+      or not had_a_clause(placed.meaning.value, earlier)
+  }
+}
+
 // Returns the source of each setting whose clause starts with this list.
 pub fn new_sources(earlier: [Release], listing: Listing) -> Map<SettingName, Source>
     fails BadClause {

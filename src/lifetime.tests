@@ -7,7 +7,8 @@ import ./clauses { BadClause }
 import ./fleet { Clash, Fleet }
 import ./history { History, Release }
 import ./list_file
-import ./planner { Refusal }
+import ./planner
+import ./refusals { Refusal }
 import ./samples { Value, addresses_in, random_ranges, value_name, values_of, width_of }
 import ./settings { Kind, Meaning, Source }
 import ./upgrade

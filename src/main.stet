@@ -8,7 +8,8 @@ import ./c_header
 import ./fleet { Clash, Fleet }
 import ./history { History, Release }
 import ./list_file
-import ./planner { Refusal }
+import ./planner
+import ./refusals { Refusal }
 import ./report
 import ./settings { Listing, Request }
 

@@ -15,6 +15,10 @@ pub spec fn would_do(layout: Layout, request: Request, held: [Layout], previous:
     and (previous is not some(before) or keeps_offsets(before, layout))
 }
 
+pub spec fn none_would_do(request: Request, held: [Layout], previous: Layout?) -> Bool {
+  every layout: Layout { not would_do(layout, request, held, previous) }
+}
+
 pub spec fn keeps_offsets(before: Layout, after: Layout) -> Bool {
   every cell, slot in before.slots {
     after.slots.get(cell) is not some(now) or now.offset == slot.offset
@@ -29,14 +33,20 @@ pub fn lay_out(
   held: [Layout],
   previous: Layout?,
 ) -> List<Placed> fails Clash | NoRoom {
+  claim if fails { none_would_do(request, held, previous) }
+  claim if succeeds {
+    result.size == request.settings.size and every at, placed in result {
+      meaning = request.settings[at].meaning
+      placed.meaning.value == meaning and placed.source == sources.get(meaning.name)
+    }
+  }
+
   memory = find_homes(request, held, previous)
   request.settings.map(setting => in_pieces(setting, sources.get(setting.meaning.name), memory))
 }
 
 fn find_homes(request: Request, held: [Layout], previous: Layout?) -> Memory {
-  claim if fails {
-    every layout: Layout { not would_do(layout, request, held, previous) }
-  }
+  claim if fails { none_would_do(request, held, previous) }
 
   var memory = Memory(request.memory_size, ranges_in(held) + request.reserved)
   fleet.pin_layouts(edit memory, held)

@@ -1,4 +1,8 @@
+import ./clauses { BadClause }
+import ./revisions { LeftOff }
 import ./samples { listing, recorded }
+import ./settings { Source }
+import ./type_changes { TypeChange }
 
 // Gives the last release's pieces, each as NAME@OFFSET.
 fn pieces(lists: [Str]) -> Text {

@@ -3,7 +3,7 @@
 import random
 import ./fleet { Clash }
 import ./history { Release }
-import ./planner { Refusal }
+import ./planner
 import ./samples { addresses_in, can_fit, random_ranges, value_name, values_of, width_of }
 import ./settings { Clause, Kind, Listing, Meaning, Request, Setting }
 

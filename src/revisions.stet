@@ -53,6 +53,21 @@ pub spec fn is_first_left_off(left_off: LeftOff, listing: Listing, releases: [Re
     }
 }
 
+// Whether each of a new release's lines with no revision kept the one that its setting had last,
+// and so brought back no older meaning.
+pub spec fn are_kept(added: Release, listing: Listing, earlier: [Release]) -> Bool {
+  every placed in added.settings {
+    now = placed.meaning.value
+    every position, release in earlier {
+      if listing.without_revision.has(now.name)
+          and has_setting_named(release, now.name)
+          and is_absent_after(position, now.name, earlier) {
+        has_revision(release, now.name, now.revision)
+      }
+    }
+  }
+}
+
 // Retired releases count too, since the firmware may still mean what they did.
 pub fn check(earlier: [Release], listing: Listing) fails LeftOff {
   claim fails == leaves_off_a_revision(listing, earlier)
