@@ -35,7 +35,9 @@ These are the ones that neither SPEC.md nor README.md gives.
   made of letters, digits and `. _ - +`.
 - Numbers are decimal, or hexadecimal after `0x`. A revision is decimal, and is 1 if it's left off.
 - Lines end with LF or CR LF. A CR by itself counts as a space, so it doesn't end a comment.
-- A range has at least one byte. Two that only touch stay two ranges.
+- A clause's revision and factor are 1 if they're left off, and the factor is from 1 to 4294967295.
+- A list may have any number of ranges, in any order. Each has at least one byte and is inside the memory,
+  and none may overlap. Two that only touch stay two ranges.
 - Retiring a release twice is harmless.
 
 ### Refusals
@@ -43,9 +45,11 @@ These are the ones that neither SPEC.md nor README.md gives.
   1. It can't be read, or is too large for any memory.
   2. Its release is recorded with a different list.
   3. It retires a release that isn't in the history.
-  4. It leaves a revision off. The refusal names the list's first such setting, and the newest release
-     that has it.
-  5. It misuses `last_release`. A default other than 0 is the last misuse to be reported.
+  4. It leaves a revision off, though the newest release to have the setting, retired or not, has one
+     other than 1. The refusal names the list's first such setting, and that release.
+  5. It misuses `last_release`, whatever it retires. It drops it when the newest recorded release has it,
+     gives it a type and revision that no recorded release did, or has it when none does and isn't the
+     first. Failing those, it gives any element a default other than 0.
   6. It changes a setting's type while a supported release has the old one, clause or not.
   7. A clause is wrong, or is needed. The refusal names the list's first such setting. For a new clause,
      a missing source is reported first, then values that may not fit, and then nothing to carry from.
@@ -86,10 +90,15 @@ These are the ones that neither SPEC.md nor README.md gives.
   never at risk.
 
 ### Clauses
-- A clause belongs to a name, revision and type, and stays with them through any drop or retirement.
-- Going back to a type that was recorded with no clause needs none, and nothing is carried into it.
-- Only the nearest source counts. The elements that it lacks get their defaults, even if a further source
-  has them, and the lengths of the sources between don't matter.
+- A clause starts on a name, revision and type that no recorded release has had, and stays with them
+  through any drop or retirement. Its source may be dropped or kept, and may feed several settings.
+- A release that the list still supports has to have a new clause's source, or a source further back.
+- A new type doesn't inherit a clause. So a line needs its own if its name and revision are recorded with
+  one, retired or not, but never with its type. Going back to a type that was recorded with no clause needs
+  none, and nothing is carried into it.
+- An upgrade follows a setting's sources back to the nearest that the starting release has, and multiplies
+  by every factor on the way. The elements that this source lacks get their defaults, even if a further
+  one has them, and the lengths of the sources between don't matter.
 - A setting that comes back is carried, and so is one that's written for a rollback. Nothing is carried
   into a setting that the starting release has, even into new elements, nor on a blank controller.
 
