@@ -162,7 +162,12 @@ pub fn Release.of(request: Request, take settings: List<Placed>) -> Release {
   }
 }
 
-pub fn Release.ranges(self) -> Ranges { @reserved else [] }
+pub fn Release.ranges(self) -> Ranges {
+  // Other claims call this too, so it's checked against what's saved.
+  claim if @reserved is some(saved) { result == saved } else { result.is_empty() }
+
+  @reserved else []
+}
 
 // What the release was asked to be, with no offsets.
 pub fn Release.request(self) -> Request {
